@@ -1,0 +1,51 @@
+// An assignment gives a grandparent to each of the six copies, over one stretch of a chromosome.
+import ./family { Grandparent, Match, Pair, Side, Strand }
+
+// It has a bit for each copy, which picks the grandfather or the grandmother on that copy's side.
+// So there's no way to write one that puts a grandparent on the wrong side.
+pub type Assignment = Int where 0 <= it < assignment_count
+
+pub const assignment_count = 64
+
+pub fn carried(assignment: Assignment, strand: Strand) -> Grandparent {
+  // A maternal copy carries only the mother's parents, and a paternal copy only the father's.
+  claim result.side == strand.side
+
+  is_grandmother = ((assignment >> Int(strand)) & 1) == 1
+  if is_grandmother { strand.side.grandmother() } else { strand.side.grandfather() }
+}
+
+// The assignment that gives each copy the grandparent in its place in `painting`. So these 64
+// numbers leave out no way of painting the copies.
+pub fn assignment_of(painting: [Grandparent; 6]) -> Assignment {
+  require every strand in Strand.all { painting[Int(strand)].side == strand.side }
+  claim every strand: Strand { carried(result, strand) == painting[Int(strand)] }
+
+  Strand.all.sum(strand => {
+    if painting[Int(strand)] == strand.side.grandmother() { 1 << Int(strand) } else { 0 }
+  })
+}
+
+fn is_shared(assignment: Assignment, pair: Pair, side: Side) -> Bool {
+  carried(assignment, pair.one.strand(side)) == carried(assignment, pair.other.strand(side))
+}
+
+// How a pair of siblings would match if the assignment were true.
+pub fn match_of(assignment: Assignment, pair: Pair) -> Match {
+  claim result.copies == Side.all.count(side => {
+    carried(assignment, pair.one.strand(side)) == carried(assignment, pair.other.strand(side))
+  })
+
+  match (is_shared(assignment, pair, :paternal), is_shared(assignment, pair, :maternal)) {
+    (true, true) => :both
+    (false, false) => :neither
+    else => :one
+  }
+}
+
+// How many copies change grandparent from one stretch to the next.
+pub fn switches_between(left: Assignment, right: Assignment) -> Int {
+  claim result == Strand.all.count(strand => carried(left, strand) != carried(right, strand))
+
+  (left ^ right).count_ones()
+}
