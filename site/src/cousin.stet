@@ -1,0 +1,47 @@
+// A known cousin's matching segment, and what it says about the siblings.
+import ./assignment { Assignment, carried }
+import ./family { Grandparent, Sibling, Side }
+
+// How a cousin is related. A first cousin descends from both grandparents on one side, so only the
+// side is known. A second cousin descends from the parents of just one grandparent.
+pub type Line = side(Side) | grandparent(Grandparent)
+
+// A sibling who wasn't compared with the cousin tells us nothing, unlike one who doesn't match.
+pub table Comparison | label: Str {
+  matches            | "Matches"
+  differs            | "Doesn't match"
+  not_compared       | "Not compared"
+}
+
+// Positions are in megabases (Mb), and there's a comparison for each sibling.
+pub data Cousin { name: Text, line: Line, from: Int, to: Int, comparisons: [Comparison; 3] }
+  where 0 <= from < to and comparisons.has(:matches)
+
+pub fn Cousin.comparison(self, sibling: Sibling) -> Comparison { @comparisons[Int(sibling)] }
+
+// The segment came down through one grandparent. The siblings who match it have that grandparent
+// there, and those who don't have the other one.
+pub fn Cousin.allows(self, assignment: Assignment) -> Bool {
+  claim result == any source: Grandparent {
+    (@line == :grandparent(source) or @line == :side(source.side)) and every sibling: Sibling {
+      has_source = carried(assignment, sibling.strand(source.side)) == source
+      @comparison(sibling) != (if has_source { :differs } else { :matches })
+    }
+  }
+
+  match @line {
+    :grandparent(source) => @came_through(source, assignment)
+    :side(side) => side.grandparents().any(source => @came_through(source, assignment))
+  }
+}
+
+fn Cousin.came_through(self, source: Grandparent, assignment: Assignment) -> Bool {
+  Sibling.all.all(sibling => {
+    has_source = carried(assignment, sibling.strand(source.side)) == source
+    match @comparison(sibling) {
+      :matches => has_source
+      :differs => not has_source
+      :not_compared => true
+    }
+  })
+}
