@@ -1,0 +1,172 @@
+// Checks each stretch of a chromosome, and works out a color for each cell that isn't painted.
+import ./definitions { explains, is_allowed, is_forced, is_possible }
+import ./assignment { Assignment, carried }
+import ./chromosome { Chromosome }
+import ./cousin { Cousin }
+import ./facts { Fact, agreed, allowed, fits }
+import ./family { Grandparent, Pair, Strand }
+import ./simplest { Options, is_explanation, simplest, switches_in }
+import ./stretch { Stretch }
+
+// Why a cell has its color, from the firmest reason to the weakest.
+pub type Basis = painted | forced | likely | guessed
+
+pub data Mark { color: Grandparent, basis: Basis }
+
+// What's found for one stretch: how many assignments it allows, and a mark for each copy.
+pub data Finding { ways: Int, marks: List<Mark?> } where marks.size == 6
+
+pub data Analysis { findings: List<Finding>, switches: Int }
+
+pub fn Finding.mark(self, strand: Strand) -> Mark? { @marks[Int(strand)] }
+
+pub fn Finding.is_clash(self) -> Bool { @ways == 0 }
+
+pub fn analyze(chromosome: Chromosome) -> Analysis {
+  claim result.findings.size == chromosome.stretches.size
+  claim every i, stretch in chromosome.stretches {
+    is_sound(result.findings[i], stretch, chromosome.cousins)
+  }
+
+  // Together, the colors make an explanation that has just the number of switches that's reported.
+  claim any picks: List<Assignment> {
+    explains(chromosome, picks)
+      and switches_in(picks) == result.switches
+      and every i, finding in result.findings { finding.is_clash() or finding.shows(picks[i]) }
+  }
+
+  // No explanation has fewer, and a cell is only likely if all that have as few agree on it.
+  claim every picks: List<Assignment> {
+    if explains(chromosome, picks) { switches_in(picks) >= result.switches }
+  }
+
+  claim every picks: List<Assignment> {
+    if explains(chromosome, picks) and switches_in(picks) == result.switches {
+      every i, finding in result.findings { finding.likely_cells_agree_with(picks[i]) }
+    }
+  }
+
+  ways = chromosome.stretches.map(stretch => ways_for(stretch, chromosome.cousins))
+  options = ways.map(found => options_from(found))
+  best = simplest(options)
+  prove every picks: List<Assignment> {
+    explains(chromosome, picks) == is_explanation(options, picks)
+  }
+
+  findings = List.filled_by(ways.size, i => {
+    finding_for(chromosome.stretches[i], ways[i], best.contenders[i], best.example[i])
+  })
+
+  Analysis { findings, switches: best.switches }
+}
+
+pub spec fn is_sound(finding: Finding, stretch: Stretch, cousins: [Cousin]) -> Bool {
+  finding.is_clash() == (not is_possible(stretch, cousins)) and every strand: Strand {
+    is_sound_mark(finding.mark(strand), stretch, cousins, strand)
+  }
+}
+
+// Paint shows as it is. Any other cell is forced just when all the allowed assignments agree on it,
+// and is left blank just when none is allowed. No cell gets a color from the other side.
+pub spec fn is_sound_mark(
+  mark: Mark?,
+  stretch: Stretch,
+  cousins: [Cousin],
+  strand: Strand,
+) -> Bool {
+  if stretch.paint_on(strand) is some(color) { return mark == Mark { color, basis: :painted } }
+  shown = mark else return not is_possible(stretch, cousins)
+  is_possible(stretch, cousins)
+    and shown.color.side == strand.side
+    and shown.basis != :painted
+    and every color: Grandparent {
+      (shown == Mark { color, basis: :forced }) == is_forced(stretch, cousins, strand, color)
+    }
+}
+
+pub spec fn Finding.shows(self, assignment: Assignment) -> Bool {
+  every strand: Strand { @mark(strand)?.color == carried(assignment, strand) }
+}
+
+pub spec fn Finding.likely_cells_agree_with(self, assignment: Assignment) -> Bool {
+  every strand: Strand {
+    if @mark(strand) is some(mark) and mark.basis == :likely {
+      mark.color == carried(assignment, strand)
+    }
+  }
+}
+
+pub fn facts_of(stretch: Stretch, cousins: [Cousin]) -> List<Fact> {
+  claim every assignment: Assignment {
+    fits(result, assignment) == is_allowed(stretch, cousins, assignment)
+  }
+
+  matches = Pair.all.filter_map(pair => Fact.pair(pair, try stretch.match_for(pair)))
+  covering = cousins.filter(cousin => stretch.is_within(cousin.from, cousin.to))
+  paint = Strand.all.filter_map(strand => Fact.paint(strand, try stretch.paint_on(strand)))
+  matches + covering.map(cousin => Fact.cousin(cousin)) + paint
+}
+
+spec fn are_ways(ways: [Assignment], stretch: Stretch, cousins: [Cousin]) -> Bool {
+  every assignment: Assignment {
+    ways.has(assignment) == is_allowed(stretch, cousins, assignment)
+  }
+}
+
+fn ways_for(stretch: Stretch, cousins: [Cousin]) -> List<Assignment> {
+  claim are_ways(result, stretch, cousins)
+  claim result.is_empty() == (not is_possible(stretch, cousins))
+
+  ways = allowed(facts_of(stretch, cousins))
+  prove if not ways.is_empty() { ways.has(ways[0]) and is_allowed(stretch, cousins, ways[0]) }
+  ways
+}
+
+// A stretch that clashes can't be trusted, so an explanation may pass through it in any way.
+fn options_from(ways: [Assignment]) -> Options {
+  claim every assignment: Assignment {
+    result.has(assignment) == (ways.is_empty() or ways.has(assignment))
+  }
+
+  if ways.is_empty() { allowed([]) } else { ways }
+}
+
+fn finding_for(
+  stretch: Stretch,
+  ways: [Assignment],
+  contenders: [Assignment],
+  example: Assignment,
+) -> Finding {
+  claim every cousins: List<Cousin> {
+    if are_ways(ways, stretch, cousins) { is_sound(result, stretch, cousins) }
+  }
+
+  claim result.is_clash() == ways.is_empty()
+  claim every pick in contenders { result.likely_cells_agree_with(pick) }
+  claim every cousins: List<Cousin> {
+    if are_ways(ways, stretch, cousins) and ways.has(example) and contenders.has(example) {
+      result.shows(example)
+    }
+  }
+
+  marks = Strand.all.map(strand => mark_for(strand, stretch, ways, contenders, example))
+  Finding { ways: ways.size, marks }
+}
+
+fn mark_for(
+  strand: Strand,
+  stretch: Stretch,
+  ways: [Assignment],
+  contenders: [Assignment],
+  example: Assignment,
+) -> Mark? {
+  claim every cousins: List<Cousin> {
+    if are_ways(ways, stretch, cousins) { is_sound_mark(result, stretch, cousins, strand) }
+  }
+
+  if stretch.paint_on(strand) is some(color) { return Mark { color, basis: :painted } }
+  if ways.is_empty() { return none }
+  if agreed(ways, strand) is some(color) { return Mark { color, basis: :forced } }
+  if agreed(contenders, strand) is some(color) { return Mark { color, basis: :likely } }
+  Mark { color: carried(example, strand), basis: :guessed }
+}

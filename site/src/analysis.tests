@@ -1,0 +1,54 @@
+import ./family { Match }
+
+// Each stretch is 10 Mb long, and has the matches of the three pairs.
+fn with_matches(stretches: [[Match; 3]]) -> Chromosome {
+  var chromosome = Chromosome(10 * stretches.size)
+  for i, levels in stretches {
+    for pair in Pair.all {
+      chromosome.enter_match(pair, levels[Int(pair)], 10 * i, 10 * i + 10)
+    }
+  }
+
+  chromosome
+}
+
+fn bases(finding: Finding) -> List<Basis?> { finding.marks.map(mark => mark?.basis) }
+
+test "colors are forced within a stretch, and only likely in the next" {
+  var chromosome = with_matches([[:both, :both, :both], [:one, :one, :both]])
+  chromosome.set_paint(0, :first_paternal, :fathers_mother)
+  analysis = analyze(chromosome)
+  expect analysis.switches == 1
+  expect analysis.findings.map(it => it.ways) == [2, 8]
+  expect bases(analysis.findings[0]) == [:painted, :guessed, :forced, :guessed, :forced, :guessed]
+
+  // The first sibling switched, but it could have been on either copy.
+  expect bases(analysis.findings[1]) == [:guessed, :guessed, :likely, :guessed, :likely, :guessed]
+  expect analysis.findings[1].mark(:third_paternal)?.color == :fathers_mother
+}
+
+test "a stretch that clashes keeps its paint, forces nothing and doesn't sway its neighbors" {
+  var chromosome = with_matches([[:both, :both, :both], [:both, :both, :both]])
+  chromosome.set_paint(0, :first_paternal, :fathers_mother)
+  chromosome.set_paint(0, :second_paternal, :fathers_father)
+  analysis = analyze(chromosome)
+  expect analysis.findings.map(it => it.is_clash()) == [true, false]
+  expect bases(analysis.findings[0]) == [:painted, none, :painted, none, none, none]
+  expect bases(analysis.findings[1]).all(basis => basis == :guessed)
+  expect analysis.switches == 0
+}
+
+test "a cousin forces colors only within the segment" {
+  var chromosome = Chromosome(30)
+  ruth = Cousin {
+    name: "Ruth",
+    line: :grandparent(:fathers_father),
+    from: 10,
+    to: 20,
+    comparisons: [:matches, :not_compared, :not_compared],
+  }
+
+  chromosome.add_cousin(ruth)
+  expect analyze(chromosome).findings.map(it => it.mark(:first_paternal)?.basis)
+    == [:likely, :forced, :likely]
+}
