@@ -1,0 +1,29 @@
+// One family's names and chromosomes, which is all that the page saves.
+import ./chromosome { Chromosome }
+import ./family { Grandparent, Pair, Sibling, Strand }
+
+// The lengths of chromosomes 1 to 22, in megabases, in the build that testing companies use
+// (GRCh37). The X is left out, since a father passes his on without a switch.
+pub const lengths = [
+  249, 243, 198, 191, 181, 171, 159, 146, 141, 136, 135,
+  134, 115, 107, 103, 90, 81, 78, 59, 63, 48, 51,
+]
+
+pub data Names { siblings: [Text; 3], grandparents: [Text; 4] }
+
+pub data Study { names: Names, chromosomes: List<Chromosome> }
+  where chromosomes.size == lengths.size
+
+pub fn Study.blank(names: Names) -> Study {
+  Study { names, chromosomes: lengths.map(length => Chromosome(length)) }
+}
+
+pub fn Names.sibling(self, sibling: Sibling) -> Text { @siblings[Int(sibling)] }
+
+pub fn Names.grandparent(self, grandparent: Grandparent) -> Text { @grandparents[Int(grandparent)] }
+
+pub fn Names.pair(self, pair: Pair) -> Text { "{@sibling(pair.one)} and {@sibling(pair.other)}" }
+
+pub fn Names.strand(self, strand: Strand) -> Text {
+  "{@sibling(strand.sibling)}'s {strand.side.name} copy"
+}
