@@ -1,0 +1,134 @@
+// The chromosome as lanes of cells: three for the pairs' matches, and six for the siblings' copies.
+import icons { Icon }
+import ./analysis { Mark }
+import ./coloring { shown_marks, switches_at }
+import ./family { Pair, Side, Sibling, Strand }
+import ./stretch { Stretch }
+import ./work
+
+pub view Board() {
+  <div class="board">
+    <Ruler/>
+    <div class="lanes">
+      for pair in Pair.all { <MatchLane pair={pair}/> }
+    </div>
+    for sibling in Sibling.all {
+      <div class="lanes sibling">
+        <h3>{work.names.sibling(sibling)}</h3>
+        for side in Side.all { <CopyLane strand={sibling.strand(side)}/> }
+      </div>
+    }
+    <CheckLane/>
+  </div>
+}
+
+// How far along the chromosome a position is, or how much of it a length takes.
+fn percent(megabases: Int) -> F64 { 100.0 * F64(megabases) / F64(work.chromosome.length()) }
+
+fn span(stretch: Stretch) -> Text { "{stretch.from}–{stretch.to} Mb" }
+
+view Ruler() {
+  live length = work.chromosome.length()
+  live step = if @length > 140 { 25 } else { 10 }
+
+  <div class="lane ruler" aria-hidden="true">
+    <span class="lane-name">"Mb"</span>
+    <div class="track">
+      for tick in 0..=@length / @step {
+        <span class="tick" style.left="{percent(tick * @step)}%">"{tick * @step}"</span>
+      }
+    </div>
+  </div>
+}
+
+view MatchLane(pair: Pair) {
+  <div class="lane">
+    <span class="lane-name">
+      "{work.names.sibling(pair.one)} & {work.names.sibling(pair.other)}"
+    </span>
+    <div
+      class="track matches"
+      id="lane-{pair.name}"
+      role="group"
+      aria-label={work.names.pair(pair)}
+    >
+      for i, stretch in work.chromosome.stretches key i {
+        level = stretch.match_for(pair)
+        <Cell
+          stretch={stretch}
+          label={level?.phrase else "not entered"}
+          class="match-{level?.name else "unknown"}"
+        >
+          <span class="word">{level?.label else "?"}</span>
+        </Cell>
+      }
+    </div>
+  </div>
+}
+
+view CopyLane(strand: Strand) {
+  live marks = shown_marks(work.analysis, strand, work.fill)
+
+  <div class="lane">
+    <span class="lane-name muted">{strand.side.name}</span>
+    <div
+      class="track copies"
+      id="lane-{strand.name}"
+      role="group"
+      aria-label={work.names.strand(strand)}
+    >
+      for i, stretch in work.chromosome.stretches key i {
+        if @marks[i] is some(mark) {
+          <ColoredCell stretch={stretch} mark={mark} is_switch={switches_at(@marks, i)}/>
+        } else {
+          <Cell stretch={stretch} label="open" class="open">""</Cell>
+        }
+      }
+    </div>
+  </div>
+}
+
+view ColoredCell(stretch: Stretch, mark: Mark, is_switch: Bool) {
+  live name = work.names.grandparent(mark.color)
+
+  <Cell
+    stretch={stretch}
+    label="{@name}, {mark.basis.name}"
+    class="{mark.color.name} {mark.basis.name}"
+    class.switch={is_switch}
+  >
+    if mark.basis == :forced { <Icon name={icons.lock}/> }
+    <span class="word">
+      {@name} if mark.basis == :guessed { "?" }
+    </span>
+  </Cell>
+}
+
+view CheckLane() {
+  <div class="lane">
+    <span class="lane-name muted">"Check"</span>
+    <div class="track checks" id="lane-checks" role="group" aria-label="Checks">
+      for i, stretch in work.chromosome.stretches key i {
+        if work.analysis.findings[i].is_clash() {
+          <Cell stretch={stretch} label="clashes" class="clash">
+            <Icon name={icons.triangle_alert}/>
+          </Cell>
+        } else {
+          <Cell stretch={stretch} label="fits"><Icon name={icons.check}/></Cell>
+        }
+      }
+    </div>
+  </div>
+}
+
+view Cell(stretch: Stretch, label: Str, children: view(), ...span) {
+  <span
+    class="cell"
+    role="img"
+    aria-label="{span(stretch)}: {label}"
+    style.width="{percent(stretch.length())}%"
+    ...
+  >
+    children()
+  </span>
+}

@@ -1,0 +1,56 @@
+import test_tabs { css, open_tab }
+import ./reading { lane, spans }
+
+with test_tabs
+
+test "the board shows the invented family's matches" {
+  tab = open_tab("/")
+  expect tab.texts(css("#summary")) == ["9 stretches · at least 8 switches"]
+  expect spans(tab)[..3] == ["0–28 Mb", "28–54 Mb", "54–83 Mb"]
+  expect tab.texts(css("#lane-first_second .cell"))
+    == ["One", "Both", "Both", "One", "Neither", "Neither", "One", "Both", "Both"]
+  expect tab.texts(css("#lane-first_third .cell"))
+    == ["Neither", "Neither", "One", "Both", "Both", "One", "Neither", "Neither", "One"]
+  expect tab.texts(css("#lane-second_third .cell"))
+    == ["One", "Neither", "One", "One", "Neither", "One", "One", "Neither", "One"]
+  expect lane(tab, "checks").all(check => check == "fits")
+}
+
+test "each cell says which grandparent it has, and why" {
+  tab = open_tab("/")
+  expect lane(tab, "third_paternal") == [
+    "Edith, forced", "Edith, forced", "Walter, painted", "Walter, likely", "Walter, likely",
+    "Walter, forced", "Walter, likely", "Walter, likely", "open",
+  ]
+  expect tab.count(css("#lane-third_paternal .fathers_mother.forced")) == 2
+  expect lane(tab, "second_maternal")[..4]
+    == ["Inés, forced", "Tomás, forced", "Tomás, forced", "Tomás, likely"]
+}
+
+test "the board is filled in only as far as is asked" {
+  tab = open_tab("/")
+  tab.click("Nothing")
+  expect tab.count(css(".copies .open")) == 54 - 7
+  tab.click("Forced")
+  expect tab.count(css(".copies .open")) == 54 - 7 - 14
+  tab.click("Likely")
+  expect tab.count(css(".copies .open")) == 2
+  expect tab.count(css(".copies .switch")) == 7
+  tab.click("Best guess")
+  expect tab.count(css(".copies .open")) == 0
+  expect tab.count(css(".copies .switch")) == 8
+}
+
+test "a cell is drawn where its stretch is" {
+  tab = open_tab("/")
+  track = tab.bounding_box(css("#lane-second_paternal"))
+  cell = tab.bounding_box(css("#lane-second_paternal .switch"))
+  expect ((cell.x - track.x) / track.width * 249.0).round() == 112.0
+  expect (cell.width / track.width * 249.0).round() == 34.0
+}
+
+test "another chromosome can be opened" {
+  tab = open_tab("/")
+  tab.type("Chromosome", "Chromosome 21")
+  expect spans(tab).last() is some(last) and last.ends_with("–48 Mb")
+}

@@ -1,0 +1,124 @@
+.board {
+  --names: 7.25rem;
+  position: relative;
+  display: grid;
+  gap: 0.7rem;
+  grid-template-columns: minmax(0, 1fr);
+  user-select: none;
+}
+
+.lanes {
+  position: relative;
+  display: grid;
+  gap: 3px;
+}
+
+.lane {
+  display: grid;
+  grid-template-columns: var(--names) minmax(0, 1fr);
+  align-items: center;
+}
+
+.lane-name {
+  overflow: hidden;
+  padding-inline-end: 0.6rem;
+  font-size: 0.8rem;
+  text-align: end;
+  text-overflow: ellipsis;
+  white-space: nowrap;
+}
+
+.sibling {
+  h3 {
+    position: absolute;
+    top: 50%;
+    overflow: hidden;
+    max-width: calc(var(--names) - 3.6rem);
+    font-size: 1.1rem;
+    text-overflow: ellipsis;
+    white-space: nowrap;
+    translate: 0 -50%;
+  }
+
+  .lane-name { font-size: 0.7rem }
+}
+
+.track {
+  position: relative;
+  display: flex;
+  height: 1.4rem;
+}
+
+.cell {
+  position: relative;
+  display: flex;
+  flex: none;
+  align-items: center;
+  justify-content: center;
+  gap: 0.2rem;
+  container-type: inline-size;
+  /* A clear border, and not a gap, parts the cells, so that each stays at its true position. */
+  border-inline: 1px solid transparent;
+  background-clip: padding-box;
+  font-size: 0.75rem;
+
+  .word { overflow: hidden; text-overflow: ellipsis; white-space: nowrap }
+  svg { flex: none; width: 0.7rem; height: 0.7rem }
+}
+
+@container (width < 3.6rem) { .copies .cell:has(.word) svg { display: none } }
+@container (width < 2.4rem) { .cell .word { display: none } }
+
+.matches .cell { border-radius: 4px }
+
+.copies {
+  height: 1.95rem;
+
+  .cell { font-size: 0.8rem; font-weight: 600 }
+  .cell:first-child { border-radius: 1rem 0 0 1rem }
+  .cell:last-child { border-start-end-radius: 1rem; border-end-end-radius: 1rem }
+}
+
+.switch::before {
+  content: "";
+  position: absolute;
+  z-index: 1;
+  top: calc(50% - 5px);
+  left: -6px;
+  box-sizing: border-box;
+  width: 10px;
+  height: 10px;
+  border: 1.5px solid var(--card);
+  background: var(--foreground);
+  rotate: 45deg;
+}
+
+.checks .cell {
+  border-radius: 4px;
+  color: light-dark(#2d7a46, #74c98f);
+
+  svg { width: 0.95rem; height: 0.95rem }
+  &.clash { background: var(--destructive); color: var(--card) }
+}
+
+.ruler {
+  margin-bottom: -0.4rem;
+  color: var(--muted-foreground);
+
+  .lane-name { font-size: 0.7rem; padding-inline-end: 0.9rem }
+}
+
+.tick {
+  position: absolute;
+  font-size: 0.7rem;
+  translate: -50%;
+
+  &::after {
+    content: "";
+    position: absolute;
+    top: 100%;
+    left: 50%;
+    height: 4px;
+    border-left: 1px solid;
+  }
+}

@@ -1,0 +1,97 @@
+:root {
+  --font-heading: "Iowan Old Style", "Palatino Linotype", Palatino, Georgia, serif;
+  --paper: light-dark(#f6f1e8, #171412);
+  --well: light-dark(#f3efe8, #2b2622);
+}
+
+html, body { background: var(--paper) }
+
+.page {
+  display: grid;
+  gap: 1rem;
+  grid-template-columns: minmax(0, 1fr);
+  max-width: 96rem;
+  margin-inline: auto;
+  padding: 1rem 1.25rem 3rem;
+}
+
+.masthead {
+  display: flex;
+  flex-wrap: wrap;
+  align-items: center;
+  gap: 0.5rem 0.85rem;
+
+  hgroup { flex: 1 1 14rem; gap: 0 }
+  h1 { font-size: 1.6rem; line-height: 1.15 }
+  p { margin: 0 }
+}
+
+.logo {
+  display: grid;
+  grid: 1fr 1fr / auto-flow 0.8rem;
+  gap: 2px 5px;
+  height: 2.75rem;
+
+  span { background: var(--tone); border-radius: 0.4rem }
+}
+
+.desk {
+  display: grid;
+  gap: 1rem;
+  grid-template-columns: minmax(0, 1fr);
+  align-items: start;
+}
+
+.panel {
+  display: grid;
+  gap: 0.85rem;
+  grid-template-columns: minmax(0, 1fr);
+  padding: 1rem 1.25rem;
+  border: 1px solid var(--border);
+  border-radius: 14px;
+  background: var(--card);
+
+  > header {
+    display: flex;
+    flex-wrap: wrap;
+    align-items: center;
+    gap: 0.5rem 0.85rem;
+  }
+
+  h2 { font-size: 1.2rem }
+  p { margin: 0 }
+}
+
+.chromosome-picker {
+  width: auto;
+  font: 600 1.1rem var(--font-heading);
+}
+
+.fill-choice {
+  display: flex;
+  align-items: center;
+  gap: 0.5rem;
+  margin-inline-start: auto;
+}
+
+.legend {
+  --tone: light-dark(#6f675e, #a59c91);
+  display: flex;
+  flex-wrap: wrap;
+  gap: 0.25rem 1.1rem;
+  margin: 0;
+  padding: 0;
+  list-style: none;
+  font-size: 0.8rem;
+  color: var(--muted-foreground);
+
+  li { display: flex; align-items: center; gap: 0.35rem; margin: 0 }
+  b { color: var(--foreground); font-weight: 600; text-transform: capitalize }
+  .switch { width: 0; margin-inline: 0.3rem }
+}
+
+@media (max-width: 40rem) {
+  .page { padding-inline: 0.5rem }
+  .panel { padding-inline: 0.75rem }
+  .fill-choice { margin-inline-start: 0 }
+}
