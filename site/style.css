@@ -2,5 +2,6 @@
 @import "./styles/colors.css";
 @import "./styles/page.css";
 @import "./styles/board.css";
+@import "./styles/toolbar.css";
 
 @palette { color: #5b4636; gray: warm; buttons: ink }

@@ -1,5 +1,8 @@
+import icons { Icon }
+import widgets/toasts
 import ./family { Grandparent }
 import ./painter { Painter }
+import ./work
 
 view Page() {
   <div class="page">
@@ -11,9 +14,18 @@ view Page() {
         <h1>"Four Grandparents"</h1>
         <p>"Paint three siblings' chromosomes, and see what their matches force."</p>
       </hgroup>
+      <div class="row actions">
+        <button class="ghost" disabled={not work.history.can_undo()} on.click={work.undo_change()}>
+          <Icon name={icons.undo_2}/>"Undo"
+        </button>
+        <button class="ghost" disabled={not work.history.can_redo()} on.click={work.redo_change()}>
+          <Icon name={icons.redo_2}/>"Redo"
+        </button>
+      </div>
     </header>
     <main class="desk">
       <div class="stack"><Painter/></div>
     </main>
+    <toasts.ToastList/>
   </div>
 }

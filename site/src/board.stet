@@ -3,11 +3,13 @@ import icons { Icon }
 import ./analysis { Mark }
 import ./coloring { shown_marks, switches_at }
 import ./family { Pair, Side, Sibling, Strand }
+import ./pointer
 import ./stretch { Stretch }
+import ./stroke { Lane }
 import ./work
 
 pub view Board() {
-  <div class="board">
+  <div class="board" class.has-brush={pointer.tool != :inspect}>
     <Ruler/>
     <div class="lanes">
       for pair in Pair.all { <MatchLane pair={pair}/> }
@@ -46,10 +48,10 @@ view MatchLane(pair: Pair) {
     <span class="lane-name">
       "{work.names.sibling(pair.one)} & {work.names.sibling(pair.other)}"
     </span>
-    <div
-      class="track matches"
+    <Track
+      lane={:pair(pair)}
+      class="matches"
       id="lane-{pair.name}"
-      role="group"
       aria-label={work.names.pair(pair)}
     >
       for i, stretch in work.chromosome.stretches key i {
@@ -62,7 +64,7 @@ view MatchLane(pair: Pair) {
           <span class="word">{level?.label else "?"}</span>
         </Cell>
       }
-    </div>
+    </Track>
   </div>
 }
 
@@ -71,10 +73,10 @@ view CopyLane(strand: Strand) {
 
   <div class="lane">
     <span class="lane-name muted">{strand.side.name}</span>
-    <div
-      class="track copies"
+    <Track
+      lane={:strand(strand)}
+      class="copies"
       id="lane-{strand.name}"
-      role="group"
       aria-label={work.names.strand(strand)}
     >
       for i, stretch in work.chromosome.stretches key i {
@@ -84,7 +86,7 @@ view CopyLane(strand: Strand) {
           <Cell stretch={stretch} label="open" class="open">""</Cell>
         }
       }
-    </div>
+    </Track>
   </div>
 }
 
@@ -107,7 +109,7 @@ view ColoredCell(stretch: Stretch, mark: Mark, is_switch: Bool) {
 view CheckLane() {
   <div class="lane">
     <span class="lane-name muted">"Check"</span>
-    <div class="track checks" id="lane-checks" role="group" aria-label="Checks">
+    <Track lane={:other} class="checks" id="lane-checks" aria-label="Checks">
       for i, stretch in work.chromosome.stretches key i {
         if work.analysis.findings[i].is_clash() {
           <Cell stretch={stretch} label="clashes" class="clash">
@@ -117,7 +119,22 @@ view CheckLane() {
           <Cell stretch={stretch} label="fits"><Icon name={icons.check}/></Cell>
         }
       }
-    </div>
+    </Track>
+  </div>
+}
+
+view Track(lane: Lane, children: view(), ...div) {
+  <div
+    class="track"
+    class.takes-tool={pointer.tool.works_on(lane)}
+    role="group"
+    on.pointerdown={pointer.press(lane, event)}
+    on.pointermove={pointer.move(event)}
+    on.pointerup={pointer.release(event)}
+    on.pointercancel={pointer.cancel()}
+    ...
+  >
+    children()
   </div>
 }
 

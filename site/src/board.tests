@@ -1,5 +1,5 @@
 import test_tabs { css, open_tab }
-import ./reading { lane, spans }
+import ./helpers { lane, spans }
 
 with test_tabs
 

@@ -2,6 +2,7 @@
 import ./analysis { Basis }
 import ./board { Board }
 import ./study { lengths }
+import ./toolbar { Toolbar }
 import ./work
 
 pub view Painter() {
@@ -21,6 +22,7 @@ pub view Painter() {
       </p>
       <FillChoice/>
     </header>
+    <Toolbar/>
     <Board/>
     <Legend/>
   </section>

@@ -18,6 +18,15 @@ pub fn Study.blank(names: Names) -> Study {
   Study { names, chromosomes: lengths.map(length => Chromosome(length)) }
 }
 
+pub fn Study.changed_chromosomes(self, other: Study) -> List<Int> {
+  var changed = List<Int>()
+  for index, chromosome in @chromosomes {
+    if chromosome != other.chromosomes[index] { changed.push(index) }
+  }
+
+  changed
+}
+
 pub fn Names.sibling(self, sibling: Sibling) -> Text { @siblings[Int(sibling)] }
 
 pub fn Names.grandparent(self, grandparent: Grandparent) -> Text { @grandparents[Int(grandparent)] }

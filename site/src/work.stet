@@ -1,17 +1,66 @@
-// The study that's open, and the chromosome of it that's being worked on.
+// The study that's open, its history, and the chromosome of it that's being worked on.
+import extra/undo
 import ./analysis { Basis, analyze }
+import ./chromosome { Chromosome }
 import ./invented
+import ./stroke { Stroke }
+import ./study { Study }
 
 pub var study = invented.study()
+pub var history = undo.History<Study>.new(max_steps: 200)
 pub var chromosome_index = 0
 
 // The weakest basis on which a cell is filled in.
 pub var fill = Basis.likely
 
+// A stroke shows while it's being made, but only becomes part of the study when it's finished.
+pub var stroke: Stroke? = none
+
 pub live names = @study.names
-pub live chromosome = @study.chromosomes[@chromosome_index]
+pub live chromosome = with_stroke(@study.chromosomes[@chromosome_index], @stroke)
 pub live analysis = analyze(@chromosome)
 
-pub fn open_chromosome(index: Int) { @chromosome_index = index }
+fn with_stroke(take saved: Chromosome, unfinished: Stroke?) -> Chromosome {
+  if unfinished is some(stroke) { stroke.apply(edit saved) }
+  saved
+}
+
+pub fn open_chromosome(index: Int) {
+  @stroke = none
+  @chromosome_index = index
+}
 
 pub fn set_fill(weakest: Basis) { @fill = weakest }
+
+pub fn show_stroke(unfinished: Stroke?) { @stroke = unfinished }
+
+pub fn finish_stroke() {
+  finished = @stroke.take() else return
+  change_chromosome(it => finished.apply(edit it))
+}
+
+pub fn change_chromosome(make_change: fn(edit Chromosome)) {
+  var changed = @study
+  make_change(edit changed.chromosomes[@chromosome_index])
+  if changed == @study { return }
+  @history.record(@study)
+  show(changed)
+}
+
+pub fn undo_change() {
+  var earlier = @study
+  if @history.undo(edit earlier) { show(earlier) }
+}
+
+pub fn redo_change() {
+  var later = @study
+  if @history.redo(edit later) { show(later) }
+}
+
+// This turns to a chromosome that has changed, so that Undo never does its work out of sight.
+fn show(take next: Study) {
+  @stroke = none
+  changed = @study.changed_chromosomes(next)
+  if not changed.is_empty() and not changed.has(@chromosome_index) { open_chromosome(changed[0]) }
+  @study = next
+}

@@ -47,7 +47,13 @@
   position: relative;
   display: flex;
   height: 1.4rem;
+  cursor: pointer;
+  /* A finger paints along a lane, and still scrolls the page up and down. */
+  touch-action: pan-y pinch-zoom;
 }
+
+.takes-tool { cursor: crosshair }
+.has-brush .lane:has(.takes-tool) .lane-name { color: var(--foreground); font-weight: 700 }
 
 .cell {
   position: relative;

@@ -24,6 +24,7 @@ html, body { background: var(--paper) }
   hgroup { flex: 1 1 14rem; gap: 0 }
   h1 { font-size: 1.6rem; line-height: 1.15 }
   p { margin: 0 }
+  .actions { --gap: 0.15rem }
 }
 
 .logo {
