@@ -3,5 +3,6 @@
 @import "./styles/page.css";
 @import "./styles/board.css";
 @import "./styles/toolbar.css";
+@import "./styles/inspector.css";
 
 @palette { color: #5b4636; gray: warm; buttons: ink }

@@ -1,6 +1,7 @@
 import icons { Icon }
 import widgets/toasts
 import ./family { Grandparent }
+import ./inspector { Inspector }
 import ./painter { Painter }
 import ./work
 
@@ -25,6 +26,7 @@ view Page() {
     </header>
     <main class="desk">
       <div class="stack"><Painter/></div>
+      <Inspector/>
     </main>
     <toasts.ToastList/>
   </div>

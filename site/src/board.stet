@@ -6,6 +6,7 @@ import ./family { Pair, Side, Sibling, Strand }
 import ./pointer
 import ./stretch { Stretch }
 import ./stroke { Lane }
+import ./wording { span }
 import ./work
 
 pub view Board() {
@@ -21,13 +22,25 @@ pub view Board() {
       </div>
     }
     <CheckLane/>
+    <Columns/>
   </div>
 }
 
 // How far along the chromosome a position is, or how much of it a length takes.
 fn percent(megabases: Int) -> F64 { 100.0 * F64(megabases) / F64(work.chromosome.length()) }
 
-fn span(stretch: Stretch) -> Text { "{stretch.from}–{stretch.to} Mb" }
+// The selected stretch and those that clash are marked from the top of the board to the bottom.
+view Columns() {
+  <div class="columns-layer" aria-hidden="true">
+    for i, stretch in work.chromosome.stretches key i {
+      <span
+        class.is-selected={i == work.selected}
+        class.is-clash={work.analysis.findings[i].is_clash()}
+        style.width="{percent(stretch.length())}%"
+      ></span>
+    }
+  </div>
+}
 
 view Ruler() {
   live length = work.chromosome.length()
@@ -142,7 +155,7 @@ view Cell(stretch: Stretch, label: Str, children: view(), ...span) {
   <span
     class="cell"
     role="img"
-    aria-label="{span(stretch)}: {label}"
+    aria-label="{span(stretch.from, stretch.to)}: {label}"
     style.width="{percent(stretch.length())}%"
     ...
   >

@@ -64,13 +64,23 @@ pub spec fn forces(facts: [Fact], strand: Strand, forced: Grandparent) -> Bool {
   }
 }
 
-// Drops each fact that the others can do without, so that an explanation has nothing to spare.
+// The order in which facts are dropped decides which are left. Trying it both ways finds a direct
+// match between two siblings, where one way would go round by the third.
 fn needed_to_rule_out(facts: [Fact], unwanted: [Assignment]) -> List<Fact> {
   claim every fact in result { facts.has(fact) }
   claim if rules_out(facts, unwanted) { rules_out(result, unwanted) }
 
+  forward = without_spares(facts, facts, unwanted)
+  backward = without_spares(facts, facts.reversed(), unwanted)
+  if backward.size < forward.size { backward } else { forward }
+}
+
+fn without_spares(facts: [Fact], order: [Fact], unwanted: [Assignment]) -> List<Fact> {
+  claim every fact in result { facts.has(fact) }
+  claim if rules_out(facts, unwanted) { rules_out(result, unwanted) }
+
   var needed: List<Fact> = facts
-  for fact in facts {
+  for fact in order {
     others = needed.filter(other => other != fact)
     if rules_out(others, unwanted) { needed = others }
   }

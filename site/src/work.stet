@@ -10,6 +10,9 @@ pub var study = invented.study()
 pub var history = undo.History<Study>.new(max_steps: 200)
 pub var chromosome_index = 0
 
+// The selection is kept as a position, so that it stays put when stretches are split or joined.
+var selected_position = 0
+
 // The weakest basis on which a cell is filled in.
 pub var fill = Basis.likely
 
@@ -19,6 +22,7 @@ pub var stroke: Stroke? = none
 pub live names = @study.names
 pub live chromosome = with_stroke(@study.chromosomes[@chromosome_index], @stroke)
 pub live analysis = analyze(@chromosome)
+pub live selected = @chromosome.index_at(@selected_position)
 
 fn with_stroke(take saved: Chromosome, unfinished: Stroke?) -> Chromosome {
   if unfinished is some(stroke) { stroke.apply(edit saved) }
@@ -28,6 +32,11 @@ fn with_stroke(take saved: Chromosome, unfinished: Stroke?) -> Chromosome {
 pub fn open_chromosome(index: Int) {
   @stroke = none
   @chromosome_index = index
+  @selected_position = 0
+}
+
+pub fn select(index: Int) {
+  if @chromosome.stretches.get(index) is some(stretch) { @selected_position = stretch.from }
 }
 
 pub fn set_fill(weakest: Basis) { @fill = weakest }
@@ -37,6 +46,7 @@ pub fn show_stroke(unfinished: Stroke?) { @stroke = unfinished }
 pub fn finish_stroke() {
   finished = @stroke.take() else return
   change_chromosome(it => finished.apply(edit it))
+  select(finished.end)
 }
 
 pub fn change_chromosome(make_change: fn(edit Chromosome)) {

@@ -128,3 +128,15 @@
     border-left: 1px solid;
   }
 }
+
+.columns-layer {
+  position: absolute;
+  inset: 1.4rem 0 -0.25rem var(--names);
+  display: flex;
+  pointer-events: none;
+
+  span { flex: none; border-radius: 6px }
+  .is-clash { outline: 2px dashed var(--destructive); outline-offset: -1px }
+  .is-selected { outline: 2px solid var(--foreground); outline-offset: -1px }
+  .is-selected.is-clash { outline-color: var(--destructive) }
+}

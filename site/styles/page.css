@@ -43,6 +43,10 @@ html, body { background: var(--paper) }
   align-items: start;
 }
 
+@media (min-width: 68rem) {
+  .desk { grid-template-columns: minmax(0, 1fr) 22.5rem }
+}
+
 .panel {
   display: grid;
   gap: 0.85rem;
@@ -59,7 +63,7 @@ html, body { background: var(--paper) }
     gap: 0.5rem 0.85rem;
   }
 
-  h2 { font-size: 1.2rem }
+  h2 { margin: 0; font: 600 1.2rem var(--font-heading) }
   p { margin: 0 }
 }
 

@@ -1,0 +1,67 @@
+import test_tabs { BrowserTab, css, open_tab }
+import ./helpers { cell, lane }
+
+with test_tabs
+
+fn why(tab: BrowserTab, strand: Str) -> Text { tab.texts(css("#why-{strand}")).join("") }
+
+fn choose(tab: BrowserTab, group: Str, choice: Str) {
+  tab.click(css("[aria-label=\"{group}\"] button", text: choice))
+}
+
+test "a click selects a stretch, and each of its colors is explained" {
+  tab = open_tab("/")
+  tab.click(cell("third_paternal", 2))
+  expect tab.is_visible("Stretch 2 of 9") and tab.texts(css("#selected-span")) == ["28–54 Mb"]
+  expect tab.count(css(".columns-layer .is-selected:nth-child(2)")) == 1
+  expect tab.texts(css(".verdict"))
+    == ["This stretch fits. It allows 1 of the 64 ways to color it."]
+  expect why(tab, "first_paternal") == "You painted this Walter."
+  expect why(tab, "second_maternal")
+    == "Must be Tomás: Ada and Ben match on both copies; Ada's maternal copy is painted Tomás."
+
+  tab.click(cell("checks", 6))
+  expect tab.has_text(css(".verdict"), "It allows 2 of the 64")
+  expect why(tab, "second_paternal")
+    == "Must be Edith: Ruth Hale, a cousin through Walter, matches Ada and Cora but not Ben."
+  expect why(tab, "first_maternal") == "Likely Inés: the other color would take more switches."
+}
+
+test "a color that the board holds back isn't given away" {
+  tab = open_tab("/")
+  tab.click(cell("checks", 9))
+  expect why(tab, "third_paternal") == "Open: either color takes as few switches."
+  tab.click("Forced")
+  expect why(tab, "first_paternal") == "Not painted."
+}
+
+test "the arrows go from one end of the chromosome to the other" {
+  tab = open_tab("/")
+  expect tab.is_disabled("Previous stretch")
+  for _ in 0..8 { tab.click("Next stretch") }
+  expect tab.is_visible("Stretch 9 of 9") and tab.is_disabled("Next stretch")
+  tab.click("Previous stretch")
+  expect tab.is_visible("Stretch 8 of 9")
+}
+
+test "a clash lists just the facts that disagree, and goes when one is taken back" {
+  tab = open_tab("/")
+  tab.click("Next stretch")
+  choose(tab, "Paint for Cora's maternal copy", "Tomás")
+  expect tab.texts(css(".verdict li")) == [
+    "Ada and Cora match on neither copy.",
+    "Ada's maternal copy is painted Tomás.",
+    "Cora's maternal copy is painted Tomás.",
+  ]
+  expect why(tab, "second_maternal") == "Nothing follows until the clash is mended."
+  choose(tab, "Paint for Cora's maternal copy", "Tomás")
+  expect lane(tab, "third_maternal")[1] == "Inés, forced"
+}
+
+test "a match is set and cleared by its buttons" {
+  tab = open_tab("/")
+  choose(tab, "Copies on which Ben and Cora match", "Both")
+  expect lane(tab, "second_third")[0] == "both copies"
+  choose(tab, "Copies on which Ben and Cora match", "Both")
+  expect lane(tab, "second_third")[0] == "not entered"
+}

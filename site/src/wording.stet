@@ -1,0 +1,61 @@
+// Puts facts and findings into sentences.
+import ./analysis { Basis, Mark }
+import ./cousin { Comparison, Cousin, Line }
+import ./facts { Fact, reasons }
+import ./family { Sibling, Strand }
+import ./study { Names }
+
+pub fn span(from: Int, to: Int) -> Text { "{from}–{to} Mb" }
+
+pub fn listed(items: [Text], last_word: Str = "and") -> Text {
+  if items.size < 2 { return items.join("") }
+  "{items[..items.size - 1].join(", ")} {last_word} {items[items.size - 1]}"
+}
+
+pub fn fact_text(fact: Fact, names: Names) -> Text {
+  match fact {
+    :pair(pair, level) => "{names.pair(pair)} match on {level.phrase}"
+    :paint(strand, color) => "{names.strand(strand)} is painted {names.grandparent(color)}"
+    :cousin(cousin) => "{cousin.name}, a cousin {line_text(cousin.line, names)}, matches {matched_text(cousin, names)}"
+  }
+}
+
+pub fn line_text(line: Line, names: Names) -> Text {
+  match line {
+    :side(side) => "on the {side.parent}'s side"
+    :grandparent(grandparent) => "through {names.grandparent(grandparent)}"
+  }
+}
+
+// For example, "Ada and Cora but not Ben".
+pub fn matched_text(cousin: Cousin, names: Names) -> Text {
+  matched = listed(siblings_who(:matches, cousin, names))
+  unmatched = siblings_who(:differs, cousin, names)
+  if unmatched.is_empty() {
+    matched
+  } else {
+    "{matched} but not {listed(unmatched, last_word: "or")}"
+  }
+}
+
+fn siblings_who(wanted: Comparison, cousin: Cousin, names: Names) -> List<Text> {
+  Sibling.all.filter(sibling => cousin.comparison(sibling) == wanted).map(it => names.sibling(it))
+}
+
+// Why a cell has its mark. A mark that's weaker than the page is showing isn't given away.
+pub fn mark_text(mark: Mark?, weakest: Basis, strand: Strand, facts: [Fact], names: Names) -> Text {
+  found = mark else return "Nothing follows until the clash is mended."
+  name = names.grandparent(found.color)
+  is_shown = Int(found.basis) <= Int(weakest)
+  match found.basis {
+    :painted => "You painted this {name}."
+    :forced if is_shown => {
+      because = reasons(facts, strand, found.color).map(fact => fact_text(fact, names))
+      "Must be {name}: {because.join("; ")}."
+    }
+    :likely if is_shown => "Likely {name}: the other color would take more switches."
+    :guessed if is_shown => "Perhaps {name}, but either color takes as few switches."
+    :guessed if weakest == :likely => "Open: either color takes as few switches."
+    else => "Not painted."
+  }
+}
