@@ -3,9 +3,10 @@ import icons { Icon }
 import ./analysis { Mark }
 import ./coloring { shown_marks, switches_at }
 import ./family { Pair, Side, Sibling, Strand }
+import ./gesture { Lane }
 import ./pointer
+import ./ruler { Ruler, percent }
 import ./stretch { Stretch }
-import ./stroke { Lane }
 import ./wording { span }
 import ./work
 
@@ -26,9 +27,6 @@ pub view Board() {
   </div>
 }
 
-// How far along the chromosome a position is, or how much of it a length takes.
-fn percent(megabases: Int) -> F64 { 100.0 * F64(megabases) / F64(work.chromosome.length()) }
-
 // The selected stretch and those that clash are marked from the top of the board to the bottom.
 view Columns() {
   <div class="columns-layer" aria-hidden="true">
@@ -39,20 +37,6 @@ view Columns() {
         style.width="{percent(stretch.length())}%"
       ></span>
     }
-  </div>
-}
-
-view Ruler() {
-  live length = work.chromosome.length()
-  live step = if @length > 140 { 25 } else { 10 }
-
-  <div class="lane ruler" aria-hidden="true">
-    <span class="lane-name">"Mb"</span>
-    <div class="track">
-      for tick in 0..=@length / @step {
-        <span class="tick" style.left="{percent(tick * @step)}%">"{tick * @step}"</span>
-      }
-    </div>
   </div>
 }
 

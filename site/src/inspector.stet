@@ -2,6 +2,7 @@
 import icons { Icon }
 import ./analysis { Finding, facts_of }
 import ./assignment { assignment_count }
+import ./extent { Extent }
 import ./facts { Fact, clashing }
 import ./family { Grandparent, Match, Pair, Strand }
 import ./wording { fact_text, mark_text, span }
@@ -21,6 +22,7 @@ pub view Inspector() {
     <ul class="choices copy-choices">
       for strand in Strand.all { <ColorChoice strand={strand}/> }
     </ul>
+    <Extent/>
   </section>
 }
 

@@ -1,45 +1,57 @@
-// The tool that's in hand, and what pressing and dragging on the board does with it.
+// The tool that's in hand, and the gestures that the pointer makes on the board.
 import widgets/toasts
 import ./family { Grandparent, Strand }
-import ./stroke { Lane, Stroke, Tool }
+import ./gesture { Gesture, Lane, Tool }
 import ./work
 
 pub var tool = Tool.inspect
 
-// The pointer that's making the stroke. Any other, such as a second finger, is ignored.
+// The pointer that's making the gesture. Any other, such as a second finger, is ignored.
 var pointer_id = 0
 
 pub fn pick(chosen: Tool) { @tool = chosen }
 
 pub fn press(lane: Lane, event: PointerEvent) {
-  if event.button != 0 or work.stroke is not none { return }
+  begin(@tool.pressed(lane, position_of(event)), event)
+}
+
+pub fn grab(boundary: Int, event: PointerEvent) {
+  position = work.chromosome.stretches[boundary].from
+  if work.chromosome.pinned_by(position) is some(cousin) {
+    toasts.show("{cousin.name}'s segment ends here, so edit that to move it.")
+    return
+  }
+
+  begin(:slide(boundary, position), event)
+}
+
+fn begin(gesture: Gesture, event: PointerEvent) {
+  if event.button != 0 or work.gesture is not none { return }
   @pointer_id = event.id
-  index = index_under(event)
-  work.show_stroke(Stroke { tool: @tool, lane, start: index, end: index })
+  work.show_gesture(gesture)
 }
 
 pub fn move(event: PointerEvent) {
-  stroke = work.stroke else return
-  if event.id == @pointer_id {
-    work.show_stroke(Stroke { ..stroke, end: index_under(event) })
-  }
+  gesture = work.gesture else return
+  if event.id == @pointer_id { work.show_gesture(gesture.moved_to(position_of(event))) }
 }
 
 pub fn release(event: PointerEvent) {
-  stroke = work.stroke else return
+  gesture = work.gesture else return
   if event.id != @pointer_id { return }
-  if (stroke.tool, stroke.lane) is (:color(color), :strand(strand)) and color.side != strand.side {
+  if gesture is :stroke(:color(color), :strand(strand), _, _) and color.side != strand.side {
     explain_wrong_side(color, strand)
   }
 
-  work.finish_stroke()
+  work.finish_gesture()
 }
 
-pub fn cancel() { work.show_stroke(none) }
+pub fn cancel() { work.show_gesture(none) }
 
-fn index_under(event: PointerEvent) -> Int {
+// The event has to come from an element that's as wide as the chromosome.
+fn position_of(event: PointerEvent) -> Int {
   length = work.chromosome.length()
-  work.chromosome.index_at((event.x / event.width * F64(length)).floor().to_int_clamped(0, length))
+  (event.x / event.width * F64(length)).floor().to_int_clamped(0, length)
 }
 
 fn explain_wrong_side(color: Grandparent, strand: Strand) {

@@ -1,7 +1,7 @@
 import icons { Icon }
 import ./family { Match, Side }
+import ./gesture { Tool }
 import ./pointer
-import ./stroke { Tool }
 import ./work
 
 pub view Toolbar() {
@@ -29,6 +29,7 @@ pub view Toolbar() {
       <legend>"Tools"</legend>
       <ToolButton tool={:inspect}><Icon name={icons.mouse_pointer_2}/>"Inspect"</ToolButton>
       <ToolButton tool={:eraser}><Icon name={icons.eraser}/>"Erase"</ToolButton>
+      <ToolButton tool={:scissors}><Icon name={icons.scissors}/>"Split"</ToolButton>
     </fieldset>
   </div>
 }

@@ -2,8 +2,8 @@
 import extra/undo
 import ./analysis { Basis, analyze }
 import ./chromosome { Chromosome }
+import ./gesture { Gesture }
 import ./invented
-import ./stroke { Stroke }
 import ./study { Study }
 
 pub var study = invented.study()
@@ -16,21 +16,26 @@ var selected_position = 0
 // The weakest basis on which a cell is filled in.
 pub var fill = Basis.likely
 
-// A stroke shows while it's being made, but only becomes part of the study when it's finished.
-pub var stroke: Stroke? = none
+// A gesture shows while it's being made, but only becomes part of the study when it's finished.
+pub var gesture: Gesture? = none
 
 pub live names = @study.names
-pub live chromosome = with_stroke(@study.chromosomes[@chromosome_index], @stroke)
+live saved_chromosome = @study.chromosomes[@chromosome_index]
+pub live chromosome = with_gesture(@saved_chromosome, @gesture)
 pub live analysis = analyze(@chromosome)
-pub live selected = @chromosome.index_at(@selected_position)
 
-fn with_stroke(take saved: Chromosome, unfinished: Stroke?) -> Chromosome {
-  if unfinished is some(stroke) { stroke.apply(edit saved) }
+pub live selected = match @gesture {
+  some(:slide(_, _)) => @saved_chromosome.index_at(@selected_position)
+  else => @chromosome.index_at(@selected_position)
+}
+
+fn with_gesture(take saved: Chromosome, unfinished: Gesture?) -> Chromosome {
+  if unfinished is some(gesture) { gesture.apply(edit saved) }
   saved
 }
 
 pub fn open_chromosome(index: Int) {
-  @stroke = none
+  @gesture = none
   @chromosome_index = index
   @selected_position = 0
 }
@@ -41,12 +46,20 @@ pub fn select(index: Int) {
 
 pub fn set_fill(weakest: Basis) { @fill = weakest }
 
-pub fn show_stroke(unfinished: Stroke?) { @stroke = unfinished }
+pub fn show_gesture(unfinished: Gesture?) { @gesture = unfinished }
 
-pub fn finish_stroke() {
-  finished = @stroke.take() else return
+pub fn finish_gesture() {
+  finished = @gesture.take() else return
+  if finished is :slide(boundary, position) { return move_boundary(boundary, position) }
   change_chromosome(it => finished.apply(edit it))
-  select(finished.end)
+  select(@chromosome.index_at(finished.position()))
+}
+
+// The same stretch stays selected, even if the boundary passes the position that was.
+pub fn move_boundary(boundary: Int, position: Int) {
+  index = @selected
+  change_chromosome(it => it.move_boundary(boundary, position))
+  select(index)
 }
 
 pub fn change_chromosome(make_change: fn(edit Chromosome)) {
@@ -69,7 +82,7 @@ pub fn redo_change() {
 
 // This turns to a chromosome that has changed, so that Undo never does its work out of sight.
 fn show(take next: Study) {
-  @stroke = none
+  @gesture = none
   changed = @study.changed_chromosomes(next)
   if not changed.is_empty() and not changed.has(@chromosome_index) { open_chromosome(changed[0]) }
   @study = next

@@ -111,7 +111,8 @@
   margin-bottom: -0.4rem;
   color: var(--muted-foreground);
 
-  .lane-name { font-size: 0.7rem; padding-inline-end: 0.9rem }
+  .lane-name { align-self: start; padding-inline-end: 0.9rem; font-size: 0.7rem }
+  .track { height: 2.1rem; cursor: auto }
 }
 
 .tick {
@@ -129,9 +130,47 @@
   }
 }
 
+.handle {
+  position: absolute;
+  z-index: 2;
+  bottom: -0.15rem;
+  width: 1.25rem;
+  height: 1.25rem;
+  cursor: ew-resize;
+  touch-action: none;
+  translate: -50%;
+
+  &::before {
+    content: "";
+    position: absolute;
+    inset: 0.4rem 0.3rem 0.1rem;
+    background: var(--foreground);
+    clip-path: polygon(0 0, 100% 0, 100% 50%, 50% 100%, 0 50%);
+  }
+
+  &.is-pinned { cursor: not-allowed }
+  &.is-pinned::before { opacity: 0.3 }
+
+  .readout {
+    position: absolute;
+    bottom: 1rem;
+    left: 50%;
+    display: none;
+    padding: 0 0.4rem;
+    border-radius: 4px;
+    background: var(--foreground);
+    color: var(--card);
+    font-size: 0.75rem;
+    white-space: nowrap;
+    translate: -50%;
+  }
+
+  &:hover .readout, &.is-held .readout { display: block }
+}
+
 .columns-layer {
   position: absolute;
-  inset: 1.4rem 0 -0.25rem var(--names);
+  inset: 2.15rem 0 -0.25rem var(--names);
   display: flex;
   pointer-events: none;
 

@@ -59,3 +59,15 @@
     .dot { background: var(--on-tone) }
   }
 }
+
+.extent {
+  display: grid;
+  gap: 0.3rem;
+  padding-top: 0.7rem;
+  border-top: 1px solid var(--border);
+
+  .ends { display: flex; flex-wrap: wrap; align-items: end; gap: 0.4rem }
+  label { flex: 1 1 3rem; gap: 0.1rem; font-size: 0.75rem }
+  input { width: 100%; min-height: 0; padding-block: 0.2rem }
+  small { color: var(--muted-foreground) }
+}

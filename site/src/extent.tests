@@ -1,0 +1,72 @@
+import test_tabs { BrowserTab, css, open_tab }
+import ./helpers { cell, lane, pick_tool, spans }
+
+with test_tabs
+
+fn point_at_position(tab: BrowserTab, megabases: F64) {
+  track = css("#lane-first_second")
+  tab.point_at(track, tab.bounding_box(track).width * megabases / 249.0, 5.0)
+}
+
+test "the scissors split a stretch where they're let go, and both halves keep its paint" {
+  tab = open_tab("/")
+  pick_tool(tab, "Split")
+  point_at_position(tab, 60.5)
+  tab.pointer_down()
+  point_at_position(tab, 70.5)
+  expect tab.texts(css(".is-held .readout")) == ["70 Mb"]
+  tab.pointer_up()
+  expect spans(tab)[2..5] == ["54–70 Mb", "70–83 Mb", "83–112 Mb"]
+  expect lane(tab, "third_paternal")[2..4] == ["Walter, painted", "Walter, painted"]
+}
+
+test "a boundary is dragged by its handle, as far as the next one" {
+  tab = open_tab("/")
+  tab.click(cell("checks", 4))
+  tab.hover(css("#boundary-3"))
+  tab.pointer_down()
+  point_at_position(tab, 95.5)
+  expect spans(tab)[2..4] == ["54–95 Mb", "95–112 Mb"] and tab.is_visible("Stretch 4 of 9")
+  point_at_position(tab, 200.0)
+  tab.pointer_up()
+  expect spans(tab)[2..4] == ["54–111 Mb", "111–112 Mb"] and tab.is_visible("Stretch 4 of 9")
+  expect tab.is_disabled("Halve")
+  tab.click("Undo")
+  expect spans(tab)[2] == "54–83 Mb" and tab.is_disabled("Undo")
+}
+
+test "the end of a cousin's segment can't be moved or joined away" {
+  tab = open_tab("/")
+  tab.drag(css("#boundary-1"), cell("first_second", 2))
+  expect spans(tab)[0] == "0–28 Mb"
+  expect tab.is_visible("Lucía Soler's segment ends here, so edit that to move it.")
+  expect tab.is_disabled("Stretch to, in Mb") and tab.is_disabled("Join next")
+}
+
+test "a stretch's ends can be typed, and one that's too far is pulled back" {
+  tab = open_tab("/")
+  tab.click(cell("checks", 4))
+  tab.type("Stretch from, in Mb", "90")
+  tab.press("enter")
+  tab.type("Stretch to, in Mb", "999")
+  tab.press("enter")
+  expect spans(tab)[2..5] == ["54–90 Mb", "90–145 Mb", "145–146 Mb"]
+  expect tab.value("Stretch to, in Mb") == "145"
+}
+
+test "an end that's left half typed doesn't move some other stretch's" {
+  tab = open_tab("/")
+  tab.click(cell("checks", 4))
+  tab.type("Stretch to, in Mb", "120")
+  tab.click(cell("checks", 8))
+  expect spans(tab)[3] == "83–120 Mb" and spans(tab)[7] == "203–226 Mb"
+}
+
+test "a stretch is halved, and joined again" {
+  tab = open_tab("/")
+  tab.click(cell("checks", 3))
+  tab.click("Halve")
+  expect spans(tab)[2..4] == ["54–68 Mb", "68–83 Mb"] and tab.is_visible("Stretch 3 of 10")
+  tab.click("Join next")
+  expect spans(tab)[2] == "54–83 Mb" and lane(tab, "third_paternal")[2] == "Walter, painted"
+}
