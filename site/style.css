@@ -4,5 +4,6 @@
 @import "./styles/board.css";
 @import "./styles/toolbar.css";
 @import "./styles/inspector.css";
+@import "./styles/forms.css";
 
 @palette { color: #5b4636; gray: warm; buttons: ink }

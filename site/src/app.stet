@@ -2,6 +2,7 @@ import icons { Icon }
 import widgets/toasts
 import ./family { Grandparent }
 import ./inspector { Inspector }
+import ./match_form { MatchForm }
 import ./painter { Painter }
 import ./work
 
@@ -25,7 +26,10 @@ view Page() {
       </div>
     </header>
     <main class="desk">
-      <div class="stack"><Painter/></div>
+      <div class="stack">
+        <Painter/>
+        <MatchForm key={work.chromosome_index}/>
+      </div>
       <Inspector/>
     </main>
     <toasts.ToastList/>

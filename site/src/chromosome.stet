@@ -86,6 +86,13 @@ pub fn Chromosome.enter_match(edit self, pair: Pair, level: Match?, from: Int, t
   }
 }
 
+// A report only lists where a pair does match, so this finishes entering one.
+pub fn Chromosome.match_blanks_on_neither(edit self, pair: Pair) {
+  for index in 0..@stretches.size {
+    if @stretches[index].match_for(pair) is none { @set_match(index, pair, :neither) }
+  }
+}
+
 pub fn Chromosome.add_cousin(edit self, cousin: Cousin) {
   require cousin.to <= @length()
 
