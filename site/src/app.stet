@@ -1,5 +1,6 @@
 import icons { Icon }
 import widgets/toasts
+import ./cousin_list { CousinList }
 import ./family { Grandparent }
 import ./inspector { Inspector }
 import ./match_form { MatchForm }
@@ -28,6 +29,7 @@ view Page() {
     <main class="desk">
       <div class="stack">
         <Painter/>
+        <CousinList/>
         <MatchForm key={work.chromosome_index}/>
       </div>
       <Inspector/>

@@ -2,6 +2,7 @@
 import icons { Icon }
 import ./analysis { Mark }
 import ./coloring { shown_marks, switches_at }
+import ./cousin { Line }
 import ./family { Pair, Side, Sibling, Strand }
 import ./gesture { Lane }
 import ./pointer
@@ -22,7 +23,10 @@ pub view Board() {
         for side in Side.all { <CopyLane strand={sibling.strand(side)}/> }
       </div>
     }
-    <CheckLane/>
+    <div class="lanes">
+      <CousinLane/>
+      <CheckLane/>
+    </div>
     <Columns/>
   </div>
 }
@@ -101,6 +105,33 @@ view ColoredCell(stretch: Stretch, mark: Mark, is_switch: Bool) {
       {@name} if mark.basis == :guessed { "?" }
     </span>
   </Cell>
+}
+
+view CousinLane() {
+  <div class="lane">
+    <span class="lane-name muted">"Cousins"</span>
+    <Track lane={:other} class="cousins" id="lane-cousins" aria-label="Cousins">
+      for i, stretch in work.chromosome.stretches key i {
+        cousins = work.chromosome.cousins.filter(it => stretch.is_within(it.from, it.to))
+        names = cousins.map(cousin => cousin.name).join(", ")
+        if cousins.is_empty() {
+          <Cell stretch={stretch} label="no cousin">""</Cell>
+        } else {
+          <Cell stretch={stretch} label={names} class="cousin">
+            for k, cousin in cousins key k { <span class="dot {line_class(cousin.line)}"></span> }
+            <span class="word">{names}</span>
+          </Cell>
+        }
+      }
+    </Track>
+  </div>
+}
+
+fn line_class(line: Line) -> Literal {
+  match line {
+    :side(side) => side.name
+    :grandparent(grandparent) => grandparent.name
+  }
 }
 
 view CheckLane() {

@@ -111,3 +111,9 @@ pub fn Chromosome.remove_cousin(edit self, index: Int) {
     if left.matches == right.matches and left.paint == right.paint { @remove_boundary(boundary) }
   }
 }
+
+// The original may have gone, as when another tab removed it, and then this just adds the cousin.
+pub fn Chromosome.replace_cousin(edit self, original: Cousin?, cousin: Cousin) {
+  if @cousins.find_where(other => other == original) is some(index) { @remove_cousin(index) }
+  @add_cousin(cousin)
+}

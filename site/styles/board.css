@@ -99,6 +99,15 @@
   rotate: 45deg;
 }
 
+.cousin {
+  overflow: hidden;
+  border-radius: 1rem;
+  background: var(--well);
+  font-size: 0.7rem;
+
+  .dot { width: 0.6rem; height: 0.6rem }
+}
+
 .checks .cell {
   border-radius: 4px;
   color: light-dark(#2d7a46, #74c98f);

@@ -5,6 +5,9 @@
 .mothers_father { --tone: #f5ac35; --on-tone: #3b2500 }
 .mothers_mother { --tone: #c93563; --on-tone: #fff }
 
+.paternal { --tone: linear-gradient(90deg, #2c5fc4 50%, #4cc7b8 50%) }
+.maternal { --tone: linear-gradient(90deg, #f5ac35 50%, #c93563 50%) }
+
 /* The weaker the reason for a color, the less of it there is. */
 .painted {
   background: var(--tone);

@@ -5,10 +5,28 @@
   gap: 0.6rem;
   max-width: none;
 
-  > * { margin: 0 }
+  > * { align-self: end; margin: 0 }
   label { flex: 1 1 9rem; min-width: 0 }
   .position { flex: 1 1 5rem }
   input, select { width: 100% }
 }
 
 .blanks { justify-self: start; text-align: start; white-space: normal }
+
+.side-by-side {
+  display: flex;
+  flex-wrap: wrap;
+  gap: 0.6rem;
+
+  label { flex: 1 1 8rem; min-width: 0; overflow-wrap: anywhere }
+  input, select { width: 100% }
+}
+
+dialog.roomy { width: min(34rem, 100vw - 1.5rem); max-width: none }
+
+.cousin-list {
+  --background: var(--card);
+
+  td { white-space: normal; overflow-wrap: anywhere }
+  td:has(button) { white-space: nowrap }
+}

@@ -1,0 +1,84 @@
+// The form that adds a cousin's segment, or changes one.
+import unicode
+import widgets/dialog
+import ./cousin { Comparison, Cousin, Line }
+import ./family { Sibling }
+import ./positions { read_range }
+import ./wording { line_text }
+import ./work
+
+const lines: List<Line> = [
+  :side(:paternal), :grandparent(:fathers_father), :grandparent(:fathers_mother),
+  :side(:maternal), :grandparent(:mothers_father), :grandparent(:mothers_mother),
+]
+
+// A new segment starts out as the selected stretch.
+pub view CousinDialog(original: Cousin?, on.close) {
+  var name = original?.name else ""
+  var line_index = lines.find(original?.line else lines[0]) else 0
+  var from = "{original?.from else work.chromosome.stretches[work.selected].from}"
+  var to = "{original?.to else work.chromosome.stretches[work.selected].to}"
+  var comparisons = original?.comparisons else [Comparison.not_compared; 3]
+  var problem = ""
+
+  live title = if original is none { "Add a cousin's segment" } else { "Edit a cousin's segment" }
+
+  fn refuse(message: Str) { @problem = message }
+
+  fn save() {
+    @name = unicode.trim(@name)
+    if @name.is_empty() { return refuse("Give the cousin a name.") }
+    range = read_range(@from, @to, work.chromosome.length()) catch error {
+      return refuse(error.message)
+    }
+
+    if not @comparisons.has(:matches) { return refuse("Say which sibling the cousin matches.") }
+    line = lines[@line_index]
+    cousin = Cousin { name: @name, line, from: range.from, to: range.to, comparisons: @comparisons }
+    if original != cousin {
+      work.change_chromosome(it => it.replace_cousin(original, cousin))
+    }
+
+    work.select(work.chromosome.index_at(cousin.from))
+    on.close()
+  }
+
+  <dialog.Dialog class="roomy" aria-label={@title} on.close={on.close()}>
+    <form on.submit={save()}>
+      <h2>{@title}</h2>
+      <label>"Cousin's name" <input autofocus maxlength="40" value={edit @name}/></label>
+      <label>
+        "Related"
+        <select value={edit @line_index}>
+          for i, line in lines key i { <option value="{i}">{line_text(line, work.names)}</option> }
+        </select>
+        <small>"A first cousin gives only a side. A second cousin gives a grandparent."</small>
+      </label>
+      <div class="side-by-side">
+        <label>"Starts at (Mb)" <input inputmode="decimal" value={edit @from}/></label>
+        <label>"Ends at (Mb)" <input inputmode="decimal" value={edit @to}/></label>
+      </div>
+      <div class="side-by-side">
+        for sibling in Sibling.all {
+          // allow(old-index): each sibling's comparison always has the same place.
+          <ComparisonField sibling={sibling} comparison={edit @comparisons[Int(sibling)]}/>
+        }
+      </div>
+      <small class="muted">"Each answer has to hold for the whole segment."</small>
+      if not @problem.is_empty() { <p class="danger" role="alert">{@problem}</p> }
+      <footer>
+        <button type="button" on.click={on.close()}>"Cancel"</button>
+        <button class="primary">"Save"</button>
+      </footer>
+    </form>
+  </dialog.Dialog>
+}
+
+view ComparisonField(sibling: Sibling, edit comparison: Comparison) {
+  <label>
+    {work.names.sibling(sibling)}
+    <select value={edit @comparison}>
+      for choice in Comparison.all { <option value={choice.name}>{choice.label}</option> }
+    </select>
+  </label>
+}

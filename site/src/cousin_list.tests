@@ -1,0 +1,65 @@
+import test_tabs { css, open_tab, role }
+import ./helpers { cell, lane, spans }
+
+with test_tabs
+
+test "each cousin is listed, and drawn over the segment" {
+  tab = open_tab("/")
+  expect tab.texts(css(".cousin-list td")).filter(text => text != "") == [
+    "Lucía Soler", "on the mother's side", "0–28 Mb", "Ben and Cora but not Ada",
+    "Ruth Hale", "through Walter", "146–175 Mb", "Ada and Cora but not Ben",
+  ]
+  expect lane(tab, "cousins")[4..7] == ["no cousin", "Ruth Hale", "no cousin"]
+}
+
+test "a new cousin settles the cells that were open" {
+  tab = open_tab("/")
+  tab.click(cell("checks", 9))
+  tab.click("Add a cousin")
+  expect tab.value("Starts at (Mb)") == "226"
+  tab.type("Cousin's name", " Owen ")
+  tab.type(css("dialog > form > label select"), "through Edith")
+  tab.type("Starts at (Mb)", "230")
+  tab.type(role(:field, "Cora"), "Matches")
+  tab.click("Save")
+  expect spans(tab)[8..] == ["226–230 Mb", "230–249 Mb"]
+  expect lane(tab, "cousins")[9] == "Owen"
+  expect lane(tab, "third_paternal")[9] == "Edith, forced"
+  expect lane(tab, "third_maternal")[9] == "Tomás, likely"
+}
+
+test "a half-filled form says what's missing, and Cancel adds nothing" {
+  tab = open_tab("/")
+  tab.click("Add a cousin")
+  tab.click("Save")
+  expect tab.texts(role(:alert)) == ["Give the cousin a name."]
+  tab.type("Cousin's name", "Owen")
+  tab.click("Save")
+  expect tab.texts(role(:alert)) == ["Say which sibling the cousin matches."]
+  tab.type("Ends at (Mb)", "250")
+  tab.click("Save")
+  expect tab.texts(role(:alert)) == ["This chromosome runs from 0 to 249 Mb."]
+  tab.click("Cancel")
+  expect tab.is_disabled("Undo")
+  tab.click("Add a cousin")
+  expect tab.value("Cousin's name") == "" and tab.count(role(:alert)) == 0
+}
+
+test "editing a cousin replaces the segment, and saving it unchanged does nothing" {
+  tab = open_tab("/")
+  tab.click("Edit Lucía Soler, 0–28 Mb")
+  tab.click("Save")
+  expect tab.is_disabled("Undo")
+  tab.click("Edit Ruth Hale, 146–175 Mb")
+  tab.type("Starts at (Mb)", "112")
+  tab.click("Save")
+  expect lane(tab, "cousins")[3..7] == ["no cousin", "Ruth Hale", "Ruth Hale", "no cousin"]
+  expect lane(tab, "first_paternal")[4] == "Walter, forced"
+}
+
+test "removing a cousin takes back what it forced, and a double click removes just one" {
+  tab = open_tab("/")
+  tab.double_click("Remove Lucía Soler, 0–28 Mb")
+  expect lane(tab, "cousins").filter(name => name != "no cousin") == ["Ruth Hale"]
+  expect lane(tab, "second_paternal")[0] == "open"
+}
