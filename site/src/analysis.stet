@@ -22,6 +22,8 @@ pub fn Finding.mark(self, strand: Strand) -> Mark? { @marks[Int(strand)] }
 
 pub fn Finding.is_clash(self) -> Bool { @ways == 0 }
 
+pub fn Analysis.clash_count(self) -> Int { @findings.count(finding => finding.is_clash()) }
+
 pub fn analyze(chromosome: Chromosome) -> Analysis {
   claim result.findings.size == chromosome.stretches.size
   claim every i, stretch in chromosome.stretches {

@@ -1,7 +1,7 @@
 // All that the user has entered for one chromosome. Nothing that's deduced is kept here.
 import ./cousin { Cousin }
 import ./family { Grandparent, Match, Pair, Strand }
-import ./stretch { Stretch }
+import ./stretch { Colors, Stretch, no_colors }
 
 pub type Chromosome { pub readonly stretches: List<Stretch>, pub readonly cousins: List<Cousin> }
   // The stretches run from one end to the other, with no gap or overlap.
@@ -32,6 +32,18 @@ pub fn Chromosome.index_at(self, position: Int) -> Int {
 pub fn Chromosome.set_paint(edit self, index: Int, strand: Strand, color: Grandparent?) {
   @stretches[index].set_paint(strand, color)
 }
+
+pub fn Chromosome.has_paint(self) -> Bool { @stretches.any(stretch => stretch.paint != no_colors) }
+
+// The same matches and cousins, with new paint for each stretch.
+pub fn Chromosome.repainted(self, paint: [Colors]) -> Chromosome {
+  require paint.size == @stretches.size
+
+  stretches = List.filled_by(paint.size, i => @stretches[i].repainted(paint[i]))
+  Chromosome { stretches, cousins: @cousins }
+}
+
+pub fn Chromosome.unpainted(self) -> Chromosome { @repainted(@stretches.map(_ => no_colors)) }
 
 pub fn Chromosome.set_match(edit self, index: Int, pair: Pair, level: Match?) {
   @stretches[index].set_match(pair, level)

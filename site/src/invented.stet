@@ -6,6 +6,7 @@ import ./chromosome { Chromosome }
 import ./cousin { Comparison, Cousin, Line }
 import ./family { Grandparent, Pair, Sibling, Strand }
 import ./study { Names, Study, lengths }
+import ./swap { Swap }
 
 const seed = 1911
 const shortest_stretch = 7
@@ -24,7 +25,12 @@ pub fn study() -> Study {
     grandparents: ["Walter", "Edith", "Tomás", "Inés"],
   }
 
-  chromosomes = List.filled_by(lengths.size, i => if i == 0 { first() } else { simulated(i) })
+  chromosomes = List.filled_by(lengths.size, index => match index {
+    0 => first()
+    1 => second()
+    else => simulated(index)
+  })
+
   Study { names, chromosomes }
 }
 
@@ -62,6 +68,20 @@ fn first() -> Chromosome {
 
   chromosome.set_paint(2, :third_paternal, :fathers_father)
   chromosome
+}
+
+// Chromosome 2 is painted with its sides the wrong way round, for the cousins to put right.
+fn second() -> Chromosome {
+  truth = simulated_truth(1)
+  var chromosome = simulated(1)
+  for index in 0..chromosome.stretches.size {
+    assignment = truth.at(chromosome.stretches[index].from)
+    for strand in Strand.all {
+      chromosome.set_paint(index, strand, carried(assignment, strand))
+    }
+  }
+
+  Swap { sides: true }.applied(chromosome)
 }
 
 fn simulated_truth(index: Int) -> Truth {

@@ -1,4 +1,5 @@
 import ./analysis { analyze }
+import ./swap { best_swap }
 
 fn truth_of(index: Int) -> Truth {
   if index == 0 { first_truth() } else { simulated_truth(index) }
@@ -6,7 +7,8 @@ fn truth_of(index: Int) -> Truth {
 
 test "nothing in the invented family clashes, and every forced color is the one that was inherited" {
   var forced_cells = 0
-  for index, chromosome in study().chromosomes {
+  for index, given in study().chromosomes {
+    chromosome = if index == 1 { given.unpainted() } else { given }
     truth = truth_of(index)
     analysis = analyze(chromosome)
     expect chromosome.length() == lengths[index]
@@ -23,4 +25,16 @@ test "nothing in the invented family clashes, and every forced color is the one 
   }
 
   expect forced_cells > 100
+}
+
+test "only chromosome 2 is painted the wrong way round, and its cousins put it right" {
+  for index, chromosome in study().chromosomes {
+    expect best_swap(chromosome)?.swap == if index == 1 { some(Swap { sides: true }) } else { none }
+  }
+
+  mended = Swap { sides: true }.applied(second())
+  for stretch in mended.stretches {
+    inherited = truth_of(1).at(stretch.from)
+    expect Strand.all.all(strand => stretch.paint_on(strand) == carried(inherited, strand))
+  }
 }

@@ -50,6 +50,23 @@ pub fn Stretch.set_paint(edit self, strand: Strand, color: Grandparent?) {
   @paint[Int(strand)] = color
 }
 
+pub fn Stretch.repainted(self, colors: Colors) -> Stretch {
+  claim result.from == @from and result.to == @to and result.matches == @matches
+  claim every strand: Strand {
+    if colors[Int(strand)] is some(color) and color.side == strand.side {
+      result.paint_on(strand) == color
+    }
+  }
+
+  claim every strand: Strand {
+    if colors[Int(strand)] is none { result.paint_on(strand) is none }
+  }
+
+  var stretch = Stretch { ..self, paint: no_colors }
+  for strand in Strand.all { stretch.set_paint(strand, colors[Int(strand)]) }
+  stretch
+}
+
 // The same matches and paint, over other positions.
 pub fn Stretch.moved(self, from: Int, to: Int) -> Stretch {
   require 0 <= from < to

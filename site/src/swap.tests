@@ -1,0 +1,50 @@
+import ./cousin { Comparison, Cousin, Line }
+
+// The first two siblings share their paternal copy over both halves, and only the first is painted.
+fn painted() -> Chromosome {
+  var chromosome = Chromosome(100)
+  chromosome.enter_match(:first_second, :one, 0, 100)
+  chromosome.split(50)
+  chromosome.set_paint(0, :first_paternal, :fathers_father)
+  chromosome.set_paint(0, :second_paternal, :fathers_father)
+  chromosome.set_paint(0, :first_maternal, :mothers_mother)
+  chromosome
+}
+
+fn with_cousin(line: Line, from: Int, to: Int) -> Chromosome {
+  var chromosome = painted()
+  comparisons = [Comparison.matches, :matches, :not_compared]
+  chromosome.add_cousin(Cousin { name: "Ruth", line, from, to, comparisons })
+  chromosome
+}
+
+test "a swap moves the paint, and leaves blank cells blank" {
+  expect Swap.within(:paternal).applied(painted()).stretches[0].paint
+    == [:fathers_mother, :mothers_mother, :fathers_mother, none, none, none]
+  expect Swap { sides: true }.applied(painted()).stretches[0].paint
+    == [:fathers_mother, :mothers_father, none, :mothers_father, none, none]
+}
+
+test "no swap is offered without a cousin, or when the cousin agrees" {
+  expect best_swap(painted()) is none
+  expect best_swap(with_cousin(:grandparent(:fathers_father), 0, 50)) is none
+}
+
+test "a cousin on the mother's side shows that the shared color is maternal" {
+  expect best_swap(with_cousin(:side(:maternal), 0, 50))
+    == Improvement { swap: Swap { sides: true }, clashes: 1, switches: 0 }
+}
+
+test "a cousin beyond the paint shows a swap by the switches that it saves" {
+  expect best_swap(with_cousin(:grandparent(:fathers_mother), 50, 100))
+    == Improvement { swap: Swap { paternal: true }, clashes: 0, switches: 2 }
+}
+
+test "whichever way a painting was swapped, the cousins bring it back" (mistake: Swap) {
+  var right = with_cousin(:grandparent(:fathers_father), 0, 50)
+  comparisons = [Comparison.matches, :differs, :not_compared]
+  line = Line.grandparent(:mothers_mother)
+  right.add_cousin(Cousin { name: "Nico", line, from: 0, to: 50, comparisons })
+  wrong = mistake.applied(right)
+  expect (best_swap(wrong)?.swap else Swap {}).applied(wrong) == right
+}
