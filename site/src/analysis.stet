@@ -18,11 +18,17 @@ pub data Finding { ways: Int, marks: List<Mark?> } where marks.size == 6
 
 pub data Analysis { findings: List<Finding>, switches: Int }
 
+pub fn Basis.is_at_least(self, weakest: Basis) -> Bool { Int(self) <= Int(weakest) }
+
 pub fn Finding.mark(self, strand: Strand) -> Mark? { @marks[Int(strand)] }
 
 pub fn Finding.is_clash(self) -> Bool { @ways == 0 }
 
 pub fn Analysis.clash_count(self) -> Int { @findings.count(finding => finding.is_clash()) }
+
+pub fn Analysis.cell_count(self, basis: Basis) -> Int {
+  @findings.sum(finding => finding.marks.count(mark => mark?.basis == basis))
+}
 
 pub fn analyze(chromosome: Chromosome) -> Analysis {
   claim result.findings.size == chromosome.stretches.size

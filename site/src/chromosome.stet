@@ -40,7 +40,7 @@ pub fn Chromosome.repainted(self, paint: [Colors]) -> Chromosome {
   require paint.size == @stretches.size
 
   stretches = List.filled_by(paint.size, i => @stretches[i].repainted(paint[i]))
-  Chromosome { stretches, cousins: @cousins }
+  Chromosome { stretches, cousins: copy @cousins }
 }
 
 pub fn Chromosome.unpainted(self) -> Chromosome { @repainted(@stretches.map(_ => no_colors)) }

@@ -1,6 +1,14 @@
 // The colors that the page shows for a chromosome, once it's been chosen how far to fill it in.
-import ./analysis { Analysis, Basis, Mark }
+import ./analysis { Analysis, Basis, Finding, Mark, analyze }
+import ./chromosome { Chromosome }
+import ./definitions { is_allowed, is_possible }
 import ./family { Strand }
+import ./stretch { Colors, Stretch, no_colors }
+
+pub fn shown_mark(finding: Finding, strand: Strand, weakest: Basis) -> Mark? {
+  mark = try finding.mark(strand)
+  if mark.basis.is_at_least(weakest) { mark } else { none }
+}
 
 // The marks of one copy, with one for each stretch.
 pub fn shown_marks(analysis: Analysis, strand: Strand, weakest: Basis) -> List<Mark?> {
@@ -10,10 +18,7 @@ pub fn shown_marks(analysis: Analysis, strand: Strand, weakest: Basis) -> List<M
     result[i] == if is_firm_enough { finding.mark(strand) } else { none }
   }
 
-  analysis.findings.map(finding => {
-    mark = try finding.mark(strand)
-    if Int(mark.basis) <= Int(weakest) { some(mark) } else { none }
-  })
+  analysis.findings.map(finding => shown_mark(finding, strand, weakest))
 }
 
 // Whether a copy is seen to change grandparent where this stretch begins.
@@ -22,4 +27,36 @@ pub fn switches_at(marks: [Mark?], index: Int) -> Bool {
     and marks[index - 1] is some(before)
     and marks[index] is some(after)
     and before.color != after.color
+}
+
+// Turns the colors that are shown into paint. It's the only way that a deduction becomes paint.
+pub fn painted_in(chromosome: Chromosome, weakest: Basis) -> Chromosome {
+  claim result.stretches.size == chromosome.stretches.size and result.cousins == chromosome.cousins
+
+  // Deductions never overwrite the user's paint.
+  claim every i, stretch in chromosome.stretches {
+    every strand: Strand {
+      if stretch.paint_on(strand) is some(color) { result.stretches[i].paint_on(strand) == color }
+    }
+  }
+
+  // Taking the page's advice never makes a stretch clash.
+  claim every i, stretch in chromosome.stretches {
+    if is_possible(stretch, chromosome.cousins) { is_possible(result.stretches[i], result.cousins) }
+  }
+
+  chromosome.repainted(analyze(chromosome).findings.map(finding => shown_colors(finding, weakest)))
+}
+
+fn shown_colors(finding: Finding, weakest: Basis) -> Colors {
+  claim every strand: Strand {
+    result[Int(strand)] == shown_mark(finding, strand, weakest)?.color
+  }
+
+  var colors = no_colors
+  for strand in Strand.all {
+    colors[Int(strand)] = shown_mark(finding, strand, weakest)?.color
+  }
+
+  colors
 }

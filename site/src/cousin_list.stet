@@ -4,7 +4,8 @@ import icons { Icon }
 import extra/data_table
 import ./cousin { Cousin }
 import ./cousin_dialog { CousinDialog }
-import ./wording { line_text, matched_text, span }
+import ./family { Side }
+import ./wording { anchor_text, line_text, matched_text, span }
 import ./work
 
 data CousinRow { index: Int, name: Text, related: Text, from: Int, to: Int, matches: Text }
@@ -36,7 +37,22 @@ pub view CousinList() {
         <Icon name={icons.plus}/>"Add a cousin"
       </button>
     </header>
-    if not @rows.is_empty() { <CousinTable/> }
+    if @rows.is_empty() {
+      <p class="muted">
+        "Siblings' matches alone can't tell the father's side from the mother's. "
+        "A segment that they share with a known cousin can."
+      </p>
+    } else {
+      <CousinTable/>
+    }
+    <ul class="anchors">
+      for side in Side.all {
+        <li>
+          <span class="dot {side.name}"></span>
+          {anchor_text(side, work.chromosome.cousins, work.names)}
+        </li>
+      }
+    </ul>
     match @form {
       :closed => {}
       :adding => <CousinDialog original={none} on.close={@form = :closed}/>

@@ -23,3 +23,8 @@ pub fn pick_tool(tab: BrowserTab, name: Str) { tab.click(css(".tool", text: name
 pub fn cell(lane_name: Str, stretch: Int) -> Text {
   css("#lane-{lane_name} .cell:nth-child({stretch})")
 }
+
+pub fn choose_for_chromosome(tab: BrowserTab, item: Str) {
+  tab.click("Whole chromosome")
+  tab.click(item)
+}

@@ -54,7 +54,7 @@ view Heading() {
 }
 
 view Verdict() {
-  <div class="verdict" class.is-clash={@finding.is_clash()} role="status">
+  <div id="verdict" class="verdict" class.is-clash={@finding.is_clash()} role="status">
     if @finding.is_clash() {
       <p><b>"This stretch clashes."</b>" These can't all be true:"</p>
       <ul>

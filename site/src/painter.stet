@@ -1,4 +1,5 @@
 // The card in which a chromosome is painted.
+import ./advice { Advice }
 import ./analysis { Basis }
 import ./board { Board }
 import ./study { lengths }
@@ -25,6 +26,7 @@ pub view Painter() {
     <Toolbar/>
     <Board/>
     <Legend/>
+    <Advice/>
   </section>
 }
 
@@ -58,7 +60,7 @@ view FillChoice() {
 view Legend() {
   <ul class="legend" aria-label="Legend">
     for basis in Basis.all {
-      if Int(basis) > Int(work.fill) { continue }
+      if not basis.is_at_least(work.fill) { continue }
       <li><span class="sample {basis.name}"></span><b>{basis.name}</b>" {meaning(basis)}"</li>
     }
     <li><span class="sample switch"></span><b>"switch"</b></li>

@@ -1,6 +1,7 @@
 import icons { Icon }
 import ./family { Match, Side }
 import ./gesture { Tool }
+import ./paint_menu { PaintMenu }
 import ./pointer
 import ./work
 
@@ -31,6 +32,7 @@ pub view Toolbar() {
       <ToolButton tool={:eraser}><Icon name={icons.eraser}/>"Erase"</ToolButton>
       <ToolButton tool={:scissors}><Icon name={icons.scissors}/>"Split"</ToolButton>
     </fieldset>
+    <PaintMenu/>
   </div>
 }
 

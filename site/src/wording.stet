@@ -2,8 +2,9 @@
 import ./analysis { Basis, Mark }
 import ./cousin { Comparison, Cousin, Line }
 import ./facts { Fact, reasons }
-import ./family { Sibling, Strand }
+import ./family { Sibling, Side, Strand }
 import ./study { Names }
+import ./swap { Improvement, Swap }
 
 pub fn span(from: Int, to: Int) -> Text { "{from}–{to} Mb" }
 
@@ -46,7 +47,7 @@ fn siblings_who(wanted: Comparison, cousin: Cousin, names: Names) -> List<Text> 
 pub fn mark_text(mark: Mark?, weakest: Basis, strand: Strand, facts: [Fact], names: Names) -> Text {
   found = mark else return "Nothing follows until the clash is mended."
   name = names.grandparent(found.color)
-  is_shown = Int(found.basis) <= Int(weakest)
+  is_shown = found.basis.is_at_least(weakest)
   match found.basis {
     :painted => "You painted this {name}."
     :forced if is_shown => {
@@ -57,5 +58,34 @@ pub fn mark_text(mark: Mark?, weakest: Basis, strand: Strand, facts: [Fact], nam
     :guessed if is_shown => "Perhaps {name}, but either color takes as few switches."
     :guessed if weakest == :likely => "Open: either color takes as few switches."
     else => "Not painted."
+  }
+}
+
+// For example, "Walter with Edith, and then the two sides".
+pub fn swap_text(swap: Swap, names: Names) -> Text {
+  trades = Side.all.filter(side => swap.trades_within(side)).map(side => {
+    "{names.grandparent(side.grandfather())} with {names.grandparent(side.grandmother())}"
+  })
+
+  if not swap.sides { return listed(trades) }
+  if trades.is_empty() { "the two sides" } else { "{listed(trades)}, and then the two sides," }
+}
+
+pub fn savings_text(better: Improvement) -> Text {
+  if better.clashes > 0 {
+    "leave {better.clashes.with_noun("clash", "clashes")} fewer"
+  } else {
+    "save {better.switches.with_noun("switch", "switches")}"
+  }
+}
+
+// Whether any cousin on this chromosome tells a side's two grandparents apart.
+pub fn anchor_text(side: Side, cousins: [Cousin], names: Names) -> Text {
+  (grandfather, grandmother) = (side.grandfather(), side.grandmother())
+  apart = "{names.grandparent(grandfather)} from {names.grandparent(grandmother)}"
+  anchor = cousins.first_where(it => it.line is :grandparent(source) and source.side == side)
+  match anchor {
+    some(cousin) => "{cousin.name} tells {apart}."
+    none => "No cousin here tells {apart}, so their colors could trade places."
   }
 }

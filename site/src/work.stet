@@ -5,6 +5,7 @@ import ./chromosome { Chromosome }
 import ./gesture { Gesture }
 import ./invented
 import ./study { Study }
+import ./swap { Swap }
 
 pub var study = invented.study()
 pub var history = undo.History<Study>.new(max_steps: 200)
@@ -20,7 +21,7 @@ pub var fill = Basis.likely
 pub var gesture: Gesture? = none
 
 pub live names = @study.names
-live saved_chromosome = @study.chromosomes[@chromosome_index]
+pub live saved_chromosome = @study.chromosomes[@chromosome_index]
 pub live chromosome = with_gesture(@saved_chromosome, @gesture)
 pub live analysis = analyze(@chromosome)
 
@@ -69,6 +70,8 @@ pub fn change_chromosome(make_change: fn(edit Chromosome)) {
   @history.record(@study)
   show(changed)
 }
+
+pub fn swap_colors(swap: Swap) { change_chromosome(it => it = swap.applied(it)) }
 
 pub fn undo_change() {
   var earlier = @study

@@ -12,7 +12,7 @@
   background: light-dark(#e9f5ec, #1b2f21);
   overflow-wrap: anywhere;
 
-  &.is-clash { background: light-dark(#fde9e7, #3d1c19) }
+  &.is-clash { background: var(--clash-wash) }
   ul { margin: 0.25rem 0 0; padding-inline-start: 1.1rem }
 }
 

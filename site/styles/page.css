@@ -1,6 +1,7 @@
 :root {
   --font-heading: "Iowan Old Style", "Palatino Linotype", Palatino, Georgia, serif;
   --paper: light-dark(#f6f1e8, #171412);
+  --clash-wash: light-dark(#fde9e7, #3d1c19);
   --well: light-dark(#f3efe8, #2b2622);
 }
 
@@ -99,4 +100,31 @@ html, body { background: var(--paper) }
   .page { padding-inline: 0.5rem }
   .panel { padding-inline: 0.75rem }
   .fill-choice { margin-inline-start: 0 }
+}
+
+.advice { display: grid; gap: 0.4rem }
+
+.hint {
+  display: flex;
+  align-items: center;
+  gap: 0.6rem;
+  padding: 0.5rem 0.75rem;
+  border-radius: 8px;
+  background: var(--well);
+
+  p { flex: 1; overflow-wrap: anywhere }
+  svg, button { flex: none }
+  &.is-clash { background: var(--clash-wash) }
+  &.is-swap { background: light-dark(#fdf1d6, #3a2d12) }
+}
+
+.anchors {
+  display: grid;
+  gap: 0.2rem;
+  margin: 0;
+  padding: 0;
+  list-style: none;
+  font-size: 0.85rem;
+
+  li { display: flex; align-items: center; gap: 0.5rem; margin: 0; overflow-wrap: anywhere }
 }

@@ -47,3 +47,5 @@
 
   &:not([class*="match-"]) { background: var(--tone) }
 }
+
+.paint-menu { align-self: end; margin-inline-start: auto }

@@ -1,0 +1,78 @@
+import test_tabs { BrowserTab, css, open_tab }
+import ./helpers { cell, choose_for_chromosome, lane, pick_tool }
+
+with test_tabs
+
+fn hints(tab: BrowserTab) -> List<Text> { tab.texts(css(".hint p")) }
+
+test "the advice counts the open cells, until one stroke settles them" {
+  tab = open_tab("/")
+  expect hints(tab)[0].starts_with("Everything fits, and 2 cells could still go either way.")
+  pick_tool(tab, "Edith")
+  tab.click(cell("third_paternal", 9))
+  expect hints(tab) == ["Everything fits, and just one explanation has the fewest switches."]
+}
+
+test "Show why goes round the clashes" {
+  tab = open_tab("/")
+  pick_tool(tab, "Both")
+  tab.click(cell("first_third", 3))
+  tab.click(cell("first_third", 8))
+  expect hints(tab) == ["2 stretches clash with what's been entered."]
+  tab.click("Show why")
+  expect tab.is_visible("Stretch 3 of 9")
+  tab.click("Show why")
+  expect tab.is_visible("Stretch 8 of 9")
+}
+
+test "a cousin shows that the sides are the wrong way round, and nothing moves until she agrees" {
+  tab = open_tab("/")
+  choose_for_chromosome(tab, "Keep the filled-in colors as paint")
+  choose_for_chromosome(tab, "Swap the two sides")
+  expect lane(tab, "third_paternal")[2] == "Edith, painted"
+  expect lane(tab, "third_maternal")[2] == "Tomás, painted"
+  expect hints(tab)[1].ends_with("Swapping the two sides would leave 2 clashes fewer.")
+  tab.click("Swap them")
+  expect lane(tab, "third_paternal")[2] == "Walter, painted" and not tab.is_visible("Swap them")
+}
+
+test "a swap is offered that mends a clash with a cousin" {
+  tab = open_tab("/")
+  choose_for_chromosome(tab, "Keep the filled-in colors as paint")
+  choose_for_chromosome(tab, "Swap Walter with Edith")
+  expect lane(tab, "checks").find("clashes") == 5
+  expect hints(tab)[1].ends_with("Swapping Walter with Edith would leave 1 clash fewer.")
+}
+
+test "a swap is offered that only saves switches" {
+  tab = open_tab("/")
+  choose_for_chromosome(tab, "Swap the two sides")
+
+  // Swapping the sides back would do as well, but the cousins can't tell the two swaps apart.
+  expect hints(tab)[0].ends_with("Swapping Walter with Edith would save 1 switch.")
+}
+
+test "only the colors that are shown are kept as paint" {
+  tab = open_tab("/")
+  tab.click("Forced")
+  choose_for_chromosome(tab, "Keep the filled-in colors as paint")
+  expect tab.count(css(".copies .painted")) == 7 + 14
+  expect lane(tab, "second_paternal")[2..6] == ["Walter, painted", "open", "open", "Edith, painted"]
+}
+
+test "clearing the paint keeps the matches, and clearing everything asks for some" {
+  tab = open_tab("/")
+  choose_for_chromosome(tab, "Clear the paint")
+  expect tab.count(css(".copies .painted")) == 0 and lane(tab, "first_second")[1] == "both copies"
+  choose_for_chromosome(tab, "Clear paint, matches and cousins")
+  expect tab.texts(css("#summary")) == ["1 stretch · at least 0 switches"]
+  expect hints(tab)[0].starts_with("Some matches aren't entered yet.")
+  expect tab.count(css(".copies .open")) == 6
+}
+
+test "the page says which side's grandparents no cousin tells apart" {
+  expect open_tab("/").texts(css(".anchors li")) == [
+    "Ruth Hale tells Walter from Edith.",
+    "No cousin here tells Tomás from Inés, so their colors could trade places.",
+  ]
+}
