@@ -1,10 +1,11 @@
-import icons { Icon }
+import widgets/dialog
 import widgets/toasts
 import ./cousin_list { CousinList }
 import ./family { Grandparent }
 import ./inspector { Inspector }
 import ./match_form { MatchForm }
 import ./painter { Painter }
+import ./study_actions { StudyActions }
 import ./work
 
 view Page() {
@@ -17,15 +18,13 @@ view Page() {
         <h1>"Four Grandparents"</h1>
         <p>"Paint three siblings' chromosomes, and see what their matches force."</p>
       </hgroup>
-      <div class="row actions">
-        <button class="ghost" disabled={not work.history.can_undo()} on.click={work.undo_change()}>
-          <Icon name={icons.undo_2}/>"Undo"
-        </button>
-        <button class="ghost" disabled={not work.history.can_redo()} on.click={work.redo_change()}>
-          <Icon name={icons.redo_2}/>"Redo"
-        </button>
-      </div>
+      <div class="row actions"><StudyActions/></div>
     </header>
+    if work.is_unreadable {
+      <p class="alert warning" role="alert">
+        "The work that was saved in this browser couldn't be read, so this is the invented family."
+      </p>
+    }
     <main class="desk">
       <div class="stack">
         <Painter/>
@@ -34,6 +33,7 @@ view Page() {
       </div>
       <Inspector/>
     </main>
+    <dialog.ConfirmDialog/>
     <toasts.ToastList/>
   </div>
 }

@@ -1,4 +1,5 @@
 // All that the user has entered for one chromosome. Nothing that's deduced is kept here.
+import json { Json }
 import ./cousin { Cousin }
 import ./family { Grandparent, Match, Pair, Strand }
 import ./stretch { Colors, Stretch, no_colors }
@@ -8,11 +9,14 @@ pub type Chromosome { pub readonly stretches: List<Stretch>, pub readonly cousin
   claim not @stretches.is_empty() and @stretches[0].from == 0
   claim every i in 1..@stretches.size { @stretches[i - 1].to == @stretches[i].from }
   // A cousin's segment never ends inside a stretch, so it speaks for all of one or for none of it.
+  // allow(slow-guard): a chromosome has at most one stretch for each of its 249 or fewer Mb.
   claim every cousin in @cousins {
     every stretch in @stretches {
       not stretch.is_cut_by(cousin.from) and not stretch.is_cut_by(cousin.to)
     }
   }
+
+pub Chromosome is Json
 
 pub fn Chromosome.new(length: Int) -> Chromosome {
   require length > 0

@@ -1,4 +1,5 @@
 // A part of a chromosome over which no copy changes grandparent, with what the user entered there.
+import json { Json }
 import ./family { Grandparent, Match, Pair, Strand }
 
 // A color, or none, for each of the six copies.
@@ -19,6 +20,8 @@ pub type Stretch {
   claim every strand in Strand.all {
     if @paint[Int(strand)] is some(color) { color.side == strand.side }
   }
+
+pub Stretch is Json
 
 pub fn Stretch.new(from: Int, to: Int) -> Stretch {
   require 0 <= from < to

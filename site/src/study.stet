@@ -1,4 +1,6 @@
 // One family's names and chromosomes, which is all that the page saves.
+import json { Json }
+import unicode
 import ./chromosome { Chromosome }
 import ./family { Grandparent, Pair, Sibling, Strand }
 
@@ -12,11 +14,20 @@ pub const lengths = [
 pub data Names { siblings: [Text; 3], grandparents: [Text; 4] }
 
 pub data Study { names: Names, chromosomes: List<Chromosome> }
-  where chromosomes.size == lengths.size
+  where chromosomes.map(chromosome => chromosome.length()) == lengths
 
-pub fn Study.blank(names: Names) -> Study {
+pub Study is Json
+
+pub fn Study.blank() -> Study {
+  names = Names {
+    siblings: ["Sibling 1", "Sibling 2", "Sibling 3"],
+    grandparents: ["Dad's dad", "Dad's mom", "Mom's dad", "Mom's mom"],
+  }
+
   Study { names, chromosomes: lengths.map(length => Chromosome(length)) }
 }
+
+pub fn Study.renamed(self, names: Names) -> Study { Study { ..self, names } }
 
 pub fn Study.changed_chromosomes(self, other: Study) -> List<Int> {
   var changed = List<Int>()
@@ -36,3 +47,20 @@ pub fn Names.pair(self, pair: Pair) -> Text { "{@sibling(pair.one)} and {@siblin
 pub fn Names.strand(self, strand: Strand) -> Text {
   "{@sibling(strand.sibling)}'s {strand.side.name} copy"
 }
+
+pub fn Names.trimmed(self) -> Names {
+  var names = self
+  for edit name in names.siblings { name = unicode.trim(name) }
+  for edit name in names.grandparents { name = unicode.trim(name) }
+  names
+}
+
+// A grandchild may be named after a grandparent, but the board has to tell each generation apart.
+pub fn Names.problem(self) -> Text? {
+  if @siblings.has("") or @grandparents.has("") { return "Everyone needs a name." }
+  if has_repeat(@siblings) { return "Two siblings have the same name." }
+  if has_repeat(@grandparents) { return "Two grandparents have the same name." }
+  none
+}
+
+fn has_repeat(names: [Text]) -> Bool { Set.of(names).size < names.size }

@@ -1,4 +1,5 @@
 // The study that's open, its history, and the chromosome of it that's being worked on.
+import storage
 import extra/undo
 import ./analysis { Basis, analyze }
 import ./chromosome { Chromosome }
@@ -7,7 +8,8 @@ import ./invented
 import ./study { Study }
 import ./swap { Swap }
 
-pub var study = invented.study()
+live slot = storage.slot("study", invented.study(), on.outside_change: forget_history())
+
 pub var history = undo.History<Study>.new(max_steps: 200)
 pub var chromosome_index = 0
 
@@ -20,6 +22,8 @@ pub var fill = Basis.likely
 // A gesture shows while it's being made, but only becomes part of the study when it's finished.
 pub var gesture: Gesture? = none
 
+pub live study = @slot.value
+pub live is_unreadable = @slot.is_unreadable
 pub live names = @study.names
 pub live saved_chromosome = @study.chromosomes[@chromosome_index]
 pub live chromosome = with_gesture(@saved_chromosome, @gesture)
@@ -66,9 +70,13 @@ pub fn move_boundary(boundary: Int, position: Int) {
 pub fn change_chromosome(make_change: fn(edit Chromosome)) {
   var changed = @study
   make_change(edit changed.chromosomes[@chromosome_index])
-  if changed == @study { return }
+  replace_study(changed)
+}
+
+pub fn replace_study(take next: Study) {
+  if next == @study { return }
   @history.record(@study)
-  show(changed)
+  show(next)
 }
 
 pub fn swap_colors(swap: Swap) { change_chromosome(it => it = swap.applied(it)) }
@@ -88,5 +96,11 @@ fn show(take next: Study) {
   @gesture = none
   changed = @study.changed_chromosomes(next)
   if not changed.is_empty() and not changed.has(@chromosome_index) { open_chromosome(changed[0]) }
-  @study = next
+  @slot.set(next)
+}
+
+// Another tab has saved, and stepping back from here would erase what it did.
+fn forget_history() {
+  @gesture = none
+  @history.clear()
 }

@@ -19,6 +19,7 @@
   gap: 0.6rem;
 
   label { flex: 1 1 8rem; min-width: 0; overflow-wrap: anywhere }
+  &.halves label { flex-basis: 40% }
   input, select { width: 100% }
 }
 

@@ -1,0 +1,43 @@
+import widgets/dialog
+import ./family { Grandparent, Sibling }
+import ./work
+
+pub view NamesDialog(on.close) {
+  var draft = work.names
+  var problem: Text? = none
+
+  fn save() {
+    names = @draft.trimmed()
+    @problem = names.problem()
+    if @problem is not none { return }
+    work.replace_study(work.study.renamed(names))
+    on.close()
+  }
+
+  <dialog.Dialog class="roomy" aria-label="Names" on.close={on.close()}>
+    <form on.submit={save()}>
+      <h2>"Who's in the family?"</h2>
+      <div class="side-by-side">
+        for sibling in Sibling.all {
+          <label>
+            "Sibling {Int(sibling) + 1}"
+            <input maxlength="20" value={edit @draft.siblings[Int(sibling)]}/>
+          </label>
+        }
+      </div>
+      <div class="side-by-side halves">
+        for grandparent in Grandparent.all {
+          <label>
+            <span><span class="dot {grandparent.name}"></span>" {grandparent.title}"</span>
+            <input maxlength="20" value={edit @draft.grandparents[Int(grandparent)]}/>
+          </label>
+        }
+      </div>
+      if @problem is some(problem) { <p class="danger" role="alert">{problem}</p> }
+      <footer>
+        <button type="button" on.click={on.close()}>"Cancel"</button>
+        <button class="primary">"Save"</button>
+      </footer>
+    </form>
+  </dialog.Dialog>
+}
