@@ -5,5 +5,6 @@
 @import "./styles/toolbar.css";
 @import "./styles/inspector.css";
 @import "./styles/forms.css";
+@import "./styles/overview.css";
 
 @palette { color: #5b4636; gray: warm; buttons: ink }

@@ -4,6 +4,7 @@ import ./cousin_list { CousinList }
 import ./family { Grandparent }
 import ./inspector { Inspector }
 import ./match_form { MatchForm }
+import ./overview { Overview }
 import ./painter { Painter }
 import ./study_actions { StudyActions }
 import ./work
@@ -26,12 +27,11 @@ view Page() {
       </p>
     }
     <main class="desk">
-      <div class="stack">
-        <Painter/>
-        <CousinList/>
-        <MatchForm key={work.chromosome_index}/>
-      </div>
+      <Painter/>
       <Inspector/>
+      <CousinList/>
+      <MatchForm key={work.chromosome_index}/>
+      <Overview/>
     </main>
     <dialog.ConfirmDialog/>
     <toasts.ToastList/>

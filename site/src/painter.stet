@@ -7,7 +7,7 @@ import ./toolbar { Toolbar }
 import ./work
 
 pub view Painter() {
-  <section class="panel painter" aria-label="Painter">
+  <section id="painter" class="panel painter" aria-label="Painter">
     <header>
       <select
         class="chromosome-picker"

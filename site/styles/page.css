@@ -45,7 +45,9 @@ html, body { background: var(--paper) }
 }
 
 @media (min-width: 68rem) {
-  .desk { grid-template-columns: minmax(0, 1fr) 22.5rem }
+  .desk { grid-template: auto auto 1fr auto / minmax(0, 1fr) 22.5rem }
+  .inspector { grid-area: 1 / 2 / 4 }
+  .overview { grid-column: 1 / -1 }
 }
 
 .panel {
