@@ -6,5 +6,6 @@
 @import "./styles/inspector.css";
 @import "./styles/forms.css";
 @import "./styles/overview.css";
+@import "./styles/phone.css";
 
 @palette { color: #5b4636; gray: warm; buttons: ink }

@@ -8,7 +8,7 @@ import ./gesture { Lane }
 import ./pointer
 import ./ruler { Ruler, percent }
 import ./stretch { Stretch }
-import ./wording { span }
+import ./wording { initials, span }
 import ./work
 
 pub view Board() {
@@ -63,6 +63,9 @@ view MatchLane(pair: Pair) {
           class="match-{level?.name else "unknown"}"
         >
           <span class="word">{level?.label else "?"}</span>
+          <span class="brief">
+            if level is some(known) { "{known.copies}" } else { "?" }
+          </span>
         </Cell>
       }
     </Track>
@@ -104,6 +107,7 @@ view ColoredCell(stretch: Stretch, mark: Mark, is_switch: Bool) {
     <span class="word">
       {@name} if mark.basis == :guessed { "?" }
     </span>
+    <span class="brief">{initials(@name)}</span>
   </Cell>
 }
 

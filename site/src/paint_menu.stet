@@ -13,7 +13,7 @@ const simple_swaps = [Swap.within(Side.paternal), Swap.within(Side.maternal), Sw
 pub view PaintMenu() {
   live is_unpainted = not work.chromosome.has_paint()
 
-  <Menu class="small paint-menu">
+  <Menu class="small">
     view label() { "Whole chromosome" <Icon name={icons.chevron_down}/> }
     <MenuItem
       disabled={work.fill == :painted}

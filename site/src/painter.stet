@@ -2,6 +2,7 @@
 import ./advice { Advice }
 import ./analysis { Basis }
 import ./board { Board }
+import ./paint_menu { PaintMenu }
 import ./study { lengths }
 import ./toolbar { Toolbar }
 import ./work
@@ -25,7 +26,7 @@ pub view Painter() {
     </header>
     <Toolbar/>
     <Board/>
-    <Legend/>
+    <div class="under-board"><Legend/><PaintMenu/></div>
     <Advice/>
   </section>
 }

@@ -1,7 +1,6 @@
 import icons { Icon }
 import ./family { Match, Side }
 import ./gesture { Tool }
-import ./paint_menu { PaintMenu }
 import ./pointer
 import ./work
 
@@ -32,7 +31,6 @@ pub view Toolbar() {
       <ToolButton tool={:eraser}><Icon name={icons.eraser}/>"Erase"</ToolButton>
       <ToolButton tool={:scissors}><Icon name={icons.scissors}/>"Split"</ToolButton>
     </fieldset>
-    <PaintMenu/>
   </div>
 }
 

@@ -1,4 +1,5 @@
 // Puts facts and findings into sentences.
+import unicode
 import ./analysis { Basis, Mark }
 import ./cousin { Comparison, Cousin, Line }
 import ./facts { Fact, reasons }
@@ -7,6 +8,21 @@ import ./study { Names }
 import ./swap { Improvement, Swap }
 
 pub fn span(from: Int, to: Int) -> Text { "{from}–{to} Mb" }
+
+// What stands for a name in a cell that's too narrow for it.
+pub fn initials(name: Str) -> Text {
+  var letters = ""
+  for word in name.words() {
+    for letter in word.chars {
+      letters.push_char(letter)
+      break
+    }
+  }
+
+  unicode.upper(letters)
+}
+
+expect initials("Dad's mom") == "DM" and initials("Édith") == "É"
 
 pub fn listed(items: [Text], last_word: Str = "and") -> Text {
   if items.size < 2 { return items.join("") }

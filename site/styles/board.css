@@ -72,8 +72,11 @@
   svg { flex: none; width: 0.7rem; height: 0.7rem }
 }
 
-@container (width < 3.6rem) { .copies .cell:has(.word) svg { display: none } }
-@container (width < 2.4rem) { .cell .word { display: none } }
+/* As a cell narrows, it loses its icon, then has just initials, and at last only its color. */
+.brief { display: none; overflow: hidden }
+@container (width < 4rem) { .copies .cell svg { display: none } }
+@container (width < 3rem) { .cell .word { display: none } }
+@container (0.8rem < width < 3rem) { .brief { display: inline } }
 
 .matches .cell { border-radius: 4px }
 
@@ -88,7 +91,7 @@
 .switch::before {
   content: "";
   position: absolute;
-  z-index: 1;
+  z-index: 2;
   top: calc(50% - 5px);
   left: -6px;
   box-sizing: border-box;
@@ -185,6 +188,5 @@
 
   span { flex: none; border-radius: 6px }
   .is-clash { outline: 2px dashed var(--destructive); outline-offset: -1px }
-  .is-selected { outline: 2px solid var(--foreground); outline-offset: -1px }
-  .is-selected.is-clash { outline-color: var(--destructive) }
+  .is-selected { z-index: 1; outline: 2px solid var(--foreground); outline-offset: -1px }
 }

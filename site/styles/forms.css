@@ -30,4 +30,5 @@ dialog.roomy { width: min(34rem, 100vw - 1.5rem); max-width: none }
 
   td { white-space: normal; overflow-wrap: anywhere }
   td:has(button) { white-space: nowrap }
+  td button { margin-inline: 0 }
 }

@@ -82,7 +82,15 @@ html, body { background: var(--paper) }
   margin-inline-start: auto;
 }
 
+.under-board {
+  display: flex;
+  flex-wrap: wrap;
+  align-items: center;
+  gap: 0.5rem 1rem;
+}
+
 .legend {
+  flex: 1 1 18rem;
   --tone: light-dark(#6f675e, #a59c91);
   display: flex;
   flex-wrap: wrap;
@@ -96,12 +104,6 @@ html, body { background: var(--paper) }
   li { display: flex; align-items: center; gap: 0.35rem; margin: 0 }
   b { color: var(--foreground); font-weight: 600; text-transform: capitalize }
   .switch { width: 0; margin-inline: 0.3rem }
-}
-
-@media (max-width: 40rem) {
-  .page { padding-inline: 0.5rem }
-  .panel { padding-inline: 0.75rem }
-  .fill-choice { margin-inline-start: 0 }
 }
 
 .advice { display: grid; gap: 0.4rem }

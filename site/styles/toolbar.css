@@ -47,5 +47,3 @@
 
   &:not([class*="match-"]) { background: var(--tone) }
 }
-
-.paint-menu { align-self: end; margin-inline-start: auto }
