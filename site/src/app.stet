@@ -1,8 +1,11 @@
 import widgets/dialog
 import widgets/toasts
+import widgets/tooltips
 import ./cousin_list { CousinList }
 import ./family { Grandparent }
+import ./help { Help }
 import ./inspector { Inspector }
+import ./keys
 import ./match_form { MatchForm }
 import ./overview { Overview }
 import ./painter { Painter }
@@ -10,7 +13,7 @@ import ./study_actions { StudyActions }
 import ./work
 
 view Page() {
-  <div class="page">
+  <div class="page" on.keydown={keys.press(event)}>
     <header class="masthead">
       <span class="logo" aria-hidden="true">
         for grandparent in Grandparent.all { <span class={grandparent.name}></span> }
@@ -19,7 +22,7 @@ view Page() {
         <h1>"Four Grandparents"</h1>
         <p>"Paint three siblings' chromosomes, and see what their matches force."</p>
       </hgroup>
-      <div class="row actions"><StudyActions/></div>
+      <div class="row actions"><StudyActions/><Help/></div>
     </header>
     if work.is_unreadable {
       <p class="alert warning" role="alert">
@@ -35,5 +38,6 @@ view Page() {
     </main>
     <dialog.ConfirmDialog/>
     <toasts.ToastList/>
+    <tooltips.Tooltips/>
   </div>
 }

@@ -9,6 +9,14 @@ pub var tool = Tool.inspect
 // The pointer that's making the gesture. Any other, such as a second finger, is ignored.
 var pointer_id = 0
 
+// A button that's let go in another window is never reported.
+task cancel_on_blur {
+  loop {
+    await Window.wait_for(["blur"])
+    cancel()
+  }
+}
+
 pub fn pick(chosen: Tool) { @tool = chosen }
 
 pub fn press(lane: Lane, event: PointerEvent) {

@@ -98,3 +98,19 @@ test "Undo turns back to the chromosome that it changes" {
   tab.click("Undo")
   expect tab.value("Chromosome") == "0" and painted(tab) == 7
 }
+
+test "a finger drags across open cells, and a second finger is ignored" {
+  tab = open_blank_tab()
+  tab.add_touch_screen()
+  tab.visit("/")
+  tab.click("Nothing")
+  pick_tool(tab, "Inés")
+  tab.finger_down(cell("first_maternal", 4), 10.0, 10.0)
+  tab.finger_move(cell("first_maternal", 6), 10.0, 10.0)
+  tab.finger_down(cell("second_maternal", 9), 10.0, 10.0, finger: 2)
+  tab.finger_up(finger: 2)
+  tab.finger_up()
+  expect lane(tab, "first_maternal")[3..7]
+    == ["Inés, painted", "Inés, painted", "Inés, painted", "open"]
+  expect painted(tab) == 7 + 3
+}

@@ -1,6 +1,7 @@
 import icons { Icon }
 import ./family { Match, Side }
 import ./gesture { Tool }
+import ./keys { key_for, purpose }
 import ./pointer
 import ./work
 
@@ -35,7 +36,13 @@ pub view Toolbar() {
 }
 
 view ToolButton(tool: Tool, children: view()) {
-  <button class="tool small" aria-pressed={pointer.tool == tool} on.click={pointer.pick(tool)}>
+  <button
+    class="tool small"
+    data-tip={purpose(tool)}
+    data-tip-keys={key_for(tool).upper_ascii()}
+    aria-pressed={pointer.tool == tool}
+    on.click={pointer.pick(tool)}
+  >
     children()
   </button>
 }

@@ -32,3 +32,11 @@ dialog.roomy { width: min(34rem, 100vw - 1.5rem); max-width: none }
   td:has(button) { white-space: nowrap }
   td button { margin-inline: 0 }
 }
+
+.help {
+  h2 { outline: none }
+  p { color: inherit }
+  ol { display: grid; gap: 0.4rem; margin-block: 0.75rem; padding-inline-start: 1.2rem }
+}
+
+dialog h2 { font: 600 1.2rem var(--font-heading) }
