@@ -65,7 +65,7 @@ test "clearing the paint keeps the matches, and clearing everything asks for som
   choose_for_chromosome(tab, "Clear the paint")
   expect tab.count(css(".copies .painted")) == 0 and lane(tab, "first_second")[1] == "both copies"
   choose_for_chromosome(tab, "Clear paint, matches and cousins")
-  expect tab.texts(css("#summary")) == ["1 stretch · at least 0 switches"]
+  expect tab.texts(css("#summary")) == ["1 stretch · no switch needed"]
   expect hints(tab)[0].starts_with("Some matches aren't entered yet.")
   expect tab.count(css(".copies .open")) == 6
 }

@@ -32,8 +32,8 @@ view Page() {
     <main class="desk">
       <Painter/>
       <Inspector/>
-      <CousinList/>
       <MatchForm key={work.chromosome_index}/>
+      <CousinList/>
       <Overview/>
     </main>
     <dialog.ConfirmDialog/>

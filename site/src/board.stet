@@ -12,7 +12,13 @@ import ./wording { initials, span }
 import ./work
 
 pub view Board() {
-  <div class="board" class.has-brush={pointer.tool != :inspect}>
+  live longest_name = work.names.siblings.map(name => name.char_count()).max() else 0
+
+  <div
+    class="board"
+    style.--longest-name={@longest_name}
+    class.has-brush={pointer.tool != :inspect}
+  >
     <Ruler/>
     <div class="lanes">
       for pair in Pair.all { <MatchLane pair={pair}/> }

@@ -20,7 +20,11 @@ pub view Painter() {
       </select>
       <p class="muted" id="summary">
         "{work.chromosome.stretches.size.with_noun("stretch", "stretches")} · "
-        "at least {work.analysis.switches.with_noun("switch", "switches")}"
+        if work.analysis.switches == 0 {
+          "no switch needed"
+        } else {
+          "at least {work.analysis.switches.with_noun("switch", "switches")}"
+        }
       </p>
       <FillChoice/>
     </header>

@@ -20,7 +20,7 @@ pub Study is Json
 
 pub fn Study.blank() -> Study {
   names = Names {
-    siblings: ["Sibling 1", "Sibling 2", "Sibling 3"],
+    siblings: ["Sib A", "Sib B", "Sib C"],
     grandparents: ["Dad's dad", "Dad's mom", "Mom's dad", "Mom's mom"],
   }
 

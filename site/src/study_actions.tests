@@ -116,3 +116,13 @@ test "a file that breaks a rule is refused" {
     tab.close()
   }
 }
+
+test "longer names get the room that they need" {
+  tab = open_tab("/")
+  before = tab.bounding_box(css("#lane-checks")).x
+  choose(tab, "Change the names")
+  tab.type("Sibling 1", "Bartholomew")
+  tab.click("Save")
+  heading = tab.bounding_box(css(".sibling h3", text: "Bartholomew"))
+  expect heading.width > 100.0 and tab.bounding_box(css("#lane-checks")).x > before + 40.0
+}

@@ -1,5 +1,5 @@
 .board {
-  --names: 7.25rem;
+  --names: clamp(7.25rem, 4.2rem + var(--longest-name) * 0.62rem, 13rem);
   position: relative;
   display: grid;
   gap: 0.7rem;

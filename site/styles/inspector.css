@@ -24,15 +24,16 @@
   list-style: none;
 
   li {
-    display: grid;
-    grid-template-columns: minmax(0, 1fr) auto;
+    display: flex;
+    flex-wrap: wrap;
     align-items: center;
+    justify-content: space-between;
     gap: 0.15rem 0.5rem;
     margin: 0;
     overflow-wrap: anywhere;
   }
 
-  small { grid-column: 1 / -1; color: var(--muted-foreground); line-height: 1.35 }
+  small { flex-basis: 100%; color: var(--muted-foreground); line-height: 1.35 }
 }
 
 .copy-choices li:nth-child(odd) {
@@ -46,7 +47,8 @@
 .swatch {
   justify-content: start;
   gap: 0.35rem;
-  width: 5.4rem;
+  min-width: 5.4rem;
+  max-width: 9rem;
   padding-inline: 0.5rem;
 
   .name { overflow: hidden; text-overflow: ellipsis; white-space: nowrap }
