@@ -13,7 +13,9 @@ pub view Overview() {
   <section class="panel overview" aria-labelledby="overview-title">
     <header>
       <h2 id="overview-title">"All 22 chromosomes"</h2>
-      <p class="muted">"Each is filled in as far as the board is. Choose one to work on it."</p>
+      <p class="muted">
+        "Each is filled in as far as the board is. Guesses don't count as traced."
+      </p>
     </header>
     <div class="shares">
       for sibling in Sibling.all { <Shares sibling={sibling}/> }

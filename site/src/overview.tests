@@ -25,10 +25,12 @@ test "a sibling's shares add up what's shown on every chromosome" {
   expect tab.texts(css(".shares small")) == ["0.0% traced", "5.2% traced", "0.0% traced"]
 }
 
-test "with a best guess for every cell, all of each sibling is traced" {
+test "a guess is drawn, but doesn't count as traced" {
   tab = open_tab("/")
+  without_guesses = tab.texts(css(".shares li"))
   tab.click("Best guess")
-  expect tab.texts(css(".shares small")).all(text => text == "100.0% traced")
+  expect tab.count(css("#thumbnail-1 .guessed")) == 2
+  expect tab.texts(css(".shares li")) == without_guesses
 }
 
 test "a thumbnail draws each color at its stretch, in its own row" {

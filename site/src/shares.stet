@@ -5,6 +5,7 @@ import ./coloring { shown_marks }
 import ./family { Grandparent, Sibling }
 
 // The share is of both copies of all these chromosomes, so a side's two add up to at most 50%.
+// A guess is only one of several that tie, so it never counts.
 pub fn percent_from(
   grandparent: Grandparent,
   sibling: Sibling,
@@ -16,7 +17,8 @@ pub fn percent_from(
   for index, chromosome in chromosomes {
     marks = shown_marks(analyses[index], sibling.strand(grandparent.side), weakest)
     for i, stretch in chromosome.stretches {
-      if marks[i]?.color == grandparent { traced += stretch.length() }
+      mark = marks[i] else continue
+      if mark.color == grandparent and mark.basis != :guessed { traced += stretch.length() }
     }
   }
 
