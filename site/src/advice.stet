@@ -39,9 +39,9 @@ fn next_step() -> Text {
   chromosome = work.chromosome
   ties = work.analysis.cell_count(:guessed)
   if chromosome.stretches.any(stretch => Pair.all.any(pair => stretch.match_for(pair) is none)) {
-    "Some matches aren't entered yet. Type them in below, or split the chromosome and brush them on."
+    "Some matches aren't entered yet. Type them in below, or split and brush them on."
   } else if not chromosome.has_paint() and chromosome.cousins.is_empty() {
-    "Pick a grandparent and paint any cell. One start is as good as another until a cousin is known."
+    "Pick a grandparent and paint a cell. Until a cousin is known, any start will do."
   } else if ties > 0 {
     "Everything fits, and {ties.with_noun("cell", "cells")} could still go either way. "
       + "Pick a grandparent and paint one to see what follows."

@@ -49,6 +49,15 @@ test "a cell is drawn where its stretch is" {
   expect (cell.width / track.width * 249.0).round() == 34.0
 }
 
+test "the ruler's numbers and handles stand at their positions" {
+  tab = open_tab("/")
+  track = tab.bounding_box(css("#lane-checks"))
+  for (target, position) in [(css(".tick", text: "200"), 200.0), (css("#boundary-3"), 83.0)] {
+    box = tab.bounding_box(target)
+    expect ((box.x + box.width / 2.0 - track.x) / track.width * 249.0).round() == position
+  }
+}
+
 test "another chromosome can be opened" {
   tab = open_tab("/")
   tab.type("Chromosome", "Chromosome 21")

@@ -10,6 +10,8 @@ test "each cousin is listed, and drawn over the segment" {
     "Ruth Hale", "through Walter", "146–175 Mb", "Ada and Cora but not Ben",
   ]
   expect lane(tab, "cousins")[4..7] == ["no cousin", "Ruth Hale", "no cousin"]
+  expect tab.count(css("#lane-cousins .cell:nth-child(1) .dot.maternal")) == 1
+  expect tab.count(css("#lane-cousins .cell:nth-child(6) .dot.fathers_father")) == 1
 }
 
 test "a new cousin settles the cells that were open" {

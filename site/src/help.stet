@@ -32,8 +32,8 @@ view Method() {
     </li>
     <li>
       <b>"Paint. "</b>
-      "Pick a grandparent, and click or drag along a copy. The page fills in what's forced, hatches "
-      "what's likely and flags what clashes. It never paints over your own colors."
+      "Pick a grandparent, and click or drag along a copy. The page fills in what's forced, "
+      "hatches what's likely and flags what clashes. It never paints over your own colors."
     </li>
     <li>
       <b>"Add a cousin. "</b>
@@ -42,7 +42,7 @@ view Method() {
     </li>
   </ol>
   <p>
-    "A forced color is only as sure as the paint and the matches that force it, and a likely one can "
-    "be wrong. Your work stays in this browser, and nothing is sent anywhere."
+    "A forced color is only as sure as the paint and the matches that force it, and a likely one "
+    "can be wrong. Your work stays in this browser, and nothing is sent anywhere."
   </p>
 }

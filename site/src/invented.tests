@@ -5,7 +5,7 @@ fn truth_of(index: Int) -> Truth {
   if index == 0 { first_truth() } else { simulated_truth(index) }
 }
 
-test "nothing in the invented family clashes, and every forced color is the one that was inherited" {
+test "the invented family fits, and every forced color is the one that was inherited" {
   var forced_cells = 0
   for index, given in study().chromosomes {
     chromosome = if index == 1 { given.unpainted() } else { given }

@@ -21,6 +21,9 @@ test "a sibling's shares add up what's shown on every chromosome" {
   expect tab.texts(css("#shares-second li"))
     == ["Dad's dad 0.0%", "Dad's mom 4.3%", "Mom's dad 0.8%", "Mom's mom 0.0%"]
   expect tab.texts(css(".shares small")) == ["0.0% traced", "5.2% traced", "4.3% traced"]
+  bar = tab.bounding_box(css("#shares-second .share-bar"))
+  part = tab.bounding_box(css("#shares-second .share-bar .fathers_mother"))
+  expect (100.0 * part.width / bar.width).to_fixed(1) == "4.3"
   tab.click("Nothing")
   expect tab.texts(css(".shares small")) == ["0.0% traced", "5.2% traced", "0.0% traced"]
 }

@@ -21,6 +21,7 @@ test "paint that goes against a match is kept, and the stretch is flagged" {
   pick_tool(tab, "Edith")
   tab.click(cell("second_paternal", 2))
   expect lane(tab, "checks")[..3] == ["fits", "clashes", "fits"]
+  expect tab.count(css(".columns-layer .is-clash:nth-child(2)")) == 1
   expect lane(tab, "first_paternal")[1] == "Walter, painted"
   expect lane(tab, "second_paternal")[1] == "Edith, painted"
   expect lane(tab, "third_paternal")[1] == "open"

@@ -30,7 +30,7 @@
   border-radius: 0.4rem;
   background: var(--well);
 
-  span { background: var(--tone); transition: width 0.25s }
+  span { background: var(--tone) }
 }
 
 .thumbnails { display: flex; flex-wrap: wrap; gap: 0.35rem }
