@@ -1,5 +1,8 @@
+import json
 import test_tabs { css, open_blank_tab, open_tab }
+import ./cousin { Cousin }
 import ./helpers { cell, lane, pick_tool }
+import ./study { Study }
 
 with test_tabs
 
@@ -14,6 +17,20 @@ test "the page fits a phone, where a narrow cell has initials and a tap paints i
   tab.tap(cell("third_paternal", 9))
   expect lane(tab, "third_paternal")[8] == "Edith, painted"
   expect tab.texts(cell("third_paternal", 9)) == ["E"]
+}
+
+test "a chromosome that's split at every megabase can still be painted" {
+  set_time_limit(120s)
+  var finest = Study.blank()
+  for position in 1..249 { finest.chromosomes[0].split(position) }
+  ruth = Cousin { name: "Ruth", line: :side(:paternal), from: 0, to: 9, comparisons: [:matches; 3] }
+  finest.chromosomes[0].add_cousin(ruth)
+
+  tab = open_tab("/")
+  tab.store(:local, "study", json.encode(finest))
+  pick_tool(tab, "Dad's mom")
+  tab.click(cell("first_paternal", 200))
+  expect tab.count(css("#lane-first_paternal .fathers_mother.likely")) == 248
 }
 
 test "random use never breaks the page" {
