@@ -1,26 +1,45 @@
 // Compares the edits and the deductions with a slow, plain model that shares no code with them. The
 // model keeps every megabase apart, and tries every way of coloring it.
+import random
 import ./analysis { Basis, analyze }
 import ./chromosome { Chromosome }
 import ./cousin { Comparison, Cousin, Line }
 import ./family { Grandparent, Match, Pair, Strand }
+import ./gesture { Gesture, Lane, Tool }
+import ./swap { Swap }
 
 const length = 6
+const pairs = [(0, 1), (0, 2), (1, 2)]
 
 type Position = Int where 0 <= it < length
 
+// The pointer can be dragged past either end.
+type Reach = Int where -1 <= it <= length + 1
+
+// Which cousin or boundary, counting round again if there are fewer.
+type Nth = Int where 0 <= it < length
+
+data Segment { line: Line, comparisons: [Comparison; 3], ends: [Position; 2] }
+
 type Step =
   | split(Position)
-  | enter(Pair, Match, Position, Position)
+  | enter(Pair, Match?, Position, Position)
+  | fill_blanks(Pair)
   | paint(Strand, Grandparent, Position)
-  | add_cousin(Line, [Comparison; 3], Position, Position)
-  | remove_cousin
+  | drag(Tool, Lane, Reach, Reach)
+  | slide(Nth, Reach)
+  | join(Nth)
+  | add_cousin(Segment)
+  | edit_cousin(Nth, Segment)
+  | remove_cousin(Nth)
+  | swap(Swap)
 
-type Steps = List<Step> where it.size <= 10
+type Steps = List<Step> where it.size <= 12
 
 data Spot { matches: [Match?; 3] = [none; 3], paint: [Grandparent?; 6] = [none; 6] }
 
-data Model { spots: List<Spot>, cousins: List<Cousin> = [] }
+// `starts` has the positions at which the stretches begin, in order.
+data Model { spots: List<Spot>, starts: List<Int> = [0], cousins: List<Cousin> = [] }
 
 // Each sibling's paternal copy comes first, and then their maternal copy.
 fn every_coloring() -> List<List<Grandparent>> {
@@ -46,11 +65,15 @@ fn suits_cousin(colors: [Grandparent], cousin: Cousin) -> Bool {
   }))
 }
 
+fn match_between(colors: [Grandparent], one: Int, other: Int) -> Match {
+  shared = [0, 1].count(side => colors[2 * one + side] == colors[2 * other + side])
+  [Match.neither, :one, :both][shared]
+}
+
 fn Model.suits(self, position: Int, colors: [Grandparent]) -> Bool {
   spot = @spots[position]
-  for place, (one, other) in [(0, 1), (0, 2), (1, 2)] {
-    shared = [0, 1].count(side => colors[2 * one + side] == colors[2 * other + side])
-    if spot.matches[place] is some(level) and level != [Match.neither, :one, :both][shared] {
+  for place, (one, other) in pairs {
+    if spot.matches[place] is some(level) and level != match_between(colors, one, other) {
       return false
     }
   }
@@ -62,28 +85,228 @@ fn Model.suits(self, position: Int, colors: [Grandparent]) -> Bool {
   @cousins.all(cousin => not (cousin.from <= position < cousin.to) or suits_cousin(colors, cousin))
 }
 
+fn Model.split(edit self, position: Int) {
+  if 0 < position < length and not @starts.has(position) { @starts.push(position) }
+  @starts.sort()
+}
+
+// The ends of the stretch that has this position, or of the nearest one.
+fn Model.stretch_around(self, position: Int) -> (Int, Int) {
+  inside = position.clamp(0, length - 1)
+  from = @starts.last_where(start => start <= inside) else panic("the first starts at 0")
+  (from, @starts.first_where(start => start > inside) else length)
+}
+
+fn Model.is_loose(self, position: Int) -> Bool {
+  position > 0
+    and @starts.has(position)
+    and @cousins.all(cousin => cousin.from != position and cousin.to != position)
+}
+
+fn Model.paint(edit self, position: Int, strand: Strand, color: Grandparent) {
+  if Int(strand) % 2 == Int(color) / 2 { @spots[position].paint[Int(strand)] = color }
+}
+
+fn Model.drag(edit self, tool: Tool, lane: Lane, start: Int, end: Int) {
+  if tool == :scissors { return @split(end) }
+  for position in @stretch_around(min(start, end)).0..@stretch_around(max(start, end)).1 {
+    match (tool, lane) {
+      (:color(color), :strand(strand)) => @paint(position, strand, color)
+      (:eraser, :strand(strand)) => @spots[position].paint[Int(strand)] = none
+      (:level(level), :pair(pair)) => @spots[position].matches[Int(pair)] = level
+      (:eraser, :pair(pair)) => @spots[position].matches[Int(pair)] = none
+      else => {}
+    }
+  }
+}
+
+// The boundary goes a megabase at a time, for as long as there's room.
+fn Model.slide(edit self, boundary: Int, toward: Int) {
+  if not @is_loose(@starts[boundary]) { return }
+  ends = @starts + [length]
+  while @starts[boundary] < min(toward, ends[boundary + 1] - 1) {
+    @spots[@starts[boundary]] = @spots[@starts[boundary] - 1]
+    @starts[boundary] += 1
+  }
+
+  while @starts[boundary] > max(toward, ends[boundary - 1] + 1) {
+    @spots[@starts[boundary] - 1] = @spots[@starts[boundary]]
+    @starts[boundary] -= 1
+  }
+}
+
+fn Model.join(edit self, position: Int) {
+  if not @is_loose(position) { return }
+  var common = @spots[position - 1]
+  for place, level in @spots[position].matches {
+    if common.matches[place] != level { common.matches[place] = none }
+  }
+
+  for place, color in @spots[position].paint {
+    if common.paint[place] != color { common.paint[place] = none }
+  }
+
+  @starts.retain(start => start != position)
+  (from, to) = @stretch_around(position)
+  for inside in from..to { @spots[inside] = common }
+}
+
+fn Model.add_cousin(edit self, cousin: Cousin) {
+  @split(cousin.from)
+  @split(cousin.to)
+  @cousins.push(cousin)
+}
+
+fn Model.remove_cousin(edit self, index: Int) {
+  cousin = @cousins.remove(index)
+  for end in [cousin.from, cousin.to] {
+    if 0 < end < length and @spots[end - 1] == @spots[end] { @join(end) }
+  }
+}
+
+fn Spot.swapped(self, swap: Swap) -> Spot {
+  var spot = Spot { matches: @matches }
+  for place, paint in @paint {
+    var number = Int(paint else continue)
+    if [swap.paternal, swap.maternal][place % 2] { number ^= 1 }
+    across = if swap.sides { 1 } else { 0 }
+    spot.paint[place ^ across] = Grandparent.all[number ^ (2 * across)]
+  }
+
+  spot
+}
+
+// The form refuses a cousin who matches nobody.
+fn Segment.cousin(self) -> Cousin? {
+  if not @comparisons.has(:matches) { return none }
+  (from, to) = (min(@ends[0], @ends[1]), max(@ends[0], @ends[1]) + 1)
+  Cousin { name: "Ruth", line: @line, from, to, comparisons: @comparisons }
+}
+
 fn take_step(step: Step, edit chromosome: Chromosome, edit model: Model) {
   match step {
-    :split(position) => chromosome.split(position)
+    :split(position) => {
+      chromosome.split(position)
+      model.split(position)
+    }
     :enter(pair, level, a, b) => {
       chromosome.enter_match(pair, level, min(a, b), max(a, b) + 1)
+      for end in [min(a, b), max(a, b) + 1] { model.split(end) }
       for position in min(a, b)..=max(a, b) { model.spots[position].matches[Int(pair)] = level }
     }
+    :fill_blanks(pair) => {
+      chromosome.match_blanks_on_neither(pair)
+      for edit spot in model.spots {
+        if spot.matches[Int(pair)] is none { spot.matches[Int(pair)] = :neither }
+      }
+    }
     :paint(strand, color, position) => {
-      chromosome.split(position)
-      chromosome.split(position + 1)
+      for end in [position, position + 1] {
+        chromosome.split(end)
+        model.split(end)
+      }
+
       chromosome.set_paint(chromosome.index_at(position), strand, color)
-      if Int(strand) % 2 == Int(color) / 2 { model.spots[position].paint[Int(strand)] = color }
+      model.paint(position, strand, color)
     }
-    :add_cousin(line, comparisons, a, b) => {
-      if not comparisons.has(:matches) { return }
-      cousin = Cousin { name: "Ruth", line, from: min(a, b), to: max(a, b) + 1, comparisons }
+    :drag(tool, lane, start, end) => {
+      tool.pressed(lane, start).moved_to(end).apply(edit chromosome)
+      model.drag(tool, lane, start, end)
+    }
+    :slide(nth, toward) => {
+      boundary = nth % model.starts.size
+      Gesture.slide(boundary, model.starts[boundary]).moved_to(toward).apply(edit chromosome)
+      model.slide(boundary, toward)
+    }
+    :join(nth) => {
+      boundary = nth % model.starts.size
+      chromosome.remove_boundary(boundary)
+      model.join(copy model.starts[boundary])
+    }
+    :add_cousin(segment) => {
+      cousin = segment.cousin() else return
       chromosome.add_cousin(cousin)
-      model.cousins.push(cousin)
+      model.add_cousin(cousin)
     }
-    :remove_cousin => if model.cousins.pop() is not none {
-      chromosome.remove_cousin(model.cousins.size)
+    :edit_cousin(nth, segment) => {
+      cousin = segment.cousin() else return
+      original = copy model.cousins.get(nth % (model.cousins.size + 1))
+      chromosome.replace_cousin(original, cousin)
+      if model.cousins.find_where(it => it == original) is some(index) {
+        model.remove_cousin(index)
+      }
+
+      model.add_cousin(cousin)
     }
+    :remove_cousin(nth) => if not model.cousins.is_empty() {
+      chromosome.remove_cousin(nth % model.cousins.size)
+      model.remove_cousin(nth % model.cousins.size)
+    }
+    :swap(swap) => {
+      chromosome = swap.applied(chromosome)
+      model.spots = model.spots.map(spot => spot.swapped(swap))
+    }
+  }
+}
+
+fn expect_same_entries(chromosome: Chromosome, model: Model) {
+  expect chromosome.stretches.map(stretch => stretch.from) == model.starts
+  expect chromosome.length() == length and chromosome.cousins == model.cousins
+  for position, spot in model.spots {
+    stretch = chromosome.stretches[chromosome.index_at(position)]
+    expect stretch.matches == spot.matches and stretch.paint == spot.paint
+  }
+}
+
+// Steps on a blank chromosome seldom meet any paint, so this first enters a made-up inheritance,
+// with some of it left out and a little of it wrong.
+fn first_steps(seed: u32) -> List<Step> {
+  var rng = random.new(seed), steps = List<Step>()
+  var colors = every_coloring()[rng.below(64)], inherited = List<List<Grandparent>>()
+  for position in 0..length {
+    switched = rng.below(9)
+    if switched < 6 {
+      colors[switched] = Grandparent.all[Int(colors[switched]) ^ 1]
+    }
+
+    inherited.push(colors)
+    for place, (one, other) in pairs {
+      level = match_between(colors, one, other)
+      if rng.chance(0.6) {
+        steps.push(:enter(Pair.all[place], level, position, position))
+      }
+    }
+
+    for place, color in colors {
+      painted = if rng.chance(0.15) { Grandparent.all[Int(color) ^ 1] } else { color }
+      if rng.chance(0.12) { steps.push(:paint(Strand.all[place], painted, position)) }
+    }
+  }
+
+  for _ in 0..rng.below(4) {
+    (from, to) = (rng.below(length), rng.below(length))
+    source = inherited[from][rng.below(6)]
+    var comparisons = [Comparison.not_compared; 3]
+    for sibling in 0..3 {
+      has_source = inherited[from][2 * sibling..2 * sibling + 2].has(source)
+      if rng.chance(0.6) {
+        comparisons[sibling] = if has_source { :matches } else { :differs }
+      }
+    }
+
+    line = if rng.chance(0.75) { Line.side(source.side) } else { :grandparent(source) }
+    steps.push(:add_cousin(Segment { line, comparisons, ends: [from, to] }))
+  }
+
+  steps
+}
+
+test "after each edit, every position has what it should" (seed: u32?, steps: Steps) {
+  set_time_limit(120s)
+  var chromosome = Chromosome(length), model = Model { spots: List.filled(length, Spot {}) }
+  for step in (seed.map(it => first_steps(it)) else []) + steps {
+    take_step(step, edit chromosome, edit model)
+    expect_same_entries(chromosome, model)
   }
 }
 
