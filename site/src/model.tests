@@ -1,7 +1,7 @@
 // Compares the edits and the deductions with a slow, plain model that shares no code with them. The
 // model keeps every megabase apart, and tries every way of coloring it.
 import random
-import ./analysis { Basis, analyze }
+import ./analysis { Basis, Finding, Mark, analyze }
 import ./chromosome { Chromosome }
 import ./cousin { Comparison, Cousin, Line }
 import ./family { Grandparent, Match, Pair, Strand }
@@ -310,27 +310,87 @@ test "after each edit, every position has what it should" (seed: u32?, steps: St
   }
 }
 
-test "at every position, the chromosome has what was entered and forces what it should" (
-  steps: Steps,
-) {
-  set_time_limit(120s)
-  var chromosome = Chromosome(length), model = Model { spots: List.filled(length, Spot {}) }
-  for step in steps { take_step(step, edit chromosome, edit model) }
+// What the model works out for one position. `fewest` has, for each coloring that's allowed there,
+// the fewest switches of any explanation that uses it.
+data Verdict { colorings: List<List<Grandparent>>, fewest: List<Int> }
 
-  analysis = analyze(chromosome)
-  for position, spot in model.spots {
-    index = chromosome.index_at(position)
-    stretch = chromosome.stretches[index]
-    expect stretch.matches == spot.matches and stretch.paint == spot.paint
+fn changes(left: [Grandparent], right: [Grandparent]) -> Int {
+  [0, 1, 2, 3, 4, 5].count(place => left[place] != right[place])
+}
 
-    colorings = every_coloring().filter(colors => model.suits(position, colors))
-    expect analysis.findings[index].ways == colorings.size
-    for place, mark in analysis.findings[index].marks {
-      seen = Set.of(colorings.map(colors => colors[place]))
-      expect (mark?.basis == Basis.forced) == (spot.paint[place] is none and seen.size == 1)
-      if mark is some(shown) {
-        expect seen.has(shown.color) or shown.color == spot.paint[place]
+// For each of the last position's choices, the fewest switches on the way there from the first.
+fn switches_up_to(choices: [List<List<Grandparent>>]) -> List<Int> {
+  var fewest = choices[0].map(_ => 0)
+  for position in 1..choices.size {
+    fewest = choices[position].map(colors => {
+      before = choices[position - 1]
+      totals = List.filled_by(before.size, i => fewest[i] + changes(before[i], colors))
+      totals.min() else panic("each position has a choice")
+    })
+  }
+
+  fewest
+}
+
+// An explanation leaves out the positions that clash.
+fn Model.verdicts(self) -> List<Verdict> {
+  allowed = List.filled_by(length, at => every_coloring().filter(colors => @suits(at, colors)))
+  List.filled_by(length, at => {
+    colorings = allowed[at]
+    if colorings.is_empty() { return Verdict { colorings, fewest: [] } }
+    behind = switches_up_to(allowed[..at + 1].filter(it => not it.is_empty()))
+    ahead = switches_up_to(allowed[at..].filter(it => not it.is_empty()).reversed())
+    Verdict { colorings, fewest: List.filled_by(behind.size, i => behind[i] + ahead[i]) }
+  })
+}
+
+fn expect_same_finding(finding: Finding, spot: Spot, verdict: Verdict) {
+  expect finding.ways == verdict.colorings.size
+  var simplest = List<List<Grandparent>>()
+  for i, colors in verdict.colorings {
+    if verdict.fewest[i] == verdict.fewest.min() { simplest.push(colors) }
+  }
+
+  for place, mark in finding.marks {
+    if spot.paint[place] is some(color) {
+      expect mark == Mark { color, basis: :painted }
+    } else if simplest.is_empty() {
+      expect mark is none
+    } else {
+      color = simplest[0][place]
+      if verdict.colorings.all(colors => colors[place] == color) {
+        expect mark == Mark { color, basis: :forced }
+      } else if simplest.all(colors => colors[place] == color) {
+        expect mark == Mark { color, basis: :likely }
+      } else {
+        expect mark?.basis == Basis.guessed
       }
     }
   }
+
+  expect simplest.is_empty() or simplest.any(colors => {
+    colors.map(color => some(color)) == finding.marks.map(mark => mark?.color)
+  })
+}
+
+fn expect_same_deductions(steps: [Step]) {
+  var chromosome = Chromosome(length), model = Model { spots: List.filled(length, Spot {}) }
+  for step in steps { take_step(step, edit chromosome, edit model) }
+  expect_same_entries(chromosome, model)
+
+  (analysis, verdicts) = (analyze(chromosome), model.verdicts())
+  expect analysis.switches == (verdicts.flat_map(it => it.fewest).min() else 0)
+  for position, spot in model.spots {
+    expect_same_finding(analysis.findings[chromosome.index_at(position)], spot, verdicts[position])
+  }
+}
+
+test "after any edits, the clashes, colors and switches are the model's" (steps: Steps) {
+  set_time_limit(120s)
+  expect_same_deductions(steps)
+}
+
+test "for a made-up inheritance, the clashes, colors and switches are the model's" (seed: u32) {
+  set_time_limit(120s)
+  expect_same_deductions(first_steps(seed))
 }
