@@ -1,5 +1,5 @@
 // Checks each stretch of a chromosome, and works out a color for each cell that isn't painted.
-import ./definitions { explains, is_allowed, is_forced, is_possible }
+import ./definitions { explains, fits_alone, is_allowed, is_forced, is_possible, is_possible_alone }
 import ./assignment { Assignment, carried }
 import ./chromosome { Chromosome }
 import ./cousin { Cousin }
@@ -7,6 +7,7 @@ import ./facts { Fact, agreed, allowed, fits }
 import ./family { Grandparent, Pair, Strand }
 import ./simplest { Options, is_explanation, simplest, switches_in }
 import ./stretch { Stretch }
+import ./ties { Ways, held_copies, narrowed }
 
 // Why a cell has its color, from the firmest reason to the weakest.
 pub type Basis = painted | forced | likely | guessed
@@ -32,9 +33,7 @@ pub fn Analysis.cell_count(self, basis: Basis) -> Int {
 
 pub fn analyze(chromosome: Chromosome) -> Analysis {
   claim result.findings.size == chromosome.stretches.size
-  claim every i, stretch in chromosome.stretches {
-    is_sound(result.findings[i], stretch, chromosome.cousins)
-  }
+  claim every i, finding in result.findings { is_sound(finding, chromosome, i) }
 
   // Together, the colors make an explanation that has just the number of switches that's reported.
   claim any picks: List<Assignment> {
@@ -54,41 +53,38 @@ pub fn analyze(chromosome: Chromosome) -> Analysis {
     }
   }
 
-  ways = chromosome.stretches.map(stretch => ways_for(stretch, chromosome.cousins))
+  alone = chromosome.stretches.map(stretch => ways_alone(stretch, chromosome.cousins))
+  held = held_copies(chromosome, alone)
+  ways = narrowed(alone, held)
   options = ways.map(found => options_from(found))
-  best = simplest(options)
+  best = simplest(options, held)
   prove every picks: List<Assignment> {
-    explains(chromosome, picks) == is_explanation(options, picks)
+    explains(chromosome, picks) == is_explanation(options, held, picks)
   }
 
   findings = List.filled_by(ways.size, i => {
-    finding_for(chromosome.stretches[i], ways[i], best.contenders[i], best.example[i])
+    finding_for(chromosome, i, ways[i], best.contenders[i], best.example[i])
   })
 
   Analysis { findings, switches: best.switches }
 }
 
-pub spec fn is_sound(finding: Finding, stretch: Stretch, cousins: [Cousin]) -> Bool {
-  finding.is_clash() == (not is_possible(stretch, cousins)) and every strand: Strand {
-    is_sound_mark(finding.mark(strand), stretch, cousins, strand)
-  }
+pub spec fn is_sound(finding: Finding, chromosome: Chromosome, i: Int) -> Bool {
+  finding.is_clash() == (not is_possible(chromosome, i))
+    and every strand: Strand { is_sound_mark(finding.mark(strand), chromosome, i, strand) }
 }
 
 // Paint shows as it is. Any other cell is forced just when all the allowed assignments agree on it,
 // and is left blank just when none is allowed. No cell gets a color from the other side.
-pub spec fn is_sound_mark(
-  mark: Mark?,
-  stretch: Stretch,
-  cousins: [Cousin],
-  strand: Strand,
-) -> Bool {
+pub spec fn is_sound_mark(mark: Mark?, chromosome: Chromosome, i: Int, strand: Strand) -> Bool {
+  stretch = chromosome.stretches.get(i) else return false
   if stretch.paint_on(strand) is some(color) { return mark == Mark { color, basis: :painted } }
-  shown = mark else return not is_possible(stretch, cousins)
-  is_possible(stretch, cousins)
+  shown = mark else return not is_possible(chromosome, i)
+  is_possible(chromosome, i)
     and shown.color.side == strand.side
     and shown.basis != :painted
     and every color: Grandparent {
-      (shown == Mark { color, basis: :forced }) == is_forced(stretch, cousins, strand, color)
+      (shown == Mark { color, basis: :forced }) == is_forced(chromosome, i, strand, color)
     }
 }
 
@@ -106,7 +102,7 @@ pub spec fn Finding.likely_cells_agree_with(self, assignment: Assignment) -> Boo
 
 pub fn facts_of(stretch: Stretch, cousins: [Cousin]) -> List<Fact> {
   claim every assignment: Assignment {
-    fits(result, assignment) == is_allowed(stretch, cousins, assignment)
+    fits(result, assignment) == fits_alone(stretch, cousins, assignment)
   }
 
   matches = Pair.all.filter_map(pair => Fact.pair(pair, try stretch.match_for(pair)))
@@ -115,18 +111,21 @@ pub fn facts_of(stretch: Stretch, cousins: [Cousin]) -> List<Fact> {
   matches + covering.map(cousin => Fact.cousin(cousin)) + paint
 }
 
-spec fn are_ways(ways: [Assignment], stretch: Stretch, cousins: [Cousin]) -> Bool {
-  every assignment: Assignment {
-    ways.has(assignment) == is_allowed(stretch, cousins, assignment)
+spec fn are_ways(ways: [Assignment], chromosome: Chromosome, i: Int) -> Bool {
+  0 <= i < chromosome.stretches.size and every assignment: Assignment {
+    ways.has(assignment) == is_allowed(chromosome, i, assignment)
   }
 }
 
-fn ways_for(stretch: Stretch, cousins: [Cousin]) -> List<Assignment> {
-  claim are_ways(result, stretch, cousins)
-  claim result.is_empty() == (not is_possible(stretch, cousins))
+pub fn ways_alone(stretch: Stretch, cousins: [Cousin]) -> Ways {
+  claim every assignment: Assignment {
+    result.has(assignment) == fits_alone(stretch, cousins, assignment)
+  }
+
+  claim result.is_empty() == (not is_possible_alone(stretch, cousins))
 
   ways = allowed(facts_of(stretch, cousins))
-  prove if not ways.is_empty() { ways.has(ways[0]) and is_allowed(stretch, cousins, ways[0]) }
+  prove if not ways.is_empty() { ways.has(ways[0]) and fits_alone(stretch, cousins, ways[0]) }
   ways
 }
 
@@ -140,23 +139,18 @@ fn options_from(ways: [Assignment]) -> Options {
 }
 
 fn finding_for(
-  stretch: Stretch,
+  chromosome: Chromosome,
+  i: Int,
   ways: [Assignment],
   contenders: [Assignment],
   example: Assignment,
 ) -> Finding {
-  claim every cousins: List<Cousin> {
-    if are_ways(ways, stretch, cousins) { is_sound(result, stretch, cousins) }
-  }
-
-  claim result.is_clash() == ways.is_empty()
+  proved require are_ways(ways, chromosome, i)
+  claim is_sound(result, chromosome, i) and result.is_clash() == ways.is_empty()
   claim every pick in contenders { result.likely_cells_agree_with(pick) }
-  claim every cousins: List<Cousin> {
-    if are_ways(ways, stretch, cousins) and ways.has(example) and contenders.has(example) {
-      result.shows(example)
-    }
-  }
+  claim if ways.has(example) and contenders.has(example) { result.shows(example) }
 
+  stretch = chromosome.stretches[i]
   marks = Strand.all.map(strand => mark_for(strand, stretch, ways, contenders, example))
   Finding { ways: ways.size, marks }
 }
@@ -168,10 +162,6 @@ fn mark_for(
   contenders: [Assignment],
   example: Assignment,
 ) -> Mark? {
-  claim every cousins: List<Cousin> {
-    if are_ways(ways, stretch, cousins) { is_sound_mark(result, stretch, cousins, strand) }
-  }
-
   if stretch.paint_on(strand) is some(color) { return Mark { color, basis: :painted } }
   if ways.is_empty() { return none }
   if agreed(ways, strand) is some(color) { return Mark { color, basis: :forced } }

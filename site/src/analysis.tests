@@ -1,4 +1,5 @@
-import ./family { Match }
+import ./cousin { Comparison }
+import ./family { Match, Side }
 
 // Each stretch is 10 Mb long, and has the matches of the three pairs.
 fn with_matches(stretches: [[Match; 3]]) -> Chromosome {
@@ -51,4 +52,50 @@ test "a cousin forces colors only within the segment" {
   chromosome.add_cousin(ruth)
   expect analyze(chromosome).findings.map(it => it.mark(:first_paternal)?.basis)
     == [:likely, :forced, :likely]
+}
+
+fn first_cousin(side: Side, from: Int, to: Int, comparisons: [Comparison; 3]) -> Cousin {
+  Cousin { name: "Kay", line: :side(side), from, to, comparisons }
+}
+
+// Kay matches only the first sibling, over all but the last of four stretches.
+fn with_kay() -> Chromosome {
+  var chromosome = Chromosome(40)
+  for position in [10, 20] { chromosome.split(position) }
+  chromosome.add_cousin(first_cousin(:paternal, 0, 30, [:matches, :differs, :differs]))
+  chromosome.set_paint(0, :first_paternal, :fathers_father)
+  chromosome
+}
+
+fn clashes(chromosome: Chromosome) -> List<Bool> {
+  analyze(chromosome).findings.map(it => it.is_clash())
+}
+
+test "a cousin who's known only by side forces a color all along her segment, and no further" {
+  marks = analyze(with_kay()).findings.map(it => it.mark(:second_paternal))
+  expect marks.map(mark => mark?.basis) == [:forced, :forced, :forced, :likely]
+  expect marks.all(mark => mark?.color == :fathers_mother)
+}
+
+test "a cousin's segment can't come through both of a side's grandparents" {
+  var chromosome = with_kay()
+  chromosome.set_paint(3, :first_paternal, :fathers_mother)
+  expect clashes(chromosome) == [false, false, false, false]
+  chromosome.set_paint(2, :first_paternal, :fathers_mother)
+  expect clashes(chromosome) == [true, true, true, false]
+}
+
+test "matches alone can clash with a cousin's segment" {
+  var chromosome = with_matches([[:both, :both, :both], [:neither, :neither, :both]])
+  chromosome.add_cousin(first_cousin(:paternal, 0, 20, [:matches, :not_compared, :not_compared]))
+  expect clashes(chromosome) == [false, false]
+  chromosome.add_cousin(first_cousin(:paternal, 0, 20, [:not_compared, :matches, :not_compared]))
+  expect clashes(chromosome) == [true, true]
+}
+
+test "a stretch that clashes by itself doesn't sway the rest of a cousin's segment" {
+  var chromosome = with_kay()
+  chromosome.set_match(1, :first_second, :both)
+  expect clashes(chromosome) == [false, true, false, false]
+  expect analyze(chromosome).findings[2].mark(:first_paternal)?.basis == :likely
 }

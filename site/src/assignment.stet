@@ -49,3 +49,25 @@ pub fn switches_between(left: Assignment, right: Assignment) -> Int {
 
   (left ^ right).count_ones()
 }
+
+// The copies that can't switch at a boundary, with a bit for each, as in an assignment.
+pub type Held = Int where 0 <= it < assignment_count
+
+pub spec fn has_copy(held: Held, strand: Strand) -> Bool { ((held >> Int(strand)) & 1) == 1 }
+
+// Whether two neighbors give each held copy the same grandparent.
+pub fn keeps(held: Held, left: Assignment, right: Assignment) -> Bool {
+  claim result == every strand: Strand {
+    if has_copy(held, strand) { carried(left, strand) == carried(right, strand) }
+  }
+
+  ((left ^ right) & held) == 0
+}
+
+pub fn held_of(is_held: [Bool]) -> Held {
+  require is_held.size == 6
+  claim every strand: Strand { has_copy(result, strand) == is_held[Int(strand)] }
+  claim (result == 0) == every strand: Strand { not is_held[Int(strand)] }
+
+  Strand.all.sum(strand => if is_held[Int(strand)] { 1 << Int(strand) } else { 0 })
+}

@@ -41,8 +41,8 @@ pub fn painted_in(chromosome: Chromosome, weakest: Basis) -> Chromosome {
   }
 
   // Taking the page's advice never makes a stretch clash.
-  claim every i, stretch in chromosome.stretches {
-    if is_possible(stretch, chromosome.cousins) { is_possible(result.stretches[i], result.cousins) }
+  claim every i in 0..chromosome.stretches.size {
+    if is_possible(chromosome, i) { is_possible(result, i) }
   }
 
   chromosome.repainted(analyze(chromosome).findings.map(finding => shown_colors(finding, weakest)))

@@ -1,6 +1,6 @@
 // A known cousin's matching segment, and what it says about the siblings.
 import ./assignment { Assignment, carried }
-import ./family { Grandparent, Sibling, Side }
+import ./family { Grandparent, Sibling, Side, Strand }
 
 // How a cousin is related. A first cousin descends from both grandparents on one side, so only the
 // side is known. A second cousin descends from the parents of just one grandparent.
@@ -33,6 +33,12 @@ pub fn Cousin.allows(self, assignment: Assignment) -> Bool {
     :grandparent(source) => @came_through(source, assignment)
     :side(side) => side.grandparents().any(source => @came_through(source, assignment))
   }
+}
+
+// Whether this segment keeps a copy from switching at a position. There's no need for that when the
+// grandparent is known, since each stretch then forces the color by itself.
+pub fn Cousin.holds(self, strand: Strand, position: Int) -> Bool {
+  @from < position < @to and @line == :side(strand.side) and @comparison(strand.sibling) == :matches
 }
 
 fn Cousin.came_through(self, source: Grandparent, assignment: Assignment) -> Bool {

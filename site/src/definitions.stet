@@ -6,8 +6,8 @@ import ./cousin { Cousin }
 import ./family { Grandparent, Pair, Strand }
 import ./stretch { Stretch }
 
-// An assignment is allowed if it agrees with every match, cousin and painted cell of the stretch.
-pub spec fn is_allowed(stretch: Stretch, cousins: [Cousin], assignment: Assignment) -> Bool {
+// An assignment fits a stretch alone if it agrees with every match, cousin and painted cell there.
+pub spec fn fits_alone(stretch: Stretch, cousins: [Cousin], assignment: Assignment) -> Bool {
   keeps_matches = every pair: Pair {
     if stretch.match_for(pair) is some(level) { match_of(assignment, pair) == level }
   }
@@ -23,26 +23,81 @@ pub spec fn is_allowed(stretch: Stretch, cousins: [Cousin], assignment: Assignme
   keeps_matches and keeps_cousins and keeps_paint
 }
 
-pub spec fn is_possible(stretch: Stretch, cousins: [Cousin]) -> Bool {
-  any assignment: Assignment { is_allowed(stretch, cousins, assignment) }
+pub spec fn is_possible_alone(stretch: Stretch, cousins: [Cousin]) -> Bool {
+  any assignment: Assignment { fits_alone(stretch, cousins, assignment) }
 }
 
-pub spec fn is_forced(
-  stretch: Stretch,
-  cousins: [Cousin],
-  strand: Strand,
-  color: Grandparent,
-) -> Bool {
-  is_possible(stretch, cousins) and every assignment: Assignment {
-    if is_allowed(stretch, cousins, assignment) { carried(assignment, strand) == color }
-  }
-}
-
-// An explanation picks an allowed assignment for each stretch that has one.
-pub spec fn explains(chromosome: Chromosome, picks: [Assignment]) -> Bool {
-  picks.size == chromosome.stretches.size and every i, stretch in chromosome.stretches {
-    if is_possible(stretch, chromosome.cousins) {
-      is_allowed(stretch, chromosome.cousins, picks[i])
+// A copy is held at a boundary if its sibling matches a cousin, known only by that side, whose
+// segment runs across. A boundary is known by the index of the stretch that it begins.
+pub spec fn is_held(chromosome: Chromosome, boundary: Int, strand: Strand) -> Bool {
+  0 < boundary < chromosome.stretches.size
+    and is_possible_alone(chromosome.stretches[boundary - 1], chromosome.cousins)
+    and is_possible_alone(chromosome.stretches[boundary], chromosome.cousins)
+    and any cousin in chromosome.cousins {
+      cousin.from < chromosome.stretches[boundary].from < cousin.to
+        and cousin.line == :side(strand.side)
+        and cousin.comparison(strand.sibling) == :matches
     }
+}
+
+pub spec fn is_tied(chromosome: Chromosome, boundary: Int) -> Bool {
+  any strand: Strand { is_held(chromosome, boundary, strand) }
+}
+
+// No held copy switches at the boundary.
+pub spec fn can_meet(
+  chromosome: Chromosome,
+  boundary: Int,
+  left: Assignment,
+  right: Assignment,
+) -> Bool {
+  every strand: Strand {
+    if is_held(chromosome, boundary, strand) { carried(left, strand) == carried(right, strand) }
   }
+}
+
+// An assignment is allowed if it fits its stretch, and can be carried on through all the stretches
+// that are tied to it, in both directions.
+pub spec fn is_allowed(chromosome: Chromosome, i: Int, assignment: Assignment) -> Bool {
+  fits_behind(chromosome, i, assignment) and fits_ahead(chromosome, i, assignment)
+}
+
+pub spec fn fits_behind(chromosome: Chromosome, i: Int, assignment: Assignment) -> Bool {
+  decreases i
+
+  0 <= i < chromosome.stretches.size
+    and fits_alone(chromosome.stretches[i], chromosome.cousins, assignment)
+    and (not is_tied(chromosome, i) or any left: Assignment {
+      can_meet(chromosome, i, left, assignment) and fits_behind(chromosome, i - 1, left)
+    })
+}
+
+pub spec fn fits_ahead(chromosome: Chromosome, i: Int, assignment: Assignment) -> Bool {
+  decreases chromosome.stretches.size - i
+
+  0 <= i < chromosome.stretches.size
+    and fits_alone(chromosome.stretches[i], chromosome.cousins, assignment)
+    and (not is_tied(chromosome, i + 1) or any right: Assignment {
+      can_meet(chromosome, i + 1, assignment, right) and fits_ahead(chromosome, i + 1, right)
+    })
+}
+
+pub spec fn is_possible(chromosome: Chromosome, i: Int) -> Bool {
+  any assignment: Assignment { is_allowed(chromosome, i, assignment) }
+}
+
+pub spec fn is_forced(chromosome: Chromosome, i: Int, strand: Strand, color: Grandparent) -> Bool {
+  is_possible(chromosome, i) and every assignment: Assignment {
+    if is_allowed(chromosome, i, assignment) { carried(assignment, strand) == color }
+  }
+}
+
+// An explanation picks an allowed assignment for each stretch that has one, and switches no copy
+// where it's held.
+pub spec fn explains(chromosome: Chromosome, picks: [Assignment]) -> Bool {
+  picks.size == chromosome.stretches.size
+    and (every i in 0..picks.size {
+      if is_possible(chromosome, i) { is_allowed(chromosome, i, picks[i]) }
+    })
+    and every i in 1..picks.size { can_meet(chromosome, i, picks[i - 1], picks[i]) }
 }

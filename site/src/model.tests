@@ -9,6 +9,7 @@ import ./gesture { Gesture, Lane, Tool }
 import ./swap { Swap }
 
 const length = 6
+const positions = [0, 1, 2, 3, 4, 5]
 const pairs = [(0, 1), (0, 2), (1, 2)]
 
 type Position = Int where 0 <= it < length
@@ -52,14 +53,16 @@ fn every_coloring() -> List<List<Grandparent>> {
   colorings
 }
 
-fn suits_cousin(colors: [Grandparent], cousin: Cousin) -> Bool {
-  sources: List<Grandparent> = match cousin.line {
+fn sources_of(cousin: Cousin) -> List<Grandparent> {
+  match cousin.line {
     :grandparent(source) => [source]
     :side(:paternal) => [:fathers_father, :fathers_mother]
     :side(:maternal) => [:mothers_father, :mothers_mother]
   }
+}
 
-  sources.any(source => [0, 1, 2].all(sibling => {
+fn suits_cousin(colors: [Grandparent], cousin: Cousin) -> Bool {
+  sources_of(cousin).any(source => [0, 1, 2].all(sibling => {
     said = cousin.comparisons[sibling]
     said == :not_compared or (said == :matches) == colors[2 * sibling..2 * sibling + 2].has(source)
   }))
@@ -310,9 +313,9 @@ test "after each edit, every position has what it should" (seed: u32?, steps: St
   }
 }
 
-// What the model works out for one position. `fewest` has, for each coloring that's allowed there,
-// the fewest switches of any explanation that uses it.
-data Verdict { colorings: List<List<Grandparent>>, fewest: List<Int> }
+// Each coloring that's allowed at a position, with the fewest switches of any explanation that uses
+// it there.
+type Verdict = Map<List<Grandparent>, Int>
 
 fn changes(left: [Grandparent], right: [Grandparent]) -> Int {
   [0, 1, 2, 3, 4, 5].count(place => left[place] != right[place])
@@ -332,25 +335,82 @@ fn switches_up_to(choices: [List<List<Grandparent>>]) -> List<Int> {
   fewest
 }
 
-// An explanation leaves out the positions that clash.
-fn Model.verdicts(self) -> List<Verdict> {
-  allowed = List.filled_by(length, at => every_coloring().filter(colors => @suits(at, colors)))
-  List.filled_by(length, at => {
-    colorings = allowed[at]
-    if colorings.is_empty() { return Verdict { colorings, fewest: [] } }
-    behind = switches_up_to(allowed[..at + 1].filter(it => not it.is_empty()))
-    ahead = switches_up_to(allowed[at..].filter(it => not it.is_empty()).reversed())
-    Verdict { colorings, fewest: List.filled_by(behind.size, i => behind[i] + ahead[i]) }
+// Each way to say which grandparent every cousin's segment came through.
+fn every_tracing(cousins: [Cousin]) -> List<List<Cousin>> {
+  var tracings: List<List<Cousin>> = [[]]
+  for cousin in cousins {
+    traced = sources_of(cousin).map(source => Cousin { ..cousin, line: :grandparent(source) })
+    tracings = tracings.flat_map(start => traced.map(it => start + [it]))
+  }
+
+  tracings
+}
+
+fn Model.colorings_at(self, position: Int) -> List<List<Grandparent>> {
+  every_coloring().filter(colors => @suits(position, colors))
+}
+
+// The same model, with each cousin cut into the parts that lie between the positions that clash.
+fn Model.without(self, clashes: [Bool]) -> Model {
+  var parts = List<Cousin>()
+  for cousin in @cousins {
+    var from = cousin.from
+    for to in cousin.from..=cousin.to {
+      if to < cousin.to and not clashes[to] { continue }
+      if from < to { parts.push(Cousin { ..cousin, from, to }) }
+      from = to + 1
+    }
+  }
+
+  Model { ..self, cousins: parts }
+}
+
+// The positions that a chain of cousins, each known only by side, joins to this one.
+fn Model.joined_to(self, position: Int) -> List<Int> {
+  positions.filter(other => {
+    positions[min(position, other)..max(position, other)].all(left => {
+      @cousins.any(it => it.line is :side(_) and it.from <= left and left + 1 < it.to)
+    })
   })
 }
 
-fn expect_same_finding(finding: Finding, spot: Spot, verdict: Verdict) {
-  expect finding.ways == verdict.colorings.size
-  var simplest = List<List<Grandparent>>()
-  for i, colors in verdict.colorings {
-    if verdict.fewest[i] == verdict.fewest.min() { simplest.push(colors) }
+// For each way to trace the cousins, what each position then allows.
+fn Model.worlds(self) -> List<List<List<List<Grandparent>>>> {
+  every_tracing(@cousins)
+    .map(cousins => positions.map(at => Model { ..self, cousins }.colorings_at(at)))
+}
+
+// An explanation traces each cousin to one grandparent, and leaves out the positions that clash.
+fn Model.verdicts(self) -> List<Verdict> {
+  clashes_alone = positions.map(at => @colorings_at(at).is_empty())
+  trusted = @without(clashes_alone)
+  worlds = trusted.worlds()
+  clashes = positions.map(at => {
+    joined = trusted.joined_to(at)
+    clashes_alone[at] or not worlds.any(world => joined.all(other => not world[other].is_empty()))
+  })
+
+  var verdicts = List.filled(length, Verdict())
+  for world in worlds {
+    if positions.any(at => world[at].is_empty() and not clashes[at]) { continue }
+    kept = positions.filter(at => not clashes[at])
+    for at in kept {
+      behind = switches_up_to(kept.filter(it => it <= at).map(it => world[it]))
+      ahead = switches_up_to(kept.filter(it => it >= at).reversed().map(it => world[it]))
+      for i, colors in world[at] {
+        edit fewest = verdicts[at].get_or_insert(colors, behind[i] + ahead[i])
+        fewest = min(fewest, behind[i] + ahead[i])
+      }
+    }
   }
 
+  verdicts
+}
+
+fn expect_same_finding(finding: Finding, spot: Spot, verdict: Verdict) {
+  expect finding.ways == verdict.size
+  fewest = verdict.values().min()
+  simplest = verdict.keys().filter(colors => verdict.get(colors) == fewest)
   for place, mark in finding.marks {
     if spot.paint[place] is some(color) {
       expect mark == Mark { color, basis: :painted }
@@ -358,7 +418,7 @@ fn expect_same_finding(finding: Finding, spot: Spot, verdict: Verdict) {
       expect mark is none
     } else {
       color = simplest[0][place]
-      if verdict.colorings.all(colors => colors[place] == color) {
+      if verdict.keys().all(colors => colors[place] == color) {
         expect mark == Mark { color, basis: :forced }
       } else if simplest.all(colors => colors[place] == color) {
         expect mark == Mark { color, basis: :likely }
@@ -379,7 +439,7 @@ fn expect_same_deductions(steps: [Step]) {
   expect_same_entries(chromosome, model)
 
   (analysis, verdicts) = (analyze(chromosome), model.verdicts())
-  expect analysis.switches == (verdicts.flat_map(it => it.fewest).min() else 0)
+  expect analysis.switches == (verdicts.flat_map(it => it.values()).min() else 0)
   for position, spot in model.spots {
     expect_same_finding(analysis.findings[chromosome.index_at(position)], spot, verdicts[position])
   }
