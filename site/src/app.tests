@@ -33,6 +33,23 @@ test "a chromosome that's split at every megabase can still be painted" {
   expect tab.count(css("#lane-first_paternal .fathers_mother.likely")) == 248
 }
 
+test "a cousin can tie every megabase of a chromosome to the next" {
+  set_time_limit(120s)
+  var finest = Study.blank()
+  for position in 1..249 { finest.chromosomes[0].split(position) }
+  kay = Cousin { name: "Kay", line: :side(:paternal), from: 0, to: 249, comparisons: [:matches; 3] }
+  finest.chromosomes[0].add_cousin(kay)
+
+  tab = open_tab("/")
+  tab.store(:local, "study", json.encode(finest))
+  pick_tool(tab, "Dad's mom")
+  tab.click(cell("first_paternal", 200))
+  expect tab.count(css("#lane-third_paternal .fathers_mother.forced")) == 249
+  pick_tool(tab, "Dad's dad")
+  tab.click(cell("second_paternal", 3))
+  expect tab.count(css("#lane-checks .clash")) == 249 and tab.count(css(".verdict li")) == 3
+}
+
 test "random use never breaks the page" {
   set_time_limit(120s)
   tab = open_tab("/")

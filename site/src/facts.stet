@@ -66,7 +66,7 @@ pub spec fn forces(facts: [Fact], strand: Strand, forced: Grandparent) -> Bool {
 
 // The order in which facts are dropped decides which are left. Trying it both ways finds a direct
 // match between two siblings, where one way would go round by the third.
-fn needed_to_rule_out(facts: [Fact], unwanted: [Assignment]) -> List<Fact> {
+pub fn needed_to_rule_out(facts: [Fact], unwanted: [Assignment]) -> List<Fact> {
   claim every fact in result { facts.has(fact) }
   claim if rules_out(facts, unwanted) { rules_out(result, unwanted) }
 
@@ -88,6 +88,6 @@ fn without_spares(facts: [Fact], order: [Fact], unwanted: [Assignment]) -> List<
   needed
 }
 
-fn rules_out(facts: [Fact], unwanted: [Assignment]) -> Bool {
+pub fn rules_out(facts: [Fact], unwanted: [Assignment]) -> Bool {
   unwanted.all(assignment => not facts.all(fact => fact.allows(assignment)))
 }

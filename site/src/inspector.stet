@@ -2,10 +2,11 @@
 import icons { Icon }
 import ./analysis { Finding, facts_of }
 import ./assignment { assignment_count }
+import ./clues { clues_to_clash }
 import ./extent { Extent }
-import ./facts { Fact, clashing }
+import ./facts { Fact, allowed, clashing }
 import ./family { Grandparent, Match, Pair, Strand }
-import ./wording { fact_text, mark_text, span }
+import ./wording { clue_text, fact_text, mark_text, span }
 import ./work
 
 live stretch = work.chromosome.stretches[work.selected]
@@ -55,10 +56,20 @@ view Heading() {
 
 view Verdict() {
   <div id="verdict" class="verdict" class.is-clash={@finding.is_clash()} role="status">
-    if @finding.is_clash() {
+    if allowed(@known).is_empty() {
       <p><b>"This stretch clashes."</b>" These can't all be true:"</p>
       <ul>
         for i, fact in clashing(@known) key i { <li>"{fact_text(fact, work.names)}."</li> }
+      </ul>
+    } else if @finding.is_clash() {
+      <p>
+        <b>"This stretch clashes with its neighbors."</b>
+        " A cousin's segment comes through just one grandparent, so these can't all be true:"
+      </p>
+      <ul>
+        for i, clue in clues_to_clash(work.chromosome, work.selected) key i {
+          <li>"{clue_text(clue, work.names)}."</li>
+        }
       </ul>
     } else {
       <p>
@@ -114,7 +125,14 @@ view ColorChoice(strand: Strand) {
       }
     </div>
     <small id="why-{strand.name}">
-      {mark_text(@finding.mark(strand), work.fill, strand, @known, work.names)}
+      {mark_text(
+        @finding.mark(strand),
+        work.fill,
+        work.chromosome,
+        work.selected,
+        strand,
+        work.names,
+      )}
     </small>
   </li>
 }

@@ -1,5 +1,5 @@
-import test_tabs { BrowserTab, css, open_tab }
-import ./helpers { cell, lane }
+import test_tabs { BrowserTab, css, open_tab, role }
+import ./helpers { cell, choose_for_chromosome, lane, spans }
 
 with test_tabs
 
@@ -64,4 +64,31 @@ test "a match is set and cleared by its buttons" {
   expect lane(tab, "second_third")[0] == "both copies"
   choose(tab, "Copies on which Ben and Cora match", "Both")
   expect lane(tab, "second_third")[0] == "not entered"
+}
+
+test "a cousin who's known only by side carries a color along her segment, and clashes with two" {
+  tab = open_tab("/")
+  choose_for_chromosome(tab, "Clear paint, matches and cousins")
+  tab.click("Add a cousin")
+  tab.type("Cousin's name", "Kay")
+  tab.type("Ends at (Mb)", "100")
+  tab.type(role(:field, "Ada"), "Matches")
+  for name in ["Ben", "Cora"] { tab.type(role(:field, name), "Doesn't match") }
+  tab.click("Save")
+  tab.click("Halve")
+  expect spans(tab) == ["0–50 Mb", "50–100 Mb", "100–249 Mb"]
+  choose(tab, "Paint for Ada's paternal copy", "Walter")
+  expect lane(tab, "first_paternal") == ["Walter, painted", "Walter, forced", "Walter, likely"]
+
+  tab.click("Next stretch")
+  kay = "Kay, a cousin on the father's side, matches Ada but not Ben or Cora (0–100 Mb)"
+  walter = "Ada's paternal copy is painted Walter (0–50 Mb)"
+  expect why(tab, "second_paternal")
+    == "Must be Edith: a cousin's segment comes through just one grandparent; {kay}; {walter}."
+
+  choose(tab, "Paint for Ada's paternal copy", "Edith")
+  expect lane(tab, "checks") == ["clashes", "clashes", "fits"]
+  expect tab.has_text(css(".verdict"), "This stretch clashes with its neighbors.")
+  expect tab.texts(css(".verdict li"))
+    == ["{kay}.", "{walter}.", "Ada's paternal copy is painted Edith (50–100 Mb)."]
 }

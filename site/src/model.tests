@@ -3,6 +3,7 @@
 import random
 import ./analysis { Basis, Finding, Mark, analyze }
 import ./chromosome { Chromosome }
+import ./clues { Clue, clues_to_clash, clues_to_color }
 import ./cousin { Comparison, Cousin, Line }
 import ./family { Grandparent, Match, Pair, Strand }
 import ./gesture { Gesture, Lane, Tool }
@@ -433,9 +434,14 @@ fn expect_same_finding(finding: Finding, spot: Spot, verdict: Verdict) {
   })
 }
 
-fn expect_same_deductions(steps: [Step]) {
+fn after_steps(steps: [Step]) -> (Chromosome, Model) {
   var chromosome = Chromosome(length), model = Model { spots: List.filled(length, Spot {}) }
   for step in steps { take_step(step, edit chromosome, edit model) }
+  (chromosome, model)
+}
+
+fn expect_same_deductions(steps: [Step]) {
+  (chromosome, model) = after_steps(steps)
   expect_same_entries(chromosome, model)
 
   (analysis, verdicts) = (analyze(chromosome), model.verdicts())
@@ -453,4 +459,50 @@ test "after any edits, the clashes, colors and switches are the model's" (steps:
 test "for a made-up inheritance, the clashes, colors and switches are the model's" (seed: u32) {
   set_time_limit(120s)
   expect_same_deductions(first_steps(seed))
+}
+
+// What each position allows, in each tracing that suits these clues and nothing else.
+fn worlds_of(clues: [Clue]) -> List<List<List<List<Grandparent>>>> {
+  var model = Model { spots: List.filled(length, Spot {}) }
+  for clue in clues {
+    if clue.fact is :cousin(cousin) { model.cousins.push(cousin) }
+    for position in clue.from..clue.to {
+      match clue.fact {
+        :pair(pair, level) => model.spots[position].matches[Int(pair)] = level
+        :paint(strand, color) => model.spots[position].paint[Int(strand)] = color
+        :cousin(_) => {}
+      }
+    }
+  }
+
+  model.worlds().filter(world => world.all(colorings => not colorings.is_empty()))
+}
+
+fn Model.has_clue(self, clue: Clue) -> Bool {
+  spots = @spots[clue.from..clue.to]
+  match clue.fact {
+    :pair(pair, level) => spots.all(spot => spot.matches[Int(pair)] == level)
+    :paint(strand, color) => spots.all(spot => spot.paint[Int(strand)] == color)
+    :cousin(cousin) => @cousins.has(cousin) and (clue.from, clue.to) == (cousin.from, cousin.to)
+  }
+}
+
+test "the clues to a clash or a forced color were entered, and are enough" (seed: u32) {
+  set_time_limit(120s)
+  (chromosome, model) = after_steps(first_steps(seed))
+  for index, finding in analyze(chromosome).findings {
+    if finding.is_clash() {
+      clues = clues_to_clash(chromosome, index)
+      expect clues.all(clue => model.has_clue(clue)) and worlds_of(clues).is_empty()
+    }
+
+    for place, mark in finding.marks {
+      some(Mark { color, basis: :forced }) = mark else continue
+      clues = clues_to_color(chromosome, index, Strand.all[place], color)
+      expect clues.all(clue => model.has_clue(clue))
+      for world in worlds_of(clues) {
+        expect world[model.starts[index]].all(colors => colors[place] == color)
+      }
+    }
+  }
 }

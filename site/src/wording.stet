@@ -1,9 +1,11 @@
 // Puts facts and findings into sentences.
 import unicode
-import ./analysis { Basis, Mark }
+import ./analysis { Basis, Mark, facts_of }
+import ./chromosome { Chromosome }
+import ./clues { Clue, clues_to_color }
 import ./cousin { Comparison, Cousin, Line }
-import ./facts { Fact, reasons }
-import ./family { Sibling, Side, Strand }
+import ./facts { Fact, agreed, allowed, reasons }
+import ./family { Grandparent, Sibling, Side, Strand }
 import ./study { Names }
 import ./swap { Improvement, Swap }
 
@@ -37,6 +39,10 @@ pub fn fact_text(fact: Fact, names: Names) -> Text {
   }
 }
 
+pub fn clue_text(clue: Clue, names: Names) -> Text {
+  "{fact_text(clue.fact, names)} ({span(clue.from, clue.to)})"
+}
+
 pub fn line_text(line: Line, names: Names) -> Text {
   match line {
     :side(side) => "on the {side.parent}'s side"
@@ -60,14 +66,21 @@ fn siblings_who(wanted: Comparison, cousin: Cousin, names: Names) -> List<Text> 
 }
 
 // Why a cell has its mark. A mark that's weaker than the page is showing isn't given away.
-pub fn mark_text(mark: Mark?, weakest: Basis, strand: Strand, facts: [Fact], names: Names) -> Text {
+pub fn mark_text(
+  mark: Mark?,
+  weakest: Basis,
+  chromosome: Chromosome,
+  index: Int,
+  strand: Strand,
+  names: Names,
+) -> Text {
   found = mark else return "Nothing follows until the clash is mended."
   name = names.grandparent(found.color)
   is_shown = found.basis.is_at_least(weakest)
   match found.basis {
     :painted => "You painted this {name}."
     :forced if is_shown => {
-      because = reasons(facts, strand, found.color).map(fact => fact_text(fact, names))
+      because = reason_texts(chromosome, index, strand, found.color, names)
       "Must be {name}: {because.join("; ")}."
     }
     :likely if is_shown => "Likely {name}: the other color would take more switches."
@@ -75,6 +88,23 @@ pub fn mark_text(mark: Mark?, weakest: Basis, strand: Strand, facts: [Fact], nam
     :guessed if weakest == :likely => "Open: either color takes as few switches."
     else => "Not painted."
   }
+}
+
+// The stretch's own facts are given if they're enough.
+fn reason_texts(
+  chromosome: Chromosome,
+  index: Int,
+  strand: Strand,
+  forced: Grandparent,
+  names: Names,
+) -> List<Text> {
+  facts = facts_of(chromosome.stretches[index], chromosome.cousins)
+  if agreed(allowed(facts), strand) == forced {
+    return reasons(facts, strand, forced).map(fact => fact_text(fact, names))
+  }
+
+  clues = clues_to_color(chromosome, index, strand, forced).map(clue => clue_text(clue, names))
+  [Text("a cousin's segment comes through just one grandparent")] + clues
 }
 
 // For example, "Walter with Edith, and then the two sides".
