@@ -1,13 +1,18 @@
 // Checks each stretch of a chromosome, and works out a color for each cell that isn't painted.
-import ./definitions { explains, fits_alone, is_allowed, is_forced, is_possible, is_possible_alone }
-import ./assignment { Assignment, carried }
+import ./definitions {
+  can_meet, explains, fits_alone, is_allowed, is_forced, is_possible, is_possible_alone, is_tied,
+  ties_lead_on,
+}
+import ./assignment { Assignment, Held, carried, keeps }
 import ./chromosome { Chromosome }
 import ./cousin { Cousin }
 import ./facts { Fact, agreed, allowed, fits }
 import ./family { Grandparent, Pair, Strand }
-import ./simplest { Options, is_explanation, simplest, switches_in }
+import ./simplest { Options, all_lead_to, has_no_dead_end, is_explanation, simplest, switches_in }
 import ./stretch { Stretch }
-import ./ties { Ways, held_copies, narrowed }
+import ./ties { Ways, are_held, are_ways, held_copies, is_held_at, narrowed }
+
+part proofs/analysis
 
 // Why a cell has its color, from the firmest reason to the weakest.
 pub type Basis = painted | forced | likely | guessed
@@ -55,12 +60,10 @@ pub fn analyze(chromosome: Chromosome) -> Analysis {
 
   alone = chromosome.stretches.map(stretch => ways_alone(stretch, chromosome.cousins))
   held = held_copies(chromosome, alone)
-  ways = narrowed(alone, held)
+  ways = narrowed(chromosome, alone, held)
   options = ways.map(found => options_from(found))
+  proof options_are_right(chromosome, held, ways, options)
   best = simplest(options, held)
-  prove every picks: List<Assignment> {
-    explains(chromosome, picks) == is_explanation(options, held, picks)
-  }
 
   findings = List.filled_by(ways.size, i => {
     finding_for(chromosome, i, ways[i], best.contenders[i], best.example[i])
@@ -109,12 +112,6 @@ pub fn facts_of(stretch: Stretch, cousins: [Cousin]) -> List<Fact> {
   covering = cousins.filter(cousin => stretch.is_within(cousin.from, cousin.to))
   paint = Strand.all.filter_map(strand => Fact.paint(strand, try stretch.paint_on(strand)))
   matches + covering.map(cousin => Fact.cousin(cousin)) + paint
-}
-
-spec fn are_ways(ways: [Assignment], chromosome: Chromosome, i: Int) -> Bool {
-  0 <= i < chromosome.stretches.size and every assignment: Assignment {
-    ways.has(assignment) == is_allowed(chromosome, i, assignment)
-  }
 }
 
 pub fn ways_alone(stretch: Stretch, cousins: [Cousin]) -> Ways {

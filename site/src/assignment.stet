@@ -53,13 +53,13 @@ pub fn switches_between(left: Assignment, right: Assignment) -> Int {
 // The copies that can't switch at a boundary, with a bit for each, as in an assignment.
 pub type Held = Int where 0 <= it < assignment_count
 
-pub spec fn has_copy(held: Held, strand: Strand) -> Bool { ((held >> Int(strand)) & 1) == 1 }
+pub fn has_copy(held: Held, strand: Strand) -> Bool { ((held >> Int(strand)) & 1) == 1 }
 
 // Whether two neighbors give each held copy the same grandparent.
 pub fn keeps(held: Held, left: Assignment, right: Assignment) -> Bool {
-  claim result == every strand: Strand {
-    if has_copy(held, strand) { carried(left, strand) == carried(right, strand) }
-  }
+  claim result == Strand.all.all(strand => {
+    not has_copy(held, strand) or carried(left, strand) == carried(right, strand)
+  })
 
   ((left ^ right) & held) == 0
 }

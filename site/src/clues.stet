@@ -66,7 +66,7 @@ fn needed_facts(chromosome: Chromosome, index: Int, unwanted: [Assignment]) -> L
   var needed = List.filled(alone.size, List<Fact>()), behind = List<Assignment>()
   for i in first..=last {
     reached = suiting(if i == index { unwanted } else { allowed([]) }, held[i], behind)
-    joining = if i == last { reached } else { suiting(reached, held[i + 1], ahead[i + 1]) }
+    joining = if i == last { copy reached } else { suiting(reached, held[i + 1], ahead[i + 1]) }
     needed[i] = needed_to_rule_out(facts_of(chromosome.stretches[i], chromosome.cousins), joining)
     behind = allowed(needed[i]).filter(way => reached.has(way))
   }

@@ -1,9 +1,14 @@
 // The colors that the page shows for a chromosome, once it's been chosen how far to fill it in.
-import ./analysis { Analysis, Basis, Finding, Mark, analyze }
+import ./analysis { Analysis, Basis, Finding, Mark, analyze, is_sound }
 import ./chromosome { Chromosome }
-import ./definitions { is_allowed, is_possible }
+import ./assignment { Assignment }
+import ./definitions {
+  explains, fits_alone, is_possible, is_possible_alone, only_narrows, stays_allowed,
+}
 import ./family { Strand }
 import ./stretch { Colors, Stretch, no_colors }
+
+part proofs/coloring
 
 pub fn shown_mark(finding: Finding, strand: Strand, weakest: Basis) -> Mark? {
   mark = try finding.mark(strand)
@@ -45,7 +50,10 @@ pub fn painted_in(chromosome: Chromosome, weakest: Basis) -> Chromosome {
     if is_possible(chromosome, i) { is_possible(result, i) }
   }
 
-  chromosome.repainted(analyze(chromosome).findings.map(finding => shown_colors(finding, weakest)))
+  findings = analyze(chromosome).findings
+  painted = chromosome.repainted(findings.map(finding => shown_colors(finding, weakest)))
+  proof keeping_adds_no_clash(chromosome, findings, weakest, painted)
+  painted
 }
 
 fn shown_colors(finding: Finding, weakest: Basis) -> Colors {

@@ -6,6 +6,8 @@ import ./cousin { Cousin }
 import ./family { Grandparent, Pair, Strand }
 import ./stretch { Stretch }
 
+part proofs/definitions
+
 // An assignment fits a stretch alone if it agrees with every match, cousin and painted cell there.
 pub spec fn fits_alone(stretch: Stretch, cousins: [Cousin], assignment: Assignment) -> Bool {
   keeps_matches = every pair: Pair {

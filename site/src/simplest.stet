@@ -98,9 +98,8 @@ fn best_neighbor(pick: Assignment, held: Held, neighbors: Options, costs: Costs)
 
   var best: Assignment? = none, least = 0
   for other in neighbors {
-    if not keeps(held, pick, other) { continue }
     cost = switches_between(pick, other) + costs[other]
-    if best is none or cost < least { (best, least) = (other, cost) }
+    if (best is none or cost < least) and keeps(held, pick, other) { (best, least) = (other, cost) }
   }
 
   best else panic("no option is a dead end")

@@ -53,8 +53,13 @@ pub fn Stretch.set_paint(edit self, strand: Strand, color: Grandparent?) {
   @paint[Int(strand)] = color
 }
 
+// Whether the two are the same in all but their paint.
+pub spec fn Stretch.is_like(self, other: Stretch) -> Bool {
+  @from == other.from and @to == other.to and @matches == other.matches
+}
+
 pub fn Stretch.repainted(self, colors: Colors) -> Stretch {
-  claim result.from == @from and result.to == @to and result.matches == @matches
+  claim result.is_like(self)
   claim every strand: Strand {
     if colors[Int(strand)] is some(color) and color.side == strand.side {
       result.paint_on(strand) == color
