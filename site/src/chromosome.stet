@@ -18,6 +18,13 @@ pub type Chromosome { pub readonly stretches: List<Stretch>, pub readonly cousin
 
 pub Chromosome is Json
 
+pub proof fn stretches_are_in_order(chromosome: Chromosome, earlier: Int, later: Int) {
+  require 0 <= earlier < later < chromosome.stretches.size
+  claim chromosome.stretches[earlier].to <= chromosome.stretches[later].from
+
+  if earlier + 1 < later { stretches_are_in_order(chromosome, earlier, later - 1) }
+}
+
 pub fn Chromosome.new(length: Int) -> Chromosome {
   require length > 0
 
