@@ -58,6 +58,15 @@ pub fn analyze(chromosome: Chromosome) -> Analysis {
     }
   }
 
+  // A cell is only left as a guess if another explanation with as few has the other color there.
+  claim every i, finding in result.findings {
+    every strand: Strand {
+      if finding.mark(strand) is some(mark) and mark.basis == :guessed {
+        has_rival(chromosome, result.switches, i, strand, mark.color)
+      }
+    }
+  }
+
   alone = chromosome.stretches.map(stretch => ways_alone(stretch, chromosome.cousins))
   held = held_copies(chromosome, alone)
   ways = narrowed(chromosome, alone, held)
@@ -89,6 +98,21 @@ pub spec fn is_sound_mark(mark: Mark?, chromosome: Chromosome, i: Int, strand: S
     and every color: Grandparent {
       (shown == Mark { color, basis: :forced }) == is_forced(chromosome, i, strand, color)
     }
+}
+
+pub spec fn has_rival(
+  chromosome: Chromosome,
+  switches: Int,
+  i: Int,
+  strand: Strand,
+  color: Grandparent,
+) -> Bool {
+  any picks: List<Assignment> {
+    explains(chromosome, picks)
+      and switches_in(picks) == switches
+      and picks.get(i) is some(pick)
+      and carried(pick, strand) != color
+  }
 }
 
 pub spec fn Finding.shows(self, assignment: Assignment) -> Bool {
@@ -146,6 +170,11 @@ fn finding_for(
   claim is_sound(result, chromosome, i) and result.is_clash() == ways.is_empty()
   claim every pick in contenders { result.likely_cells_agree_with(pick) }
   claim if ways.has(example) and contenders.has(example) { result.shows(example) }
+  claim every strand: Strand {
+    if contenders.has(example) and result.mark(strand) is some(mark) and mark.basis == :guessed {
+      any pick in contenders { carried(pick, strand) != mark.color }
+    }
+  }
 
   stretch = chromosome.stretches[i]
   marks = Strand.all.map(strand => mark_for(strand, stretch, ways, contenders, example))

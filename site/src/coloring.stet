@@ -3,14 +3,23 @@ import ./analysis { Analysis, Basis, Finding, Mark, analyze, is_sound }
 import ./chromosome { Chromosome }
 import ./assignment { Assignment }
 import ./definitions {
-  explains, fits_alone, is_possible, is_possible_alone, only_narrows, stays_allowed,
+  explains, fits_alone, is_forced, is_possible, is_possible_alone, only_narrows, stays_allowed,
 }
-import ./family { Strand }
+import ./family { Grandparent, Strand }
 import ./stretch { Colors, Stretch, no_colors }
 
 part proofs/coloring
 
 pub fn shown_mark(finding: Finding, strand: Strand, weakest: Basis) -> Mark? {
+  claim result is none or result == finding.mark(strand)
+  claim (result is not none) == match finding.mark(strand)?.basis {
+    some(:painted) => true
+    some(:forced) => weakest != :painted
+    some(:likely) => weakest == :likely or weakest == :guessed
+    some(:guessed) => weakest == :guessed
+    none => false
+  }
+
   mark = try finding.mark(strand)
   if mark.basis.is_at_least(weakest) { mark } else { none }
 }
@@ -42,6 +51,24 @@ pub fn painted_in(chromosome: Chromosome, weakest: Basis) -> Chromosome {
   claim every i, stretch in chromosome.stretches {
     every strand: Strand {
       if stretch.paint_on(strand) is some(color) { result.stretches[i].paint_on(strand) == color }
+    }
+  }
+
+  // Every color that's shown becomes paint, and nothing else changes.
+  claim every i, finding in analyze(chromosome).findings {
+    result.stretches[i].is_like(chromosome.stretches[i]) and every strand: Strand {
+      result.stretches[i].paint_on(strand) == shown_mark(finding, strand, weakest)?.color
+    }
+  }
+
+  // Asking for the forced colors paints just those. So no mere guess can pass for one.
+  claim every i, stretch in chromosome.stretches {
+    every strand: Strand {
+      if weakest == :forced and stretch.paint_on(strand) is none {
+        every color: Grandparent {
+          (result.stretches[i].paint_on(strand) == color) == is_forced(chromosome, i, strand, color)
+        }
+      }
     }
   }
 

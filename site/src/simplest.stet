@@ -48,6 +48,19 @@ pub spec fn switches_in(picks: [Assignment]) -> Int {
   switches_in(picks[..last]) + switches_between(picks[last - 1], picks[last])
 }
 
+// Some explanation with just this many switches makes this pick for stretch i.
+pub spec fn is_picked(
+  options: [Options],
+  held: [Held],
+  switches: Int,
+  i: Int,
+  pick: Assignment,
+) -> Bool {
+  any picks: List<Assignment> {
+    is_explanation(options, held, picks) and switches_in(picks) == switches and picks.get(i) == pick
+  }
+}
+
 pub fn simplest(options: [Options], held: [Held]) -> Simplest {
   proved require has_no_dead_end(options, held)
   claim is_explanation(options, held, result.example)
@@ -63,6 +76,11 @@ pub fn simplest(options: [Options], held: [Held]) -> Simplest {
     if is_explanation(options, held, picks) and switches_in(picks) == result.switches {
       every i in 0..options.size { result.contenders[i].has(picks[i]) }
     }
+  }
+
+  // Each contender really is picked by one that ties.
+  claim every i in 0..options.size {
+    every pick in result.contenders[i] { is_picked(options, held, result.switches, i, pick) }
   }
 
   behind = costs_from_start(options, held)
@@ -81,6 +99,12 @@ pub fn simplest(options: [Options], held: [Held]) -> Simplest {
     }
   } by {
     costs_are_lower_bounds(options, held, behind, ahead, picks)
+  }
+
+  prove every i in 0..options.size {
+    every pick in contenders[i] { is_picked(options, held, switches, i, pick) }
+  } by {
+    costs_are_reached(options, held, behind, ahead, i, pick)
   }
 
   Simplest { switches, example, contenders }
