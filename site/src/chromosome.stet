@@ -2,7 +2,9 @@
 import json { Json }
 import ./cousin { Cousin }
 import ./family { Grandparent, Match, Pair, Strand }
-import ./stretch { Colors, Stretch, no_colors }
+import ./stretch { Colors, Stretch, in_common, no_colors }
+
+part proofs/chromosome
 
 pub type Chromosome { pub readonly stretches: List<Stretch>, pub readonly cousins: List<Cousin> }
   // The stretches run from one end to the other, with no gap or overlap.
@@ -18,11 +20,31 @@ pub type Chromosome { pub readonly stretches: List<Stretch>, pub readonly cousin
 
 pub Chromosome is Json
 
-pub proof fn stretches_are_in_order(chromosome: Chromosome, earlier: Int, later: Int) {
-  require 0 <= earlier < later < chromosome.stretches.size
-  claim chromosome.stretches[earlier].to <= chromosome.stretches[later].from
+// The edits' claims are about positions, so that they hold however the stretches are cut.
+pub spec fn Chromosome.stretch_at(self, position: Int) -> Stretch? {
+  @stretches.first_where(stretch => stretch.has(position))
+}
 
-  if earlier + 1 < later { stretches_are_in_order(chromosome, earlier, later - 1) }
+pub spec fn Chromosome.paint_at(self, position: Int, strand: Strand) -> Grandparent? {
+  (try @stretch_at(position)).paint_on(strand)
+}
+
+pub spec fn Chromosome.match_at(self, position: Int, pair: Pair) -> Match? {
+  (try @stretch_at(position)).match_for(pair)
+}
+
+pub spec fn Chromosome.has_paint_of(self, other: Chromosome) -> Bool {
+  @length() == other.length() and every position: Int {
+    every strand: Strand {
+      @paint_at(position, strand) == other.paint_at(position, strand)
+    }
+  }
+}
+
+pub spec fn Chromosome.has_matches_of(self, other: Chromosome) -> Bool {
+  @length() == other.length() and every position: Int {
+    every pair: Pair { @match_at(position, pair) == other.match_at(position, pair) }
+  }
 }
 
 pub fn Chromosome.new(length: Int) -> Chromosome {
@@ -62,6 +84,7 @@ pub fn Chromosome.set_match(edit self, index: Int, pair: Pair, level: Match?) {
 
 // Both halves keep the matches and the paint. It does nothing where there's a boundary already.
 pub fn Chromosome.split(edit self, position: Int) {
+  claim @has_paint_of(old self) and @has_matches_of(old self) and @cousins == old @cousins
   claim every stretch in @stretches { not stretch.is_cut_by(position) }
   claim every other: Int {
     if every stretch in old @stretches { not stretch.is_cut_by(other) } {
@@ -73,6 +96,7 @@ pub fn Chromosome.split(edit self, position: Int) {
   whole = @stretches[index]
   @stretches[index] = whole.moved(whole.from, position)
   @stretches.insert(index + 1, whole.moved(position, whole.to))
+  proof splitting_changes_no_position(old self, index, self)
 }
 
 // The cousin, if any, whose segment ends at this position and so holds its boundary in place.
@@ -85,8 +109,27 @@ pub fn Chromosome.is_loose(self, boundary: Int) -> Bool {
   0 < boundary < @stretches.size and @pinned_by(@stretches[boundary].from) is none
 }
 
+// Whether a boundary has the same matches and paint on both sides.
+pub fn Chromosome.is_idle(self, boundary: Int) -> Bool {
+  0 < boundary < @stretches.size
+    and @stretches[boundary - 1].matches == @stretches[boundary].matches
+    and @stretches[boundary - 1].paint == @stretches[boundary].paint
+}
+
 // Moves a boundary as near to a position as it can go while both of its stretches remain.
 pub fn Chromosome.move_boundary(edit self, boundary: Int, toward: Int) {
+  claim @cousins == old @cousins and @length() == old @length()
+  claim @stretches.size == old @stretches.size and every i, stretch in old @stretches {
+    @stretches[i].paint == stretch.paint
+      and @stretches[i].matches == stretch.matches
+      and (i == boundary or @stretches[i].from == stretch.from)
+  }
+
+  claim if old @is_loose(boundary)
+      and old @stretches[boundary - 1].from < toward < old @stretches[boundary].to {
+    @stretches[boundary].from == toward
+  }
+
   if not @is_loose(boundary) { return }
   (left, right) = (@stretches[boundary - 1], @stretches[boundary])
   position = toward.clamp(left.from + 1, right.to - 1)
@@ -94,23 +137,72 @@ pub fn Chromosome.move_boundary(edit self, boundary: Int, toward: Int) {
   @stretches[boundary] = right.moved(position, right.to)
 }
 
+// Two stretches have become one that has what they had in common, and the others are as they were.
+pub spec fn is_joined(before: Chromosome, boundary: Int, after: Chromosome) -> Bool {
+  0 < boundary < before.stretches.size
+    and after.stretches.size == before.stretches.size - 1
+    and every i, stretch in after.stretches {
+      stretch
+        == if i == boundary - 1 {
+          before.stretches[i].joined(before.stretches[boundary])
+        } else {
+          before.stretches[if i < boundary { i } else { i + 1 }]
+        }
+    }
+}
+
 pub fn Chromosome.remove_boundary(edit self, boundary: Int) {
+  claim @cousins == old @cousins and @length() == old @length()
+  claim if old @is_loose(boundary) { is_joined(old self, boundary, self) } else { self == old self }
+  claim if old @is_idle(boundary) { @has_paint_of(old self) and @has_matches_of(old self) }
+
   if not @is_loose(boundary) { return }
   @stretches[boundary - 1] = @stretches[boundary - 1].joined(@stretches[boundary])
   _ = @stretches.remove(boundary)
+  prove if old @is_idle(boundary) { @has_paint_of(old self) and @has_matches_of(old self) } by {
+    splitting_changes_no_position(self, boundary - 1, old self)
+  }
 }
 
 // Sets a pair's match between two positions, as a testing company reports it.
 pub fn Chromosome.enter_match(edit self, pair: Pair, level: Match?, from: Int, to: Int) {
+  claim @has_paint_of(old self) and @cousins == old @cousins
+  claim every position in 0..@length() {
+    every other: Pair {
+      is_entered = other == pair and from <= position < to
+      @match_at(position, other) == if is_entered { level } else { old @match_at(position, other) }
+    }
+  }
+
   @split(from)
   @split(to)
+  spec cut = self
   for index in 0..@stretches.size {
+    invariant are_cut_alike(self, cut) and @cousins == cut.cousins
+    invariant every i, stretch in cut.stretches {
+      @stretches[i].paint == stretch.paint and every other: Pair {
+        is_entered = other == pair and i < index and stretch.is_within(from, to)
+        @stretches[i].match_for(other) == if is_entered { level } else { stretch.match_for(other) }
+      }
+    }
+
     if @stretches[index].is_within(from, to) { @set_match(index, pair, level) }
   }
+
+  proof entering_sets_each_position(cut, self, pair, level, from, to)
 }
 
 // A report only lists where a pair does match, so this finishes entering one.
 pub fn Chromosome.match_blanks_on_neither(edit self, pair: Pair) {
+  claim @has_paint_of(old self) and @cousins == old @cousins
+  claim every position in 0..@length() {
+    every other: Pair {
+      before = old @match_at(position, other)
+      @match_at(position, other)
+        == if other == pair and before is none { some(Match.neither) } else { before }
+    }
+  }
+
   for index in 0..@stretches.size {
     if @stretches[index].match_for(pair) is none { @set_match(index, pair, :neither) }
   }
@@ -118,6 +210,8 @@ pub fn Chromosome.match_blanks_on_neither(edit self, pair: Pair) {
 
 pub fn Chromosome.add_cousin(edit self, cousin: Cousin) {
   require cousin.to <= @length()
+  claim @has_paint_of(old self) and @has_matches_of(old self)
+  claim @cousins == old @cousins + [cousin]
 
   @split(cousin.from)
   @split(cousin.to)
@@ -126,17 +220,27 @@ pub fn Chromosome.add_cousin(edit self, cousin: Cousin) {
 
 // The boundaries at the segment's ends go with it, unless they mark some other change.
 pub fn Chromosome.remove_cousin(edit self, index: Int) {
+  require 0 <= index < @cousins.size
+  claim @has_paint_of(old self) and @has_matches_of(old self)
+  claim @cousins == (old @cousins)[..index] + (old @cousins)[index + 1..]
+
   cousin = @cousins.remove(index)
   for position in [cousin.from, cousin.to] {
+    invariant @has_paint_of(old self) and @has_matches_of(old self)
+
     boundary = @stretches.find_where(stretch => stretch.from == position) else continue
-    if boundary == 0 { continue }
-    (left, right) = (@stretches[boundary - 1], @stretches[boundary])
-    if left.matches == right.matches and left.paint == right.paint { @remove_boundary(boundary) }
+    if @is_idle(boundary) { @remove_boundary(boundary) }
   }
 }
 
 // The original may have gone, as when another tab removed it, and then this just adds the cousin.
 pub fn Chromosome.replace_cousin(edit self, original: Cousin?, cousin: Cousin) {
+  claim @has_paint_of(old self) and @has_matches_of(old self)
+  claim @cousins == match (old @cousins).find_where(other => other == original) {
+    some(index) => (old @cousins)[..index] + (old @cousins)[index + 1..] + [cousin]
+    none => old @cousins + [cousin]
+  }
+
   if @cousins.find_where(other => other == original) is some(index) { @remove_cousin(index) }
   @add_cousin(cousin)
 }

@@ -37,6 +37,8 @@ pub fn Stretch.paint_on(self, strand: Strand) -> Grandparent? { @paint[Int(stran
 
 pub fn Stretch.is_within(self, from: Int, to: Int) -> Bool { from <= @from and @to <= to }
 
+pub spec fn Stretch.has(self, position: Int) -> Bool { @from <= position < @to }
+
 pub fn Stretch.is_cut_by(self, position: Int) -> Bool { @from < position < @to }
 
 pub fn Stretch.set_match(edit self, pair: Pair, level: Match?) { @matches[Int(pair)] = level }
@@ -82,10 +84,21 @@ pub fn Stretch.moved(self, from: Int, to: Int) -> Stretch {
   Stretch { ..self, from, to }
 }
 
+pub spec fn in_common<T: Equal + Copy>(one: T?, other: T?) -> T? {
+  if one == other { one } else { none }
+}
+
 // One stretch that spans this and the next, and keeps only what the two have in common.
 pub fn Stretch.joined(self, next: Stretch) -> Stretch {
   require @to == next.from
   claim result.from == @from and result.to == next.to
+  claim every pair: Pair {
+    result.match_for(pair) == in_common(@match_for(pair), next.match_for(pair))
+  }
+
+  claim every strand: Strand {
+    result.paint_on(strand) == in_common(@paint_on(strand), next.paint_on(strand))
+  }
 
   var both = @moved(@from, next.to)
   for pair in Pair.all {
