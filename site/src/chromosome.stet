@@ -58,6 +58,8 @@ pub fn Chromosome.length(self) -> Int { @stretches[@stretches.size - 1].to }
 // The index of the stretch that has this position. Past either end, it's the nearest one.
 pub fn Chromosome.index_at(self, position: Int) -> Int {
   claim 0 <= result < @stretches.size
+  claim result == 0 or @stretches[result].from <= position
+  claim result == @stretches.size - 1 or position < @stretches[result].to
 
   @stretches.find_where(stretch => position < stretch.to) else (@stretches.size - 1)
 }
@@ -68,15 +70,27 @@ pub fn Chromosome.set_paint(edit self, index: Int, strand: Strand, color: Grandp
 
 pub fn Chromosome.has_paint(self) -> Bool { @stretches.any(stretch => stretch.paint != no_colors) }
 
+// Whether the two are the same in all but their paint.
+pub spec fn Chromosome.is_like(self, other: Chromosome) -> Bool {
+  @cousins == other.cousins
+    and @stretches.size == other.stretches.size
+    and every i, stretch in @stretches { stretch.is_like(other.stretches[i]) }
+}
+
 // The same matches and cousins, with new paint for each stretch.
 pub fn Chromosome.repainted(self, paint: [Colors]) -> Chromosome {
   require paint.size == @stretches.size
+  claim result.is_like(self)
 
   stretches = List.filled_by(paint.size, i => @stretches[i].repainted(paint[i]))
   Chromosome { stretches, cousins: copy @cousins }
 }
 
-pub fn Chromosome.unpainted(self) -> Chromosome { @repainted(@stretches.map(_ => no_colors)) }
+pub fn Chromosome.unpainted(self) -> Chromosome {
+  claim result.is_like(self) and not result.has_paint()
+
+  @repainted(@stretches.map(_ => no_colors))
+}
 
 pub fn Chromosome.set_match(edit self, index: Int, pair: Pair, level: Match?) {
   @stretches[index].set_match(pair, level)

@@ -45,7 +45,7 @@ pub fn switches_at(marks: [Mark?], index: Int) -> Bool {
 
 // Turns the colors that are shown into paint. It's the only way that a deduction becomes paint.
 pub fn painted_in(chromosome: Chromosome, weakest: Basis) -> Chromosome {
-  claim result.stretches.size == chromosome.stretches.size and result.cousins == chromosome.cousins
+  claim result.is_like(chromosome)
 
   // Deductions never overwrite the user's paint.
   claim every i, stretch in chromosome.stretches {
@@ -54,9 +54,9 @@ pub fn painted_in(chromosome: Chromosome, weakest: Basis) -> Chromosome {
     }
   }
 
-  // Every color that's shown becomes paint, and nothing else changes.
+  // Every color that's shown becomes paint, and no other does.
   claim every i, finding in analyze(chromosome).findings {
-    result.stretches[i].is_like(chromosome.stretches[i]) and every strand: Strand {
+    every strand: Strand {
       result.stretches[i].paint_on(strand) == shown_mark(finding, strand, weakest)?.color
     }
   }

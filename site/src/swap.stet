@@ -35,9 +35,15 @@ fn Swap.side(self, side: Side) -> Side {
   if not @sides { side } else if side == :paternal { :maternal } else { :paternal }
 }
 
-fn Swap.strand(self, strand: Strand) -> Strand { strand.sibling.strand(@side(strand.side)) }
+fn Swap.strand(self, strand: Strand) -> Strand {
+  claim result.sibling == strand.sibling and (result.side != strand.side) == @sides
+
+  strand.sibling.strand(@side(strand.side))
+}
 
 fn Swap.color(self, color: Grandparent) -> Grandparent {
+  claim (result.side != color.side) == @sides
+
   is_grandfather = (color == color.side.grandfather()) != @trades_within(color.side)
   if is_grandfather { @side(color.side).grandfather() } else { @side(color.side).grandmother() }
 }
@@ -51,11 +57,45 @@ pub proof fn swaps_keep_matches(swap: Swap, before: Assignment, after: Assignmen
   claim match_of(after, pair) == match_of(before, pair)
 }
 
+// Each copy, and each color, has a place of its own to go to.
+pub proof fn swaps_merge_nothing(swap: Swap) {
+  claim every one: Strand {
+    every other: Strand { (swap.strand(one) == swap.strand(other)) == (one == other) }
+  }
+
+  claim every one: Grandparent {
+    every other: Grandparent { (swap.color(one) == swap.color(other)) == (one == other) }
+  }
+}
+
 pub fn Swap.applied(self, chromosome: Chromosome) -> Chromosome {
+  claim result.is_like(chromosome)
+  claim every i, stretch in chromosome.stretches { is_swapped(self, stretch, result.stretches[i]) }
+
+  // No painted cell is lost, and none is added.
+  claim every i, stretch in chromosome.stretches {
+    painted_count(result.stretches[i]) == painted_count(stretch)
+  }
+
   chromosome.repainted(chromosome.stretches.map(stretch => @colors_for(stretch)))
 }
 
+// The paint has moved just as `swaps_keep_matches` moves an assignment.
+pub spec fn is_swapped(swap: Swap, before: Stretch, after: Stretch) -> Bool {
+  every strand: Strand {
+    after.paint_on(swap.strand(strand)) == before.paint_on(strand).map(color => swap.color(color))
+  }
+}
+
+pub spec fn painted_count(stretch: Stretch) -> Int {
+  Strand.all.count(strand => stretch.paint_on(strand) is not none)
+}
+
 fn Swap.colors_for(self, stretch: Stretch) -> Colors {
+  claim every strand: Strand {
+    result[Int(@strand(strand))] == stretch.paint_on(strand).map(color => @color(color))
+  }
+
   var colors = no_colors
   for strand in Strand.all {
     colors[Int(@strand(strand))] = stretch.paint_on(strand).map(color => @color(color))
@@ -66,6 +106,12 @@ fn Swap.colors_for(self, stretch: Stretch) -> Colors {
 
 // The swap that leaves the fewest clashes, and then the fewest switches, if it beats doing nothing.
 pub fn best_swap(chromosome: Chromosome) -> Improvement? {
+  // A swap that's offered really helps, and saves just what's said.
+  claim if result is some(better) {
+    (now, after) = (trouble(chromosome), trouble(better.swap.applied(chromosome)))
+    after < now and better.clashes == now.0 - after.0 and better.switches == now.1 - after.1
+  }
+
   if chromosome.cousins.is_empty() or not chromosome.has_paint() { return none }
   now = trouble(chromosome)
   swap = try swaps.min_by(swap => trouble(swap.applied(chromosome)))

@@ -48,3 +48,7 @@ test "whichever way a painting was swapped, the cousins bring it back" (mistake:
   wrong = mistake.applied(right)
   expect (best_swap(wrong)?.swap else Swap {}).applied(wrong) == right
 }
+
+test "each of the seven swaps is tried, once" (swap: Swap) {
+  expect swaps.count(other => other == swap) == if swap == Swap {} { 0 } else { 1 }
+}
