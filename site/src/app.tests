@@ -3,6 +3,7 @@ import test_tabs { css, open_blank_tab, open_tab }
 import ./cousin { Cousin }
 import ./helpers { cell, lane, pick_tool }
 import ./study { Study }
+import ./study_file { read_study }
 
 with test_tabs
 
@@ -50,9 +51,12 @@ test "a cousin can tie every megabase of a chromosome to the next" {
   expect tab.count(css("#lane-checks .clash")) == 249 and tab.count(css(".verdict li")) == 3
 }
 
-test "random use never breaks the page" {
+test "random use never breaks the page, or leaves work that wouldn't open again" {
   set_time_limit(120s)
   tab = open_tab("/")
   tab.run_random_steps(80)
   expect tab.is_visible("Four Grandparents")
+  tab.reload()
+  tab.click("Download")
+  expect tab.downloads().last() is some(file) and read_study(file.text()).chromosomes.size == 22
 }

@@ -17,6 +17,20 @@ pub table Comparison | label: Str {
 pub data Cousin { name: Text, line: Line, from: Int, to: Int, comparisons: [Comparison; 3] }
   where 0 <= from < to and comparisons.has(:matches)
 
+pub const longest_name = 40
+
+// What's wrong with a name that has been trimmed.
+pub fn name_problem(name: Str) -> Text? {
+  claim (result is none) == (not name.is_empty() and name.char_count() <= longest_name)
+
+  if name.is_empty() { return "Give the cousin a name." }
+  if name.char_count() > longest_name {
+    return "A name can have at most {longest_name} characters."
+  }
+
+  none
+}
+
 pub fn Cousin.comparison(self, sibling: Sibling) -> Comparison { @comparisons[Int(sibling)] }
 
 // The segment came down through one grandparent. The siblings who match it have that grandparent

@@ -1,7 +1,7 @@
 // The form that adds a cousin's segment, or changes one.
 import unicode
 import widgets/dialog
-import ./cousin { Comparison, Cousin, Line }
+import ./cousin { Comparison, Cousin, Line, longest_name, name_problem }
 import ./family { Sibling }
 import ./positions { read_range }
 import ./wording { line_text }
@@ -27,7 +27,7 @@ pub view CousinDialog(original: Cousin?, on.close) {
 
   fn save() {
     @name = unicode.trim(@name)
-    if @name.is_empty() { return refuse("Give the cousin a name.") }
+    if name_problem(@name) is some(problem) { return refuse(problem) }
     range = read_range(@from, @to, work.chromosome.length()) catch error {
       return refuse(error.message)
     }
@@ -46,7 +46,7 @@ pub view CousinDialog(original: Cousin?, on.close) {
   <dialog.Dialog class="roomy" aria-label={@title} on.close={on.close()}>
     <form on.submit={save()}>
       <h2>{@title}</h2>
-      <label>"Cousin's name" <input autofocus maxlength="40" value={edit @name}/></label>
+      <label>"Cousin's name" <input autofocus maxlength={longest_name} value={edit @name}/></label>
       <label>
         "Related"
         <select value={edit @line_index}>

@@ -49,7 +49,7 @@ pub view CousinList() {
       for side in Side.all {
         <li>
           <span class="dot {side.name}"></span>
-          {anchor_text(side, work.chromosome.cousins, work.names)}
+          {anchor_text(side, work.chromosome, work.names)}
         </li>
       }
     </ul>

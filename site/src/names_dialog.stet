@@ -1,5 +1,6 @@
 import widgets/dialog
 import ./family { Grandparent, Sibling }
+import ./study { longest_name }
 import ./work
 
 pub view NamesDialog(on.close) {
@@ -21,7 +22,7 @@ pub view NamesDialog(on.close) {
         for sibling in Sibling.all {
           <label>
             "Sibling {Int(sibling) + 1}"
-            <input maxlength="20" value={edit @draft.siblings[Int(sibling)]}/>
+            <input maxlength={longest_name} value={edit @draft.siblings[Int(sibling)]}/>
           </label>
         }
       </div>
@@ -29,7 +30,7 @@ pub view NamesDialog(on.close) {
         for grandparent in Grandparent.all {
           <label>
             <span><span class="dot {grandparent.name}"></span>" {grandparent.title}"</span>
-            <input maxlength="20" value={edit @draft.grandparents[Int(grandparent)]}/>
+            <input maxlength={longest_name} value={edit @draft.grandparents[Int(grandparent)]}/>
           </label>
         }
       </div>

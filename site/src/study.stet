@@ -11,6 +11,8 @@ pub const lengths = [
   134, 115, 107, 103, 90, 81, 78, 59, 63, 48, 51,
 ]
 
+pub const longest_name = 20
+
 pub data Names { siblings: [Text; 3], grandparents: [Text; 4] }
 
 pub data Study { names: Names, chromosomes: List<Chromosome> }
@@ -57,10 +59,32 @@ pub fn Names.trimmed(self) -> Names {
 
 // A grandchild may be named after a grandparent, but the board has to tell each generation apart.
 pub fn Names.problem(self) -> Text? {
+  claim (result is none) == (are_usable(@siblings) and are_usable(@grandparents))
+
   if @siblings.has("") or @grandparents.has("") { return "Everyone needs a name." }
+  if has_long_one(@siblings) or has_long_one(@grandparents) {
+    return "A name can have at most {longest_name} characters."
+  }
+
   if has_repeat(@siblings) { return "Two siblings have the same name." }
   if has_repeat(@grandparents) { return "Two grandparents have the same name." }
   none
 }
 
-fn has_repeat(names: [Text]) -> Bool { Set.of(names).size < names.size }
+pub spec fn are_usable(names: [Text]) -> Bool {
+  every i, name in names {
+    name != ""
+      and name.char_count() <= longest_name
+      and every earlier in 0..i { names[earlier] != name }
+  }
+}
+
+fn has_long_one(names: [Text]) -> Bool { names.any(name => name.char_count() > longest_name) }
+
+fn has_repeat(names: [Text]) -> Bool {
+  for i, name in names {
+    if names[..i].has(name) { return true }
+  }
+
+  false
+}

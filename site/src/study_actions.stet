@@ -9,6 +9,7 @@ import widgets/toasts
 import ./invented
 import ./names_dialog { NamesDialog }
 import ./study { Study }
+import ./study_file { read_study }
 import ./work
 
 var is_naming = false
@@ -46,8 +47,8 @@ action open_file(file: File) {
   skip if running
 
   text = (await Files.read_text(file)) else ""
-  opened = json.try_decode<Study>(text) else {
-    toasts.show("That isn't a file from this page, or it's been damaged.", kind: :error)
+  opened = read_study(text) catch error {
+    toasts.show(error.message, kind: :error)
     return
   }
 

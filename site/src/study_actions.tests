@@ -117,6 +117,30 @@ test "a file that breaks a rule is refused" {
   }
 }
 
+fn with_ruth_past_the_end() -> Text {
+  json.encode(invented.study())
+    .replace(`"from":146,"to":175,"comparisons"`, `"from":300,"to":400,"comparisons"`)
+}
+
+test "a file that has what a form would refuse isn't opened, and the page says why" {
+  tab = open_tab("/")
+  open(tab, with_ruth_past_the_end())
+  expect tab.is_visible(
+    "That file can't be opened. Ruth Hale's segment runs past the end of chromosome 1."
+  )
+  expect tab.is_disabled("Undo")
+}
+
+test "work that was begun from such a file isn't lost, and can be mended" {
+  tab = open_tab("/")
+  tab.store(:local, "study", with_ruth_past_the_end())
+  tab.reload()
+  expect tab.texts(css(".anchors li"))[0].starts_with("No cousin here tells Walter from Edith")
+  tab.click("Remove Ruth Hale, 300–400 Mb")
+  tab.click("Download")
+  expect read_study(tab.downloads()[0].text()).chromosomes[0].cousins.size == 1
+}
+
 test "longer names get the room that they need" {
   tab = open_tab("/")
   before = tab.bounding_box(css("#lane-checks")).x

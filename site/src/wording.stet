@@ -125,10 +125,12 @@ pub fn savings_text(better: Improvement) -> Text {
   }
 }
 
-// Whether any cousin on this chromosome tells a side's two grandparents apart.
-pub fn anchor_text(side: Side, cousins: [Cousin], names: Names) -> Text {
+// Whether any cousin on this chromosome tells a side's two grandparents apart. Work that was begun
+// from an unchecked file may have a cousin past the end, who tells nothing.
+pub fn anchor_text(side: Side, chromosome: Chromosome, names: Names) -> Text {
   (grandfather, grandmother) = (side.grandfather(), side.grandmother())
   apart = "{names.grandparent(grandfather)} from {names.grandparent(grandmother)}"
+  cousins = chromosome.cousins.filter(cousin => cousin.from < chromosome.length())
   anchor = cousins.first_where(it => it.line is :grandparent(source) and source.side == side)
   match anchor {
     some(cousin) => "{cousin.name} tells {apart}."
