@@ -22,7 +22,8 @@ pub data Mark { color: Grandparent, basis: Basis }
 // What's found for one stretch: how many assignments it allows, and a mark for each copy.
 pub data Finding { ways: Int, marks: List<Mark?> } where marks.size == 6
 
-pub data Analysis { findings: List<Finding>, switches: Int }
+// `clashes_alone` counts the stretches that would clash even if no cousin tied them to others.
+pub data Analysis { findings: List<Finding>, switches: Int, clashes_alone: Int }
 
 pub fn Basis.is_at_least(self, weakest: Basis) -> Bool { Int(self) <= Int(weakest) }
 
@@ -78,7 +79,7 @@ pub fn analyze(chromosome: Chromosome) -> Analysis {
     finding_for(chromosome, i, ways[i], best.contenders[i], best.example[i])
   })
 
-  Analysis { findings, switches: best.switches }
+  Analysis { findings, switches: best.switches, clashes_alone: alone.count(it => it.is_empty()) }
 }
 
 pub spec fn is_sound(finding: Finding, chromosome: Chromosome, i: Int) -> Bool {

@@ -1,6 +1,6 @@
 // Siblings' matches stay the same if the two colors of a side trade places, or if the two sides
 // do. So a painting can be right in all but its names, and only a known cousin can tell.
-import ./analysis { analyze }
+import ./analysis { Analysis, analyze }
 import ./assignment { Assignment, carried, match_of }
 import ./chromosome { Chromosome }
 import ./family { Grandparent, Pair, Side, Strand }
@@ -108,19 +108,28 @@ fn Swap.colors_for(self, stretch: Stretch) -> Colors {
 pub fn best_swap(chromosome: Chromosome) -> Improvement? {
   // A swap that's offered really helps, and saves just what's said.
   claim if result is some(better) {
-    (now, after) = (trouble(chromosome), trouble(better.swap.applied(chromosome)))
-    after < now and better.clashes == now.0 - after.0 and better.switches == now.1 - after.1
+    (now, after) = (analyze(chromosome), analyze(better.swap.applied(chromosome)))
+    better.clashes == now.clash_count() - after.clash_count()
+      and better.switches == now.switches - after.switches
+      and (better.clashes > 0 or (better.clashes == 0 and better.switches > 0))
   }
 
   if chromosome.cousins.is_empty() or not chromosome.has_paint() { return none }
-  now = trouble(chromosome)
-  swap = try swaps.min_by(swap => trouble(swap.applied(chromosome)))
-  after = trouble(swap.applied(chromosome))
-  if after >= now { return none }
-  Improvement { swap, clashes: now.0 - after.0, switches: now.1 - after.1 }
+  now = analyze(chromosome)
+  var best: Swap? = none, least = trouble(now)
+  for swap in swaps {
+    after = analyze(swap.applied(chromosome))
+
+    // A stretch that clashes alone is cut from its neighbors, which can hide a longer clash.
+    if after.clashes_alone > now.clashes_alone { continue }
+    if trouble(after) < least { (best, least) = (swap, trouble(after)) }
+  }
+
+  Improvement {
+    swap: try best,
+    clashes: now.clash_count() - least.0,
+    switches: now.switches - least.1,
+  }
 }
 
-fn trouble(chromosome: Chromosome) -> (Int, Int) {
-  analysis = analyze(chromosome)
-  (analysis.clash_count(), analysis.switches)
-}
+fn trouble(analysis: Analysis) -> (Int, Int) { (analysis.clash_count(), analysis.switches) }

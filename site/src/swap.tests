@@ -52,3 +52,25 @@ test "whichever way a painting was swapped, the cousins bring it back" (mistake:
 test "each of the seven swaps is tried, once" (swap: Swap) {
   expect swaps.count(other => other == swap) == if swap == Swap {} { 0 } else { 1 }
 }
+
+test "no swap is offered that only hides a long clash behind a new, short one" {
+  var chromosome = Chromosome(30)
+  chromosome.enter_match(:first_second, :both, 0, 10)
+  chromosome.enter_match(:first_second, :neither, 20, 30)
+  chromosome.set_paint(1, :third_paternal, :fathers_father)
+  for sibling in 0..3 {
+    var comparisons = [Comparison.not_compared; 3]
+    comparisons[sibling] = :matches
+    chromosome.add_cousin(
+      if sibling < 2 {
+        Cousin { name: "Kay", line: :side(:paternal), from: 0, to: 30, comparisons }
+      } else {
+        Cousin { name: "Ruth", line: :grandparent(:fathers_father), from: 10, to: 20, comparisons }
+      }
+    )
+  }
+
+  expect analyze(chromosome).clash_count() == 3
+  expect analyze(Swap.within(:paternal).applied(chromosome)).clash_count() == 1
+  expect best_swap(chromosome) is none
+}
