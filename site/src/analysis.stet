@@ -133,6 +133,15 @@ pub fn facts_of(stretch: Stretch, cousins: [Cousin]) -> List<Fact> {
     fits(result, assignment) == fits_alone(stretch, cousins, assignment)
   }
 
+  // Each is something that was entered for this stretch, so a reason never cites a made-up fact.
+  claim every fact in result {
+    match fact {
+      :pair(pair, level) => stretch.match_for(pair) == level
+      :cousin(cousin) => cousins.has(cousin) and stretch.is_within(cousin.from, cousin.to)
+      :paint(strand, color) => stretch.paint_on(strand) == color
+    }
+  }
+
   matches = Pair.all.filter_map(pair => Fact.pair(pair, try stretch.match_for(pair)))
   covering = cousins.filter(cousin => stretch.is_within(cousin.from, cousin.to))
   paint = Strand.all.filter_map(strand => Fact.paint(strand, try stretch.paint_on(strand)))
