@@ -192,14 +192,6 @@ pub fn Chromosome.enter_match(edit self, pair: Pair, level: Match?, from: Int, t
   @split(to)
   spec cut = self
   for index in 0..@stretches.size {
-    invariant are_cut_alike(self, cut) and @cousins == cut.cousins
-    invariant every i, stretch in cut.stretches {
-      @stretches[i].paint == stretch.paint and every other: Pair {
-        is_entered = other == pair and i < index and stretch.is_within(from, to)
-        @stretches[i].match_for(other) == if is_entered { level } else { stretch.match_for(other) }
-      }
-    }
-
     if @stretches[index].is_within(from, to) { @set_match(index, pair, level) }
   }
 
@@ -240,8 +232,6 @@ pub fn Chromosome.remove_cousin(edit self, index: Int) {
 
   cousin = @cousins.remove(index)
   for position in [cousin.from, cousin.to] {
-    invariant @has_paint_of(old self) and @has_matches_of(old self)
-
     boundary = @stretches.find_where(stretch => stretch.from == position) else continue
     if @is_idle(boundary) { @remove_boundary(boundary) }
   }

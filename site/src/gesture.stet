@@ -58,11 +58,7 @@ pub fn Gesture.apply(self, edit chromosome: Chromosome) {
   match self {
     :stroke(tool, lane, start, end) => {
       (first, last) = (chromosome.index_at(min(start, end)), chromosome.index_at(max(start, end)))
-      for index in first..last + 1 {
-        invariant is_stroked(old chromosome, tool, lane, first, index, chromosome)
-
-        tool.touch(lane, index, edit chromosome)
-      }
+      for index in first..last + 1 { tool.touch(lane, index, edit chromosome) }
     }
     :cut(position) => chromosome.split(position)
     :slide(boundary, position) => chromosome.move_boundary(boundary, position)

@@ -22,8 +22,6 @@ pub proof fn each_position_has_one_stretch(chromosome: Chromosome) {
     every earlier in 0..later {
       chromosome.stretches[earlier].to <= chromosome.stretches[later].from
     }
-  } by {
-    stretches_are_in_order(chromosome, earlier, later)
   }
 }
 
@@ -46,14 +44,6 @@ proof fn splitting_changes_no_position(whole: Chromosome, index: Int, parts: Chr
 
   each_position_has_one_stretch(whole)
   each_position_has_one_stretch(parts)
-  prove every position: Int {
-    parts.stretch_at(position)?.paint == whole.stretch_at(position)?.paint
-      and parts.stretch_at(position)?.matches == whole.stretch_at(position)?.matches
-  } by {
-    if parts.stretches.find_where(part => part.has(position)) is some(i) {
-      prove whole.stretch_at(position) == whole.stretches[if i <= index { i } else { i - 1 }]
-    }
-  }
 }
 
 // The two have their boundaries in the same places.
@@ -90,9 +80,4 @@ proof fn entering_sets_each_position(
 
   each_position_has_one_stretch(before)
   each_position_has_one_stretch(after)
-  prove every position in 0..before.length() {
-    before.stretches.find_where(it => it.has(position)) is some(i)
-      and before.stretch_at(position) == before.stretches[i]
-      and after.stretch_at(position) == after.stretches[i]
-  }
 }

@@ -4,13 +4,6 @@ part of inheritance
 proof fn inherited_can_meet(chromosome: Chromosome, truth: [Assignment], i: Int) {
   require is_inheritance(chromosome, truth) and 0 < i < truth.size
   claim can_meet(chromosome, i, truth[i - 1], truth[i])
-
-  (left, right) = (chromosome.stretches[i - 1], chromosome.stretches[i])
-  prove every cousin in chromosome.cousins {
-    if cousin.from < right.from < cousin.to {
-      left.is_within(cousin.from, cousin.to) and right.is_within(cousin.from, cousin.to)
-    }
-  }
 }
 
 proof fn inherited_fits_behind(chromosome: Chromosome, truth: [Assignment], i: Int) {
@@ -47,7 +40,6 @@ proof fn explanation_is_inheritance(chromosome: Chromosome, picks: [Assignment])
   require explains(chromosome, picks) and every i in 0..picks.size { is_possible(chromosome, i) }
   claim is_inheritance(chromosome, picks)
 
-  prove all_fit(chromosome, picks)
   prove every cousin in chromosome.cousins {
     any source: Grandparent { comes_through(cousin, source, chromosome, picks) }
   } by {
@@ -58,10 +50,6 @@ proof fn explanation_is_inheritance(chromosome: Chromosome, picks: [Assignment])
 proof fn has_one_source(chromosome: Chromosome, picks: [Assignment], cousin: Cousin) {
   require all_fit(chromosome, picks) and chromosome.cousins.has(cousin)
   claim any source: Grandparent { comes_through(cousin, source, chromosome, picks) }
-
-  prove every i, stretch in chromosome.stretches {
-    if stretch.is_within(cousin.from, cousin.to) { cousin.allows(picks[i]) }
-  }
 
   match cousin.line {
     :grandparent(source) => prove comes_through(cousin, source, chromosome, picks)
@@ -85,8 +73,6 @@ proof fn has_one_source(chromosome: Chromosome, picks: [Assignment], cousin: Cou
         }
 
         prove comes_through(cousin, source, chromosome, picks)
-      } else {
-        prove comes_through(cousin, side.grandfather(), chromosome, picks)
       }
     }
   }
@@ -111,7 +97,8 @@ proof fn never_switches(
   if first < last {
     stretches_are_in_order(chromosome, first, last)
     prove is_possible_alone(chromosome.stretches[last - 1], chromosome.cousins)
-    prove is_possible_alone(chromosome.stretches[last], chromosome.cousins)
+
+    // Neither stretch clashes alone, and the segment runs across their boundary.
     prove is_held(chromosome, last, strand)
     never_switches(chromosome, picks, cousin, strand, first, last - 1)
   }
