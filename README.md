@@ -23,55 +23,93 @@ It opens on an invented family with all 22 chromosomes. **Family** renames it or
 Your work is kept in the browser, and can be downloaded and opened again. **Guide** lists the keys.
 
 ## The rules
-An *assignment* gives a grandparent to each of the six copies in a stretch. It's *allowed* if it
-agrees with that stretch's matches, cousins and paint. An *explanation* picks an allowed assignment
-for each stretch, and a *switch* is a copy changing grandparent from one stretch to the next.
+An *assignment* gives a grandparent to each of the six copies in a stretch, and a *switch* is a copy
+changing grandparent from one stretch to the next. A cousin's segment comes through one grandparent,
+even if only the side is known. So a sibling who matches such a cousin can't switch on that side
+inside the segment, which *ties* its stretches together.
+
+An assignment is *allowed* if it agrees with its stretch's matches, cousins and paint, and can be
+carried on through all the stretches that are tied to it. An *explanation* picks an allowed
+assignment for each stretch, with no switch that a cousin rules out.
 
 ### Proved, for every chromosome
+**Deductions**
 - A maternal copy carries only the mother's parents, and a paternal copy only the father's. That
   holds for paint and for every color that's filled in.
 - A stretch clashes exactly when it allows no assignment, and then nothing in it is filled in.
 - An unpainted cell is forced exactly when the stretch allows some assignment and all that it allows
   agree on that cell.
+- If all that you entered is true, nothing clashes, and each forced color is the one that was
+  inherited. If nothing clashes, the best guess could all be true, with each cousin's whole segment
+  coming through one grandparent.
+- The number of switches is the fewest that any explanation has, and the best guess is an explanation
+  with that few. A cell that isn't painted, forced or in a clash is likely exactly when all such
+  explanations agree on it.
 - Deductions never overwrite paint. A painted cell is always marked as painted, in its own color,
-  even in a clash. Keeping the filled-in colors as paint changes no painted cell, and never makes a
-  stretch clash.
-- The number of switches is the fewest that any explanation has. A cell is likely only when all the
-  explanations with that few agree on it, and the best guess is one of those explanations.
-- The facts that are picked to explain a forced color or a clash are facts of that stretch, and are
-  enough by themselves.
-- Stretches never overlap or leave a gap, and a cousin's segment never ends inside one.
+  even in a clash. Keeping the filled-in colors as paint paints just those that are shown, changes no
+  painted cell, match or cousin, and never makes a stretch clash.
+- Where a stretch's own facts force a color or clash, those that are picked to explain it were
+  entered for that stretch, and are enough by themselves.
 
-These are claims about the rules' code, for calls that return. They're in analysis.stet,
-coloring.stet, facts.stet, stretch.stet and chromosome.stet, in the words of definitions.stet.
+**Edits**
+- Stretches never overlap or leave a gap, and a cousin's segment never ends inside one.
+- Splitting, and adding, editing or removing a cousin, leave the paint and the matches at every
+  position as they were, and change no other cousin.
+- Entering a match sets it for just that pair and those positions, and leaves all paint as it was.
+  So does filling in a pair's blanks.
+- A stroke of a brush or the eraser changes just its own lane, in the stretches that it covers.
+- Moving a boundary moves no other, and each stretch keeps its paint and matches. Joining two
+  stretches keeps just what they share, and leaves the others alone.
+- A swap loses no painted cell and adds none, and changes no match or cousin. Siblings would match in
+  the swapped colors just as they did before. A swap that's offered saves what it's said to.
+
+**Files**
+- A file opens exactly when it can be read as a study, each cousin's segment is on its chromosome,
+  and the names, once trimmed, meet the forms' rules. None is blank or too long, and no two siblings
+  or grandparents share one.
+
+These are claims about the rules' code, for calls that return. They stop short of the page, so no
+proof says that a button calls the right rule, or that its answer is drawn. The deductions' claims
+are in the words of definitions.stet, and inheritance.stet checks those against real inheritance.
+
+### Checked as the page runs
+- A study has 22 chromosomes, each of the right length, and a cousin matches at least one sibling.
+- A cousin who's added ends within the chromosome.
+- A file or saved work that breaks a rule about sides or stretches is refused.
 
 ### Only tested
-- That a cell is left open only when the simplest explanations really disagree on it.
-- That splitting, joining, brushing and entering segments put matches and paint where they belong.
-- Swapping colors, and choosing which swap to offer.
+model.tests compares the edits and the deductions with a plain model, a megabase at a time.
+- The facts that explain a color or a clash which takes several tied stretches.
+- How many assignments a stretch is said to allow.
+- Which color a swap turns into which, and that the best swap is offered when there is one.
+- Reading typed positions, and trimming names.
 - Each sibling's share of each grandparent.
-- All that's drawn and worded, the pointer and the keys, Undo, saving, and files. A file that breaks
-  a rule about sides or stretches is refused.
+- All that's drawn and worded, the pointer and the keys, Undo, saving and downloading.
 
 ### What the brief left open
-- Forced colors follow from one stretch alone, and take your paint as given. What carries over from
-  a neighboring stretch is only ever likely, since a switch is always possible.
-- Every switch counts the same, whatever the stretch's length or the parent's sex. An explanation may
-  pass through a clashing stretch in any way, so a mistake there doesn't sway its neighbors.
+- Forced colors follow from one stretch and those that are tied to it, and take your paint as given.
+  What carries over from any other neighbor is only ever likely, since a switch is possible there.
+- If tied stretches each fit alone but can't all be true, they all clash. A stretch that clashes by
+  itself is tied to nothing, so a cousin's segment is checked in two parts until that's mended.
+- Every switch counts the same, whatever the stretch's length or the parent's sex. An explanation
+  ignores the matches and paint of a clashing stretch, so a mistake there doesn't sway its neighbors.
 - A cousin is related through one grandparent, or just on one side, and shares a segment through only
   one grandparent. "Doesn't match" is evidence, and "Not compared" isn't. Someone who's related on
   both sides, or an aunt or half sibling, doesn't fit that model.
 - A swap moves your paint, so it's only made when you ask. Of swaps that tie, the smallest is offered.
+  None is offered that leaves more stretches clashing by themselves.
 - Joining two stretches keeps only the matches and paint that they share.
 - Positions are rounded to whole megabases of GRCh37. The X chromosome is left out.
+- Work that's saved in the browser is read even if it breaks a form's rule, so that it can be mended.
 
 ## The code
 It's all in site/src, with the styles in site/styles.
 
 | Part | Files |
 |-|-|
-| What the user enters | family, stretch, cousin, chromosome, study, gesture, positions, invented |
-| What follows from it | assignment, facts, simplest, analysis, definitions, coloring, swap, shares, wording |
+| What the user enters | family, stretch, cousin, chromosome, study, study_file, gesture, positions, invented |
+| What follows from it | assignment, facts, ties, simplest, analysis, clues, coloring, swap, shares, wording |
+| Only for proofs | definitions, inheritance, proofs/ |
 | State | work, pointer, keys |
 | Views | app, and the rest |
 

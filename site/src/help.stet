@@ -38,7 +38,8 @@ view Method() {
     <li>
       <b>"Add a cousin. "</b>
       "A known cousin's segment settles which color is whose. The invented family's chromosome 2 "
-      "starts out painted the wrong way round, so that you can see it happen."
+      "starts out painted the wrong way round, so that you can see it happen. "
+      "A segment comes through just one grandparent, even if you only know the cousin's side."
     </li>
   </ol>
   <p>
