@@ -134,11 +134,13 @@ fn costs_through(options: Options, held: Held, neighbors: Options, costs: Costs)
   proved require all_lead_to(options, held, neighbors)
   claim follows(result, options, held, neighbors, costs)
 
-  List.filled_by(assignment_count, pick => {
-    if not options.has(pick) { return 0 }
+  var through: Costs = List.filled(assignment_count, 0)
+  for pick in options {
     best = best_neighbor(pick, held, neighbors, costs)
-    switches_between(pick, best) + costs[best]
-  })
+    through[pick] = switches_between(pick, best) + costs[best]
+  }
+
+  through
 }
 
 fn costs_from_start(options: [Options], held: [Held]) -> List<Costs> {

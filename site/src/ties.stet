@@ -79,7 +79,10 @@ pub fn narrowed(chromosome: Chromosome, alone: [Ways], held: [Held]) -> List<Way
     ahead_is_right(chromosome, alone, held, ahead, i)
   }
 
-  List.filled_by(alone.size, i => behind[i].filter(way => ahead[i].has(way)))
+  List.filled_by(alone.size, i => {
+    is_tied_ahead = i + 1 < held.size and held[i + 1] != 0
+    behind[i].filter(way => not is_tied_ahead or ahead[i].has(way))
+  })
 }
 
 fn suiting_behind(alone: [Ways], held: [Held]) -> List<Ways> {
