@@ -1,4 +1,5 @@
 import ./cousin { Comparison, Cousin, Line }
+import ./family { Sibling }
 
 // The first two siblings share their paternal copy over both halves, and only the first is painted.
 fn painted() -> Chromosome {
@@ -53,24 +54,54 @@ test "each of the seven swaps is tried, once" (swap: Swap) {
   expect swaps.count(other => other == swap) == if swap == Swap {} { 0 } else { 1 }
 }
 
-test "no swap is offered that only hides a long clash behind a new, short one" {
-  var chromosome = Chromosome(30)
+fn cousin_of(sibling: Sibling, line: Line, from: Int, to: Int) -> Cousin {
+  var comparisons = [Comparison.not_compared; 3]
+  comparisons[Int(sibling)] = :matches
+  Cousin { name: "Kay", line, from, to, comparisons }
+}
+
+fn clashes_in(chromosome: Chromosome) -> List<Bool> {
+  analyze(chromosome).findings.map(finding => finding.is_clash())
+}
+
+// Two cousins tie 0–30 Mb together, and the matches there rule them out, whatever is painted.
+fn with_long_clash(length: Int) -> Chromosome {
+  var chromosome = Chromosome(length)
   chromosome.enter_match(:first_second, :both, 0, 10)
   chromosome.enter_match(:first_second, :neither, 20, 30)
   chromosome.set_paint(1, :third_paternal, :fathers_father)
-  for sibling in 0..3 {
-    var comparisons = [Comparison.not_compared; 3]
-    comparisons[sibling] = :matches
-    chromosome.add_cousin(
-      if sibling < 2 {
-        Cousin { name: "Kay", line: :side(:paternal), from: 0, to: 30, comparisons }
-      } else {
-        Cousin { name: "Ruth", line: :grandparent(:fathers_father), from: 10, to: 20, comparisons }
-      }
-    )
-  }
+  chromosome.add_cousin(cousin_of(:first, :side(:paternal), 0, 30))
+  chromosome.add_cousin(cousin_of(:second, :side(:paternal), 0, 30))
+  chromosome.add_cousin(cousin_of(:third, :grandparent(:fathers_father), 10, 20))
+  chromosome
+}
 
-  expect analyze(chromosome).clash_count() == 3
-  expect analyze(Swap.within(:paternal).applied(chromosome)).clash_count() == 1
+test "no swap is offered that only hides a long clash behind a new, short one" {
+  chromosome = with_long_clash(30)
+  expect clashes_in(chromosome) == [true, true, true]
+  expect clashes_in(Swap.within(:paternal).applied(chromosome)) == [false, true, false]
+  expect best_swap(chromosome) is none
+}
+
+test "nor is such a swap offered when it mends another clash too" {
+  var chromosome = with_long_clash(40)
+  chromosome.add_cousin(cousin_of(:third, :grandparent(:fathers_father), 30, 40))
+  chromosome.set_paint(3, :third_paternal, :fathers_mother)
+  expect clashes_in(chromosome) == [true, true, true, true]
+  expect clashes_in(Swap.within(:paternal).applied(chromosome)) == [false, true, false, false]
+  expect best_swap(chromosome)
+    == Improvement { swap: Swap { sides: true }, clashes: 1, switches: 0 }
+}
+
+test "no swap is offered that only saves a switch by moving a clash on top of it" {
+  var chromosome = Chromosome(30)
+  chromosome.set_paint(0, :first_paternal, :fathers_father)
+  chromosome.set_paint(0, :first_maternal, :mothers_father)
+  chromosome.add_cousin(cousin_of(:first, :grandparent(:fathers_father), 0, 10))
+  chromosome.add_cousin(cousin_of(:first, :grandparent(:fathers_mother), 20, 30))
+  chromosome.set_paint(0, :second_maternal, :mothers_father)
+  chromosome.set_paint(1, :second_maternal, :mothers_mother)
+  expect clashes_in(chromosome) == [false, false, true]
+  expect clashes_in(Swap.within(:paternal).applied(chromosome)) == [true, false, false]
   expect best_swap(chromosome) is none
 }
