@@ -3,6 +3,7 @@
 import ./analysis { Analysis, analyze }
 import ./assignment { Assignment, carried, match_of }
 import ./chromosome { Chromosome }
+import ./definitions { is_possible, is_possible_alone }
 import ./family { Grandparent, Pair, Side, Strand }
 import ./stretch { Colors, Stretch, no_colors }
 
@@ -112,6 +113,19 @@ pub fn best_swap(chromosome: Chromosome) -> Improvement? {
     better.clashes == now.clash_count() - after.clash_count()
       and better.switches == now.switches - after.switches
       and (better.clashes > 0 or (better.clashes == 0 and better.switches > 0))
+  }
+
+  // It hides nothing. A clash that takes several stretches isn't cut short by a new one inside it,
+  // and switches aren't saved by making a stretch clash, so that it's left out of the count.
+  claim if result is some(better) {
+    swapped = better.swap.applied(chromosome)
+    every i, stretch in chromosome.stretches {
+      if is_possible(chromosome, i) {
+        is_possible(swapped, i) or better.clashes > 0
+      } else if is_possible_alone(stretch, chromosome.cousins) {
+        is_possible_alone(swapped.stretches[i], swapped.cousins)
+      }
+    }
   }
 
   if chromosome.cousins.is_empty() or not chromosome.has_paint() { return none }
