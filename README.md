@@ -61,7 +61,9 @@ assignment for each stretch, with no switch that a cousin rules out.
 - Moving a boundary moves no other, and each stretch keeps its paint and matches. Joining two
   stretches keeps just what they share, and leaves the others alone.
 - A swap loses no painted cell and adds none, and changes no match or cousin. Siblings would match in
-  the swapped colors just as they did before. A swap that's offered saves what it's said to.
+  the swapped colors just as they did before.
+- A swap that's offered saves what it's said to. It never hides a clash of several stretches behind a
+  new one inside it. If it only saves switches, every stretch that fitted still does.
 
 **Files**
 - A file opens exactly when it can be read as a study, each cousin's segment is on its chromosome,

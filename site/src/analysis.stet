@@ -20,10 +20,10 @@ pub type Basis = painted | forced | likely | guessed
 pub data Mark { color: Grandparent, basis: Basis }
 
 // What's found for one stretch: how many assignments it allows, and a mark for each copy.
-pub data Finding { ways: Int, marks: List<Mark?> } where marks.size == 6
+// `clashes_alone` says that it would clash even if no cousin tied it to others.
+pub data Finding { ways: Int, marks: List<Mark?>, clashes_alone: Bool } where marks.size == 6
 
-// `clashes_alone` counts the stretches that would clash even if no cousin tied them to others.
-pub data Analysis { findings: List<Finding>, switches: Int, clashes_alone: Int }
+pub data Analysis { findings: List<Finding>, switches: Int }
 
 pub fn Basis.is_at_least(self, weakest: Basis) -> Bool { Int(self) <= Int(weakest) }
 
@@ -33,6 +33,8 @@ pub fn Finding.is_clash(self) -> Bool { @ways == 0 }
 
 pub fn Analysis.clash_count(self) -> Int { @findings.count(finding => finding.is_clash()) }
 
+pub fn Analysis.lone_clash_count(self) -> Int { @findings.count(finding => finding.clashes_alone) }
+
 pub fn Analysis.cell_count(self, basis: Basis) -> Int {
   @findings.sum(finding => finding.marks.count(mark => mark?.basis == basis))
 }
@@ -40,6 +42,9 @@ pub fn Analysis.cell_count(self, basis: Basis) -> Int {
 pub fn analyze(chromosome: Chromosome) -> Analysis {
   claim result.findings.size == chromosome.stretches.size
   claim every i, finding in result.findings { is_sound(finding, chromosome, i) }
+  claim every i, finding in result.findings {
+    finding.clashes_alone == (not is_possible_alone(chromosome.stretches[i], chromosome.cousins))
+  }
 
   // Together, the colors make an explanation that has just the number of switches that's reported.
   claim any picks: List<Assignment> {
@@ -76,10 +81,10 @@ pub fn analyze(chromosome: Chromosome) -> Analysis {
   best = simplest(options, held)
 
   findings = List.filled_by(ways.size, i => {
-    finding_for(chromosome, i, ways[i], best.contenders[i], best.example[i])
+    finding_for(chromosome, i, ways[i], best.contenders[i], best.example[i], alone[i].is_empty())
   })
 
-  Analysis { findings, switches: best.switches, clashes_alone: alone.count(it => it.is_empty()) }
+  Analysis { findings, switches: best.switches }
 }
 
 pub spec fn is_sound(finding: Finding, chromosome: Chromosome, i: Int) -> Bool {
@@ -175,6 +180,7 @@ fn finding_for(
   ways: [Assignment],
   contenders: [Assignment],
   example: Assignment,
+  clashes_alone: Bool,
 ) -> Finding {
   proved require are_ways(ways, chromosome, i)
   claim is_sound(result, chromosome, i) and result.is_clash() == ways.is_empty()
@@ -188,7 +194,7 @@ fn finding_for(
 
   stretch = chromosome.stretches[i]
   marks = Strand.all.map(strand => mark_for(strand, stretch, ways, contenders, example))
-  Finding { ways: ways.size, marks }
+  Finding { ways: ways.size, marks, clashes_alone }
 }
 
 fn mark_for(

@@ -132,11 +132,14 @@ pub fn best_swap(chromosome: Chromosome) -> Improvement? {
   now = analyze(chromosome)
   var best: Swap? = none, least = trouble(now)
   for swap in swaps {
-    after = analyze(swap.applied(chromosome))
+    invariant if best is some(kept) {
+      not only_seems_to_help(now, analyze(kept.applied(chromosome)))
+    }
 
-    // A stretch that clashes alone is cut from its neighbors, which can hide a longer clash.
-    if after.clashes_alone > now.clashes_alone { continue }
-    if trouble(after) < least { (best, least) = (swap, trouble(after)) }
+    after = analyze(swap.applied(chromosome))
+    if trouble(after) < least and not only_seems_to_help(now, after) {
+      (best, least) = (swap, trouble(after))
+    }
   }
 
   Improvement {
@@ -144,6 +147,29 @@ pub fn best_swap(chromosome: Chromosome) -> Improvement? {
     clashes: now.clash_count() - least.0,
     switches: now.switches - least.1,
   }
+}
+
+// A stretch that clashes alone is cut from its neighbors, which can hide a longer clash. And the
+// switches in a stretch that clashes aren't counted.
+fn only_seems_to_help(now: Analysis, after: Analysis) -> Bool {
+  require now.findings.size == after.findings.size
+  claim result or every i, finding in now.findings {
+    if not finding.is_clash() {
+      not after.findings[i].is_clash() or after.clash_count() < now.clash_count()
+    } else if not finding.clashes_alone {
+      not after.findings[i].clashes_alone
+    }
+  }
+
+  if after.lone_clash_count() > now.lone_clash_count() { return true }
+  saves_clashes = after.clash_count() < now.clash_count()
+  for i, finding in now.findings {
+    swapped = after.findings[i]
+    if finding.is_clash() and not finding.clashes_alone and swapped.clashes_alone { return true }
+    if not finding.is_clash() and swapped.is_clash() and not saves_clashes { return true }
+  }
+
+  false
 }
 
 fn trouble(analysis: Analysis) -> (Int, Int) { (analysis.clash_count(), analysis.switches) }
