@@ -70,3 +70,13 @@ test "a stretch is halved, and joined again" {
   tab.click("Join next")
   expect spans(tab)[2] == "54–83 Mb" and lane(tab, "third_paternal")[2] == "Walter, painted"
 }
+
+test "a stretch's ends can be typed in base pairs, as a segment's can" {
+  tab = open_tab("/")
+  tab.click(cell("checks", 4))
+  tab.type("Stretch from, in Mb", "70,600,000")
+  tab.press("enter")
+  tab.type("Stretch to, in Mb", "90000000")
+  tab.press("enter")
+  expect spans(tab)[2..5] == ["54–71 Mb", "71–90 Mb", "90–146 Mb"]
+}

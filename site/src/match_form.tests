@@ -1,5 +1,5 @@
 import test_tabs { BrowserTab, css, open_tab, role }
-import ./helpers { cell, lane, pick_tool, spans }
+import ./helpers { cell, choose_for_chromosome, lane, pick_tool, spans }
 
 with test_tabs
 
@@ -38,4 +38,13 @@ test "what's left of a pair's lane can be set to neither" {
   tab.click(cell("first_second", 2))
   tab.click(finish)
   expect lane(tab, "first_second")[..3] == ["one copy", "neither copy", "both copies"]
+}
+
+test "a segment in base pairs can start at the very tip of a chromosome" {
+  tab = open_tab("/")
+  for start in ["1", "828", "8,547"] {
+    choose_for_chromosome(tab, "Clear paint, matches and cousins")
+    enter(tab, start, "60,200,000")
+    expect spans(tab) == ["0–60 Mb", "60–249 Mb"]
+  }
 }
