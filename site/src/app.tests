@@ -1,7 +1,7 @@
 import json
-import test_tabs { css, open_blank_tab, open_tab }
+import test_tabs { css, open_blank_tab, open_tab, role }
 import ./cousin { Cousin }
-import ./helpers { cell, lane, pick_tool }
+import ./helpers { cell, lane, pick_tool, spans }
 import ./study { Study }
 import ./study_file { read_study }
 
@@ -49,6 +49,33 @@ test "a cousin can tie every megabase of a chromosome to the next" {
   pick_tool(tab, "Dad's dad")
   tab.click(cell("second_paternal", 3))
   expect tab.count(css("#lane-checks .clash")) == 249 and tab.count(css(".verdict li")) == 3
+}
+
+test "every field that takes a position takes it in base pairs" {
+  set_time_limit(120s)
+  tab = open_tab("/")
+  for field in [
+    "Stretch from, in Mb",
+    "Stretch to, in Mb",
+    "From",
+    "To",
+    "Starts at (Mb)",
+    "Ends at (Mb)",
+  ] {
+    tab.click(cell("checks", 4))
+    tab.type(role(:field, "From"), "83")
+    tab.type(role(:field, "To"), "112")
+    if field.ends_with("(Mb)") {
+      tab.click("Add a cousin")
+      tab.type("Cousin's name", "Owen")
+      tab.type(role(:field, "Cora"), "Matches")
+    }
+
+    tab.type(role(:field, field), "89,500,000")
+    tab.press("enter")
+    expect spans(tab).any(span => span.starts_with("90–"))
+    tab.click("Undo")
+  }
 }
 
 test "random use never breaks the page, or leaves work that wouldn't open again" {
