@@ -102,6 +102,8 @@ model.tests compares the edits and the deductions with a plain model, a megabase
   None is offered that leaves more stretches clashing by themselves.
 - Joining two stretches keeps only the matches and paint that they share.
 - Positions are rounded to whole megabases of GRCh37. The X chromosome is left out.
+- A position of 10,000 or more is in base pairs. If a segment ends with one, so is a start of 1, or a
+  start that's too large to be in megabases.
 - Work that's saved in the browser is read even if it breaks a form's rule, so that it can be mended.
 
 ## The code

@@ -1,5 +1,6 @@
 // The part of the inspector that moves, splits and joins the selected stretch.
 import icons { Icon }
+import ./positions { in_megabases }
 import ./work
 
 live stretch = work.chromosome.stretches[work.selected]
@@ -37,7 +38,7 @@ view BoundaryField(label: Str, boundary: Int, position: Int) {
       aria-label="Stretch {label.lower_ascii()}, in Mb"
       disabled={not work.chromosome.is_loose(boundary)}
       value={position}
-      on.change={work.move_boundary(boundary, value)}
+      on.change={work.move_boundary(boundary, in_megabases(value))}
     />
   </label>
 }
