@@ -115,3 +115,16 @@ test "a finger drags across open cells, and a second finger is ignored" {
     == ["Inés, painted", "Inés, painted", "Inés, painted", "open"]
   expect painted(tab) == 7 + 3
 }
+
+test "a button that's pressed in the middle of a cut paints the stretch that it's shown for" {
+  tab = open_tab("/")
+  tab.click(cell("checks", 8))
+  pick_tool(tab, "Split")
+  tab.hover(cell("checks", 4))
+  tab.pointer_down()
+  expect tab.texts(css("#selected-span")) == ["203–226 Mb"]
+  tab.press_in(css(`[aria-label="Paint for Ada's paternal copy"] .fathers_mother`), "enter")
+  tab.pointer_up()
+  expect tab.name_of(css("#lane-first_paternal .fathers_mother.painted"))
+    == "203–226 Mb: Edith, painted"
+}
