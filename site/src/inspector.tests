@@ -92,3 +92,39 @@ test "a cousin who's known only by side carries a color along her segment, and c
   expect tab.texts(css(".verdict li"))
     == ["{kay}.", "{walter}.", "Ada's paternal copy is painted Edith (50–100 Mb)."]
 }
+
+test "each control does the same in the middle of a cut as it does after it" {
+  set_time_limit(120s)
+  tab = open_tab("/")
+  controls = [
+    css(`[aria-label="Copies on which Ada and Ben match"] button`, text: "Neither"),
+    css(`[aria-label="Paint for Ben's maternal copy"] button`, text: "Inés"),
+    role(:button, "Halve"),
+    role(:button, "Join next"),
+    role(:field, "Stretch to, in Mb"),
+  ]
+  for control in controls {
+    expect saved_after(tab, control, is_cutting: true) == saved_after(tab, control)
+  }
+}
+
+// Cuts stretch 4, and uses a control on what was stretch 8. Both are then undone.
+fn saved_after(tab: BrowserTab, control: Str, is_cutting: Bool = false) -> Text? {
+  tab.press("i")
+  tab.click(cell("checks", 8))
+  tab.press("s")
+  tab.hover(cell("checks", 4))
+  tab.pointer_down()
+  if not is_cutting {
+    tab.pointer_up()
+    tab.press("i")
+    tab.click(cell("checks", 9))
+  }
+
+  if control == role(:field, "Stretch to, in Mb") { tab.type(control, "210") }
+  tab.press_in(control, "enter")
+  if is_cutting { tab.pointer_up() }
+  saved = tab.stored(:local, "study")
+  while not tab.is_disabled("Undo") { tab.click("Undo") }
+  saved
+}
