@@ -67,8 +67,10 @@ pub fn move_boundary(boundary: Int, position: Int) {
   select(index)
 }
 
+// Callers count the stretches as they're shown, so an unfinished gesture is kept as it stands.
 pub fn change_chromosome(make_change: fn(edit Chromosome)) {
   var changed = @study
+  changed.chromosomes[@chromosome_index] = @chromosome
   make_change(edit changed.chromosomes[@chromosome_index])
   replace_study(changed)
 }
