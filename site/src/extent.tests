@@ -80,3 +80,12 @@ test "a stretch's ends can be typed in base pairs, as a segment's can" {
   tab.press("enter")
   expect spans(tab)[2..5] == ["54–71 Mb", "71–90 Mb", "90–146 Mb"]
 }
+
+test "a click on a handle, by a hand that shakes, doesn't move its boundary" {
+  tab = open_tab("/")
+  tab.point_at(css("#boundary-3"), 3.0, 10.0)
+  tab.pointer_down()
+  tab.point_at(css("#boundary-3"), 3.0, 11.0)
+  tab.pointer_up()
+  expect spans(tab)[3] == "83–112 Mb" and tab.is_disabled("Undo")
+}
