@@ -89,3 +89,20 @@ test "a click on a handle, by a hand that shakes, doesn't move its boundary" {
   tab.pointer_up()
   expect spans(tab)[3] == "83–112 Mb" and tab.is_disabled("Undo")
 }
+
+test "a boundary moves as far as the pointer does, wherever its handle is held" {
+  set_time_limit(120s)
+  tab = open_tab("/")
+  ruler = css(".ruler .track")
+  scale = tab.bounding_box(ruler).width / 249.0
+  for grip in [-8.0, 0.0, 8.0] {
+    for (distance, expected) in [(-5.4, 78), (-0.4, 83), (0.4, 83), (5.4, 88)] {
+      tab.point_at(ruler, 83.0 * scale + grip, 28.0)
+      tab.pointer_down()
+      tab.point_at(ruler, (83.0 + distance) * scale + grip, 28.0)
+      expect tab.texts(css(".is-held .readout")) == ["{expected} Mb"]
+      tab.press("escape")
+      tab.pointer_up()
+    }
+  }
+}
