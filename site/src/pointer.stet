@@ -9,6 +9,9 @@ pub var tool = Tool.inspect
 // The pointer that's making the gesture. Any other, such as a second finger, is ignored.
 var pointer_id = 0
 
+// Where that pointer was pressed, in pixels from the window's left edge.
+var pressed_x = 0.0
+
 // A button that's let go in another window is never reported.
 task cancel_on_blur {
   loop {
@@ -35,13 +38,19 @@ pub fn grab(boundary: Int, event: PointerEvent) {
 
 fn begin(gesture: Gesture, event: PointerEvent) {
   if event.button != 0 or work.gesture is not none { return }
-  @pointer_id = event.id
+  (@pointer_id, @pressed_x) = (event.id, event.client_x)
   work.show_gesture(gesture)
 }
 
 pub fn move(event: PointerEvent) {
   gesture = work.gesture else return
-  if event.id == @pointer_id { work.show_gesture(gesture.moved_to(position_of(event))) }
+  if event.id != @pointer_id { return }
+  position = match gesture {
+    :slide(boundary, _) => work.saved_chromosome.stretches[boundary].from + distance_moved(event)
+    else => position_of(event)
+  }
+
+  work.show_gesture(gesture.moved_to(position))
 }
 
 pub fn release(event: PointerEvent) {
@@ -60,6 +69,13 @@ pub fn cancel() { work.show_gesture(none) }
 fn position_of(event: PointerEvent) -> Int {
   length = work.chromosome.length()
   (event.x / event.width * F64(length)).floor().to_int_clamped(0, length)
+}
+
+// It's rounded toward zero, so a hand that shakes moves nothing.
+fn distance_moved(event: PointerEvent) -> Int {
+  length = work.chromosome.length()
+  megabases = (event.client_x - @pressed_x) / event.width * F64(length)
+  megabases.trunc().to_int_clamped(-length, length)
 }
 
 fn explain_wrong_side(color: Grandparent, strand: Strand) {
