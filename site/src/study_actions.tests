@@ -150,3 +150,13 @@ test "longer names get the room that they need" {
   heading = tab.bounding_box(css(".sibling h3", text: "Bartholomew"))
   expect heading.width > 100.0 and tab.bounding_box(css("#lane-checks")).x > before + 40.0
 }
+
+test "a download that won't open again says so" {
+  tab = open_tab("/")
+  tab.store(:local, "study", with_ruth_past_the_end())
+  tab.click("Download")
+  expect tab.is_visible(
+    "That download won't open again. Ruth Hale's segment runs past the end of chromosome 1. "
+      + "Mend that, and download it once more."
+  )
+}
