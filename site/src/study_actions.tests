@@ -160,3 +160,22 @@ test "a download that won't open again says so" {
       + "Mend that, and download it once more."
   )
 }
+
+test "whatever was saved, its download either opens or comes with a warning" {
+  set_time_limit(120s)
+  tab = open_tab("/")
+  for name in [`"Ben"`, `"Edith"`, `"Ruth Hale"`] {
+    for replacement in ["", "Ada", " Walter ", "é".repeat(41)] {
+      saved = json.encode(invented.study()).replace(name, json.encode(replacement))
+      tab.store(:local, "study", saved)
+      tab.reload()
+      tab.click("Download")
+      file = tab.downloads().last() else panic("nothing was downloaded")
+      if tab.has_text(css("body"), "won't open again") {
+        expect read_study(file.text()) fails _
+      } else {
+        expect json.encode(read_study(file.text())) == saved
+      }
+    }
+  }
+}
