@@ -105,6 +105,7 @@ model.tests compares the edits and the deductions with a plain model, a megabase
 - A position of 10,000 or more is in base pairs. If a segment ends with one, so is a start of 1, or a
   start that's too large to be in megabases.
 - Work that's saved in the browser is read even if it breaks a form's rule, so that it can be mended.
+  Until then, Download warns that its file won't open.
 
 ## The code
 It's all in site/src, with the styles in site/styles.

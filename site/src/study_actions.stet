@@ -9,7 +9,7 @@ import widgets/toasts
 import ./invented
 import ./names_dialog { NamesDialog }
 import ./study { Study }
-import ./study_file { read_study }
+import ./study_file { problem_in, read_study }
 import ./work
 
 var is_naming = false
@@ -41,6 +41,13 @@ pub view StudyActions() {
 
 fn download() {
   Files.download(File([json.encode(work.study)], "four-grandparents.json"))
+  if problem_in(work.study) is some(problem) {
+    toasts.show(
+      "That download won't open again. {problem} Mend that, and download it once more.",
+      kind: :warning,
+      duration: 0s,
+    )
+  }
 }
 
 action open_file(file: File) {

@@ -31,7 +31,7 @@ pub spec fn could_be_entered(study: Study) -> Bool {
   }
 }
 
-fn problem_in(study: Study) -> Text? {
+pub fn problem_in(study: Study) -> Text? {
   claim (result is none) == could_be_entered(study)
 
   if study.names.trimmed().problem() is some(problem) { return problem }
