@@ -76,6 +76,17 @@ test "names are changed everywhere, but not to blanks or twins" {
   expect tab.texts(css(".sibling h3")) == ["Ada", "Ben", "Zoe"]
 }
 
+test "saving one name keeps another that a second tab has changed meanwhile" {
+  (one, other) = (open_tab("/"), open_tab("/"))
+  choose(one, "Change the names")
+  choose(other, "Change the names")
+  other.type("Sibling 1", "Zoe")
+  other.click("Save")
+  one.type("Sibling 2", "Yan")
+  one.click("Save")
+  expect other.texts(css(".sibling h3")) == ["Zoe", "Yan", "Cora"]
+}
+
 test "a blank family only replaces work once she agrees, and Undo brings it back" {
   tab = open_tab("/")
   paint_last_cell(tab)
