@@ -1,4 +1,5 @@
 import test_tabs { BrowserTab, css, open_tab, role }
+import ./family { Grandparent }
 import ./helpers { cell, lane, pick_tool, spans }
 
 with test_tabs
@@ -85,6 +86,22 @@ test "saving one name keeps another that a second tab has changed meanwhile" {
   one.type("Sibling 2", "Yan")
   one.click("Save")
   expect other.texts(css(".sibling h3")) == ["Zoe", "Yan", "Cora"]
+}
+
+test "a form that's left open changes only what's typed in it, whatever another tab does" {
+  set_time_limit(120s)
+  tab = open_tab("/")
+  other_family = json.encode(Study.blank())
+  fields = ["Sibling 1", "Sibling 2", "Sibling 3"] + Grandparent.all.map(it => it.title)
+  names = Study.blank().names.siblings[..] + Study.blank().names.grandparents
+  for i, field in fields {
+    tab.store(:local, "study", json.encode(invented.study()))
+    choose(tab, "Change the names")
+    tab.store(:local, "study", other_family)
+    tab.type(field, "Zoe")
+    tab.click("Save")
+    expect tab.stored(:local, "study") == other_family.replace(names[i], "Zoe")
+  }
 }
 
 test "a blank family only replaces work once she agrees, and Undo brings it back" {
