@@ -4,10 +4,15 @@ import ./study { longest_name }
 import ./work
 
 pub view NamesDialog(on.close) {
+  var original = work.names
   var draft = work.names
   var problem: Text? = none
 
   fn save() {
+    // Another tab may have changed some names since the form opened.
+    @draft = work.names.with_edits(@original, @draft)
+    @original = work.names
+
     names = @draft.trimmed()
     @problem = names.problem()
     if @problem is not none { return }

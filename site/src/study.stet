@@ -57,6 +57,20 @@ pub fn Names.trimmed(self) -> Names {
   names
 }
 
+// Takes from a form just the names that were edited there, since the rest may be out of date.
+pub fn Names.with_edits(self, before: Names, after: Names) -> Names {
+  var names = self
+  for i, name in after.siblings {
+    if name != before.siblings[i] { names.siblings[i] = name }
+  }
+
+  for i, name in after.grandparents {
+    if name != before.grandparents[i] { names.grandparents[i] = name }
+  }
+
+  names
+}
+
 // A grandchild may be named after a grandparent, but the board has to tell each generation apart.
 pub fn Names.problem(self) -> Text? {
   claim (result is none) == (are_usable(@siblings) and are_usable(@grandparents))
