@@ -78,6 +78,24 @@ test "every field that takes a position takes it in base pairs" {
   }
 }
 
+test "a click beside a form doesn't throw away what's been typed in it, and Escape still closes it" {
+  tab = open_tab("/")
+  forms: List<(List<Text>, Text)> = [
+    (["Add a cousin"], "Cousin's name"),
+    (["Family", "Change the names"], "Sibling 1"),
+  ]
+  for (buttons, field) in forms {
+    for button in buttons { tab.click(button) }
+    tab.type(field, "Owen")
+    tab.point_at(css("dialog"), -50.0, 20.0)
+    tab.pointer_down()
+    tab.pointer_up()
+    expect tab.count(css("dialog")) == 1 and tab.value(field) == "Owen"
+    tab.press("escape")
+    expect tab.count(css("dialog")) == 0
+  }
+}
+
 test "random use never breaks the page, or leaves work that wouldn't open again" {
   set_time_limit(120s)
   tab = open_tab("/")
