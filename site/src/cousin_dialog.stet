@@ -43,7 +43,8 @@ pub view CousinDialog(original: Cousin?, on.close) {
     on.close()
   }
 
-  <dialog.Dialog class="roomy" aria-label={@title} on.close={on.close()}>
+  // A plain Dialog would close at a click outside, and lose what's been typed.
+  <dialog.AlertDialog role="dialog" class="roomy" aria-label={@title} on.close={on.close()}>
     <form on.submit={save()}>
       <h2>{@title}</h2>
       <label>"Cousin's name" <input autofocus maxlength={longest_name} value={edit @name}/></label>
@@ -71,7 +72,7 @@ pub view CousinDialog(original: Cousin?, on.close) {
         <button class="primary">"Save"</button>
       </footer>
     </form>
-  </dialog.Dialog>
+  </dialog.AlertDialog>
 }
 
 view ComparisonField(sibling: Sibling, edit comparison: Comparison) {

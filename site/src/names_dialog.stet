@@ -20,7 +20,8 @@ pub view NamesDialog(on.close) {
     on.close()
   }
 
-  <dialog.Dialog class="roomy" aria-label="Names" on.close={on.close()}>
+  // A plain Dialog would close at a click outside, and lose what's been typed.
+  <dialog.AlertDialog role="dialog" class="roomy" aria-label="Names" on.close={on.close()}>
     <form on.submit={save()}>
       <h2>"Who's in the family?"</h2>
       <div class="side-by-side">
@@ -45,5 +46,5 @@ pub view NamesDialog(on.close) {
         <button class="primary">"Save"</button>
       </footer>
     </form>
-  </dialog.Dialog>
+  </dialog.AlertDialog>
 }
