@@ -65,3 +65,10 @@ test "removing a cousin takes back what it forced, and a double click removes ju
   expect lane(tab, "cousins").filter(name => name != "no cousin") == ["Ruth Hale"]
   expect lane(tab, "second_paternal")[0] == "open"
 }
+
+test "Enter, pressed twice on a cousin's Remove button, removes just that one" {
+  tab = open_tab("/")
+  tab.press_in("Remove Lucía Soler, 0–28 Mb", "enter")
+  tab.press("enter")
+  expect lane(tab, "cousins").filter(name => name != "no cousin") == ["Ruth Hale"]
+}
