@@ -72,3 +72,21 @@ test "Enter, pressed twice on a cousin's Remove button, removes just that one" {
   tab.press("enter")
   expect lane(tab, "cousins").filter(name => name != "no cousin") == ["Ruth Hale"]
 }
+
+test "changing a cousin leaves the focus in the list, and never on another cousin's button" {
+  tab = open_tab("/")
+  labels = ["Lucía Soler, 0–28 Mb", "Ruth Hale, 146–175 Mb"]
+  for i, label in labels {
+    for verb in ["Edit", "Remove"] {
+      tab.press_in("{verb} {label}", "enter")
+      if verb == "Edit" {
+        tab.type("Cousin's name", "Owen")
+        tab.press("enter")
+      }
+
+      expect not tab.is_focused("{verb} {labels[1 - i]}")
+      expect tab.count(css(".cousin-list:focus-within")) == 1
+      tab.click("Undo")
+    }
+  }
+}
