@@ -8,7 +8,17 @@ import ./family { Side }
 import ./wording { anchor_text, line_text, matched_text, span }
 import ./work
 
-data CousinRow { index: Int, name: Text, related: Text, from: Int, to: Int, matches: Text }
+data CousinRow {
+  id: Text,
+  label: Text,
+  index: Int,
+  name: Text,
+  related: Text,
+  from: Int,
+  to: Int,
+  matches: Text,
+}
+
 CousinRow is fields.Fields
 
 type Form = closed | adding | editing(Cousin)
@@ -17,9 +27,17 @@ var form = Form.closed
 
 live rows = List.filled_by(work.chromosome.cousins.size, index => row_for(index))
 
+fn label_for(cousin: Cousin) -> Text { "{cousin.name}, {span(cousin.from, cousin.to)}" }
+
 fn row_for(index: Int) -> CousinRow {
   cousin = work.chromosome.cousins[index]
+  label = label_for(cousin)
+
+  // The focus stays with a row's id, which therefore mustn't pass to another cousin.
+  repeats = work.chromosome.cousins[..index].count(other => label_for(other) == label)
   CousinRow {
+    id: "{label} {repeats}",
+    label,
     index,
     name: cousin.name,
     related: line_text(cousin.line, work.names),
@@ -30,7 +48,7 @@ fn row_for(index: Int) -> CousinRow {
 }
 
 pub view CousinList() {
-  <section class="panel cousin-list" aria-labelledby="cousins-title">
+  <section class="panel cousin-list" aria-labelledby="cousins-title" tabindex="-1">
     <header>
       <h2 id="cousins-title">"Known cousins"</h2>
       <button class="small end" on.click={@form = :adding}>
@@ -70,7 +88,7 @@ view CousinTable() {
     data_table.actions_column("Actions", width: 88),
   ]
   live table =
-    data_table.table(@rows, row => "{row.index}", @columns, default_sort: "from", is_paged: false)
+    data_table.table(@rows, row => row.id, @columns, default_sort: "from", is_paged: false)
 
   <data_table.Table table={@table} label="Cousins' segments">
     view cell(row, field) {
@@ -84,18 +102,16 @@ view CousinTable() {
 }
 
 view RowButtons(row: CousinRow) {
-  live label = "{row.name}, {span(row.from, row.to)}"
-
   <button
     class="icon ghost small"
-    aria-label="Edit {@label}"
+    aria-label="Edit {row.label}"
     on.click={@form = :editing(work.chromosome.cousins[row.index])}
   >
     <Icon name={icons.pencil}/>
   </button>
   <button
     class="icon ghost small"
-    aria-label="Remove {@label}"
+    aria-label="Remove {row.label}"
     on.click={
       // The next row slides under the pointer, and a double click mustn't remove that one too.
       if event.click_count < 2 { work.change_chromosome(it => it.remove_cousin(row.index)) }

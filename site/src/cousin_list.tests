@@ -90,3 +90,17 @@ test "changing a cousin leaves the focus in the list, and never on another cousi
     }
   }
 }
+
+test "a segment that's entered twice has two rows, which are removed one at a time" {
+  tab = open_tab("/")
+  for _ in 0..2 {
+    tab.click("Add a cousin")
+    tab.type("Cousin's name", "Owen")
+    tab.type(role(:field, "Cora"), "Matches")
+    tab.click("Save")
+  }
+
+  expect tab.count("Remove Owen, 0–28 Mb") == 2
+  tab.click(css(`tr:has([aria-label^="Remove Owen"]) + tr [aria-label^="Remove Owen"]`))
+  expect lane(tab, "cousins")[0] == "Lucía Soler, Owen"
+}
