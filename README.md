@@ -9,6 +9,17 @@ written in Stet, whose pages are experimental and have been tried mostly in Chro
     stet prove          # proves the claims
     stet release        # writes the site to site/dist
 
+## Open questions for the owner
+1. **Should a cousin's tie run through a stretch that clashes by itself?** It doesn't now, so the
+   colors that are filled in on either side can give her segment two grandparents. If those are kept
+   as paint, mending the first clash brings out a second. Carrying the tie through would prevent
+   that, but would trust a cousin who may be the mistake.
+2. **Should a swap be offered when the cousins disagree?** Now it is, if it mends more stretches than
+   it breaks, and only the difference is mentioned. So halving a stretch can bring on an offer.
+   Offering only swaps that break nothing would let one mistaken cousin overrule all the others.
+3. **Should saved work that can't be read be offered as a download?** Now there's a warning, which
+   goes at the first edit. The text stays in the browser as `study.unread`, out of the page's reach.
+
 ## Using it
 It opens on an invented family with all 22 chromosomes. **Family** renames it or starts a blank one.
 
@@ -68,7 +79,7 @@ assignment for each stretch, with no switch that a cousin rules out.
 **Files**
 - A file opens exactly when it can be read as a study, each cousin's segment is on its chromosome,
   and the names, once trimmed, meet the forms' rules. None is blank or too long, and no two siblings
-  or grandparents share one.
+  or grandparents have exactly the same one. Capitals count, and so does the way an accent is encoded.
 
 These are claims about the rules' code, for calls that return. They stop short of the page, so no
 proof says that a button calls the right rule, or that its answer is drawn. The deductions' claims
@@ -100,6 +111,9 @@ model.tests compares the edits and the deductions with a plain model, a megabase
   both sides, or an aunt or half sibling, doesn't fit that model.
 - A swap moves your paint, so it's only made when you ask. Of swaps that tie, the smallest is offered.
   None is offered that leaves more stretches clashing by themselves.
+- An edit that's made in the middle of a drag ends the drag, and keeps what it has done so far.
+- Tabs share one study. If two edit the same cousin at once, both versions are kept. A browser that's
+  killed may lose the last minute's work.
 - Joining two stretches keeps only the matches and paint that they share.
 - Positions are rounded to whole megabases of GRCh37. The X chromosome is left out.
 - A position of 10,000 or more is in base pairs. If a segment ends with one, so is a start of 1, or a
