@@ -153,6 +153,8 @@ pub fn best_swap(chromosome: Chromosome) -> Improvement? {
 // switches in a stretch that clashes aren't counted.
 fn only_seems_to_help(now: Analysis, after: Analysis) -> Bool {
   require now.findings.size == after.findings.size
+
+  // This keeps the proof of best_swap short.
   claim result or every i, finding in now.findings {
     if not finding.is_clash() {
       not after.findings[i].is_clash() or after.clash_count() < now.clash_count()
