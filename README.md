@@ -9,17 +9,6 @@ written in Stet, whose pages are experimental and have been tried mostly in Chro
     stet prove          # proves the claims
     stet release        # writes the site to site/dist
 
-## Open questions for the owner
-1. **Should a cousin's tie run through a stretch that clashes by itself?** It doesn't now, so the
-   colors that are filled in on either side can give her segment two grandparents. If those are kept
-   as paint, mending the first clash brings out a second. Carrying the tie through would prevent
-   that, but would trust a cousin who may be the mistake.
-2. **Should a swap be offered when the cousins disagree?** Now it is, if it mends more stretches than
-   it breaks, and only the difference is mentioned. So halving a stretch can bring on an offer.
-   Offering only swaps that break nothing would let one mistaken cousin overrule all the others.
-3. **Should saved work that can't be read be offered as a download?** Now there's a warning, which
-   goes at the first edit. The text stays in the browser as `study.unread`, out of the page's reach.
-
 ## Using it
 It opens on an invented family with all 22 chromosomes. **Family** renames it or starts a blank one.
 
@@ -103,7 +92,9 @@ model.tests compares the edits and the deductions with a plain model, a megabase
 - Forced colors follow from one stretch and those that are tied to it, and take your paint as given.
   What carries over from any other neighbor is only ever likely, since a switch is possible there.
 - If tied stretches each fit alone but can't all be true, they all clash. A stretch that clashes by
-  itself is tied to nothing, so a cousin's segment is checked in two parts until that's mended.
+  itself is tied to nothing, since a cousin there may be the mistake. Until that clash is mended, the
+  colors that are filled in on either side may give her segment two grandparents, so mend it before
+  keeping them as paint.
 - Every switch counts the same, whatever the stretch's length or the parent's sex. An explanation
   ignores the matches and paint of a clashing stretch, so a mistake there doesn't sway its neighbors.
 - A cousin is related through one grandparent, or just on one side, and shares a segment through only
@@ -120,6 +111,9 @@ model.tests compares the edits and the deductions with a plain model, a megabase
   start that's too large to be in megabases.
 - Work that's saved in the browser is read even if it breaks a form's rule, so that it can be mended.
   Until then, Download warns that its file won't open.
+- Saved work that can't be read gets a warning, which offers it as a download, exactly as it was saved.
+  The warning stays through edits, reloads and downloads until you dismiss it, which asks first and
+  then deletes that work. Neither changes the family that's open.
 
 ## The code
 It's all in site/src, with the styles in site/styles.
