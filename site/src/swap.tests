@@ -105,3 +105,39 @@ test "no swap is offered that only saves a switch by moving a clash on top of it
   expect clashes_in(Swap.within(:paternal).applied(chromosome)) == [true, false, false]
   expect best_swap(chromosome) is none
 }
+
+// Ada is painted Walter and Tomás from end to end, and matches each of these cousins.
+fn painted_throughout(cousins: [(Grandparent, Int, Int)]) -> Chromosome {
+  var chromosome = Chromosome(249)
+  chromosome.set_paint(0, :first_paternal, :fathers_father)
+  chromosome.set_paint(0, :first_maternal, :mothers_father)
+  for (source, from, to) in cousins {
+    chromosome.add_cousin(cousin_of(:first, :grandparent(source), from, to))
+  }
+
+  chromosome
+}
+
+test "splitting a short clash doesn't bring on a swap that makes a longer one" {
+  var chromosome = painted_throughout([(:fathers_father, 0, 40), (:fathers_mother, 50, 60)])
+  expect best_swap(chromosome) is none
+  chromosome.split(55)
+  expect clashes_in(chromosome) == [false, false, true, true, false]
+  expect best_swap(chromosome) is none
+}
+
+test "a swap is offered that mends more than it breaks, however that's split" {
+  var chromosome = painted_throughout([(:fathers_mother, 0, 40), (:fathers_father, 50, 60)])
+  offer = best_swap(chromosome)
+  expect offer?.swap == Swap.within(:paternal)
+  for position in [52, 55, 58] {
+    chromosome.split(position)
+    expect best_swap(chromosome) == offer
+  }
+}
+
+test "no swap is offered that breaks as much as it mends" {
+  var chromosome = painted_throughout([(:fathers_father, 0, 20), (:fathers_mother, 50, 70)])
+  chromosome.split(60)
+  expect best_swap(chromosome) is none
+}
