@@ -7,7 +7,7 @@ import ./clues { Clue, clues_to_clash, clues_to_color }
 import ./cousin { Comparison, Cousin, Line }
 import ./family { Grandparent, Match, Pair, Strand }
 import ./gesture { Gesture, Lane, Tool }
-import ./swap { Swap }
+import ./swap { Swap, best_swap }
 
 const length = 6
 const positions = [0, 1, 2, 3, 4, 5]
@@ -503,6 +503,100 @@ test "the clues to a clash or a forced color were entered, and are enough" (seed
       for world in worlds_of(clues) {
         expect world[model.starts[index]].all(colors => colors[place] == color)
       }
+    }
+  }
+}
+
+// Long strokes, under a row of cousins who often disagree with them and with one another. Their
+// segments differ in length, and a few more cousins tie some of them together.
+fn disputed_steps(seed: u32) -> List<Step> {
+  var rng = random.new(seed)
+  var steps: List<Step> = [
+    :drag(:color(:fathers_father), :strand(:first_paternal), 0, length),
+    :drag(:color(:mothers_father), :strand(:first_maternal), 0, length),
+  ]
+
+  var from = 0
+  while from < length {
+    last = min(from + rng.below(4), length - 1)
+    line = Line.grandparent(Grandparent.all[rng.below(if rng.chance(0.7) { 2 } else { 4 })])
+    comparisons = [Comparison.matches, :not_compared, Comparison.all[rng.below(3)]]
+    if rng.chance(0.8) {
+      steps.push(:add_cousin(Segment { line, comparisons, ends: [from, last] }))
+    }
+
+    from = last + 1
+  }
+
+  for _ in 0..rng.below(3) {
+    comparisons = [Comparison.not_compared, :matches, :not_compared]
+    ends: [Position; 2] = [rng.below(length), rng.below(length)]
+    steps.push(:add_cousin(Segment { line: :side(:paternal), comparisons, ends }))
+  }
+
+  for _ in 0..rng.below(4) {
+    strand = Strand.all[rng.below(4)]
+    color = strand.side.grandparents()[rng.below(2)]
+    steps.push(:drag(:color(color), :strand(strand), rng.below(length), rng.below(length)))
+  }
+
+  for _ in 0..rng.below(3) {
+    position = rng.below(length)
+    steps.push(:enter(:first_second, Match.all[rng.below(3)], position, position))
+  }
+
+  steps
+}
+
+// The positions that clash, those of them that clash by themselves, and the fewest switches.
+data Standing { clashes: List<Int>, lone_clashes: List<Int>, switches: Int }
+
+fn Model.standing_after(self, swap: Swap) -> Standing {
+  swapped = Model { ..self, spots: @spots.map(spot => spot.swapped(swap)) }
+  verdicts = swapped.verdicts()
+  Standing {
+    clashes: positions.filter(at => verdicts[at].is_empty()),
+    lone_clashes: positions.filter(at => swapped.colorings_at(at).is_empty()),
+    switches: verdicts.flat_map(it => it.values()).min() else 0,
+  }
+}
+
+fn hides_trouble(now: Standing, after: Standing) -> Bool {
+  after.lone_clashes.size > now.lone_clashes.size
+    or after.lone_clashes.any(at => now.clashes.has(at) and not now.lone_clashes.has(at))
+    or (after.clashes.size >= now.clashes.size and after.clashes != now.clashes)
+}
+
+// Doing nothing is the smallest swap of all, so it wins a tie.
+fn Model.offer(self) -> Swap? {
+  now = @standing_after(Swap {})
+  outcomes = [0, 1, 2, 4, 3, 5, 6, 7].map(bits => {
+    swap = Swap { paternal: (bits & 1) != 0, maternal: (bits & 2) != 0, sides: (bits & 4) != 0 }
+    (swap, @standing_after(swap))
+  })
+
+  (best, _) = outcomes
+    .filter(((_, after)) => not hides_trouble(now, after))
+    .sorted_by(((_, after)) => (after.clashes.size, after.switches))[0]
+  if best == Swap {} { none } else { best }
+}
+
+test "the swap that's offered is the model's, which weighs each megabase" (seed: u32) {
+  set_time_limit(120s)
+  for steps in [disputed_steps(seed), first_steps(seed)] {
+    (chromosome, model) = after_steps(steps)
+    expect best_swap(chromosome)?.swap == model.offer()
+  }
+}
+
+test "no split changes the offer" (seed: u32, cuts: [Position; 3]) {
+  set_time_limit(120s)
+  for steps in [disputed_steps(seed), first_steps(seed)] {
+    var chromosome = after_steps(steps).0
+    offer = best_swap(chromosome)
+    for position in cuts {
+      chromosome.split(position)
+      expect best_swap(chromosome) == offer
     }
   }
 }
