@@ -62,8 +62,10 @@ assignment for each stretch, with no switch that a cousin rules out.
   stretches keeps just what they share, and leaves the others alone.
 - A swap loses no painted cell and adds none, and changes no match or cousin. Siblings would match in
   the swapped colors just as they did before.
-- A swap that's offered saves what it's said to. It never hides a clash of several stretches behind a
-  new one inside it. If it only saves switches, every stretch that fitted still does.
+- A swap that's offered mends and breaks just the megabases that it says, and mends more than it
+  breaks. Or else it saves just the switches that it says, and the same megabases clash as before. It
+  never hides a clash of several stretches behind a new one inside it, or leaves more megabases
+  clashing by themselves.
 
 **Files**
 - A file opens exactly when it can be read as a study, each cousin's segment is on its chromosome,
@@ -84,6 +86,7 @@ model.tests compares the edits and the deductions with a plain model, a megabase
 - The facts that explain a color or a clash which takes several tied stretches.
 - How many assignments a stretch is said to allow.
 - Which color a swap turns into which, and that the best swap is offered when there is one.
+- That splitting a stretch doesn't change the offer.
 - Reading typed positions, and trimming names.
 - Each sibling's share of each grandparent.
 - All that's drawn and worded, the pointer and the keys, Undo, saving and downloading.
@@ -100,8 +103,9 @@ model.tests compares the edits and the deductions with a plain model, a megabase
 - A cousin is related through one grandparent, or just on one side, and shares a segment through only
   one grandparent. "Doesn't match" is evidence, and "Not compared" isn't. Someone who's related on
   both sides, or an aunt or half sibling, doesn't fit that model.
-- A swap moves your paint, so it's only made when you ask. Of swaps that tie, the smallest is offered.
-  None is offered that leaves more stretches clashing by themselves.
+- A swap moves your paint, so it's only made when you ask. The best leaves the fewest megabases
+  clashing, and then the fewest switches. Of swaps that tie, the smallest is offered. One may be offered
+  when cousins disagree, since a reported end often overshoots, and then it says how much would clash.
 - An edit that's made in the middle of a drag ends the drag, and keeps what it has done so far.
 - Tabs share one study. If two edit the same cousin at once, both versions are kept. A browser that's
   killed may lose the last minute's work.
@@ -121,7 +125,7 @@ It's all in site/src, with the styles in site/styles.
 | Part | Files |
 |-|-|
 | What the user enters | family, stretch, cousin, chromosome, study, study_file, gesture, positions, invented |
-| What follows from it | assignment, facts, ties, simplest, analysis, clues, coloring, swap, shares, wording |
+| What follows from it | assignment, facts, ties, simplest, analysis, clues, coloring, standing, swap, shares, wording |
 | Only for proofs | definitions, inheritance, proofs/ |
 | State | work, pointer, keys |
 | Views | app, and the rest |

@@ -1,5 +1,5 @@
 import test_tabs { BrowserTab, css, open_tab }
-import ./helpers { cell, choose_for_chromosome, lane, pick_tool }
+import ./helpers { cell, choose_for_chromosome, lane, open_with_cousins, pick_tool, spans }
 
 with test_tabs
 
@@ -31,7 +31,7 @@ test "a cousin shows that the sides are the wrong way round, and nothing moves u
   choose_for_chromosome(tab, "Swap the two sides")
   expect lane(tab, "third_paternal")[2] == "Edith, painted"
   expect lane(tab, "third_maternal")[2] == "Tomás, painted"
-  expect hints(tab)[1].ends_with("Swapping the two sides would leave 2 clashes fewer.")
+  expect hints(tab)[1].ends_with("Swapping the two sides would mend 57 Mb.")
   tab.click("Swap them")
   expect lane(tab, "third_paternal")[2] == "Walter, painted" and not tab.is_visible("Swap them")
 }
@@ -41,7 +41,26 @@ test "a swap is offered that mends a clash with a cousin" {
   choose_for_chromosome(tab, "Keep the filled-in colors as paint")
   choose_for_chromosome(tab, "Swap Walter with Edith")
   expect lane(tab, "checks").find("clashes") == 5
-  expect hints(tab)[1].ends_with("Swapping Walter with Edith would leave 1 clash fewer.")
+  expect hints(tab)[1].ends_with("Swapping Walter with Edith would mend 29 Mb.")
+}
+
+test "an offer says how much it mends, and speaks of no new clash if there's none" {
+  tab = open_with_cousins([("Kay", :fathers_mother, 0, 40)])
+  expect hints(tab)[1].ends_with("Swapping Walter with Edith would mend 40 Mb.")
+}
+
+test "an offer says what it would cost, and does just what it says" {
+  tab = open_with_cousins([("Kay", :fathers_mother, 0, 40), ("Ruth", :fathers_father, 50, 60)])
+  expect hints(tab)[1]
+    .ends_with("Swapping Walter with Edith would mend 40 Mb and make 10 Mb clash.")
+  offer = hints(tab)[1]
+  tab.click(cell("checks", 3))
+  tab.click("Halve")
+  expect spans(tab)[2..4] == ["50–55 Mb", "55–60 Mb"] and hints(tab)[1] == offer
+  expect lane(tab, "checks") == ["clashes", "fits", "fits", "fits", "fits"]
+  tab.click("Swap them")
+  expect lane(tab, "checks") == ["fits", "fits", "clashes", "clashes", "fits"]
+  expect hints(tab) == ["2 stretches clash with what's been entered."]
 }
 
 test "a swap is offered that only saves switches" {

@@ -33,8 +33,6 @@ pub fn Finding.is_clash(self) -> Bool { @ways == 0 }
 
 pub fn Analysis.clash_count(self) -> Int { @findings.count(finding => finding.is_clash()) }
 
-pub fn Analysis.lone_clash_count(self) -> Int { @findings.count(finding => finding.clashes_alone) }
-
 pub fn Analysis.cell_count(self, basis: Basis) -> Int {
   @findings.sum(finding => finding.marks.count(mark => mark?.basis == basis))
 }

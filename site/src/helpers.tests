@@ -1,5 +1,35 @@
-// Helpers with which page tests read the board and point at it.
-import test_tabs { BrowserTab, css }
+// Helpers with which page tests set up the board, read it and point at it.
+import json
+import test_tabs { BrowserTab, css, open_blank_tab }
+import ./chromosome { Chromosome }
+import ./cousin { Comparison, Cousin }
+import ./family { Grandparent }
+import ./invented
+
+// A cousin's name, the grandparent whom she's through, and where she matches Ada.
+pub type Relative = (Text, Grandparent, Int, Int)
+
+// Ada is painted Walter and Tomás all along chromosome 1, which has nothing else but these cousins.
+pub fn with_cousins(relatives: [Relative]) -> Chromosome {
+  var chromosome = Chromosome(249)
+  chromosome.set_paint(0, :first_paternal, :fathers_father)
+  chromosome.set_paint(0, :first_maternal, :mothers_father)
+  comparisons = [Comparison.matches, :not_compared, :not_compared]
+  for (name, source, from, to) in relatives {
+    chromosome.add_cousin(Cousin { name, line: :grandparent(source), from, to, comparisons })
+  }
+
+  chromosome
+}
+
+pub fn open_with_cousins(relatives: [Relative]) -> BrowserTab {
+  var study = invented.study()
+  study.chromosomes[0] = with_cousins(relatives)
+  tab = open_blank_tab()
+  tab.store(:local, "study", json.encode(study))
+  tab.visit("/")
+  tab
+}
 
 // What each cell of a lane tells a screen reader, without its positions.
 pub fn lane(tab: BrowserTab, name: Str) -> List<Text> {

@@ -7,7 +7,7 @@ import ./clues { Clue, clues_to_clash, clues_to_color }
 import ./cousin { Comparison, Cousin, Line }
 import ./family { Grandparent, Match, Pair, Strand }
 import ./gesture { Gesture, Lane, Tool }
-import ./swap { Swap, best_swap }
+import ./swap { Improvement, Swap, best_swap }
 
 const length = 6
 const positions = [0, 1, 2, 3, 4, 5]
@@ -568,24 +568,30 @@ fn hides_trouble(now: Standing, after: Standing) -> Bool {
 }
 
 // Doing nothing is the smallest swap of all, so it wins a tie.
-fn Model.offer(self) -> Swap? {
+fn Model.offer(self) -> Improvement? {
   now = @standing_after(Swap {})
   outcomes = [0, 1, 2, 4, 3, 5, 6, 7].map(bits => {
     swap = Swap { paternal: (bits & 1) != 0, maternal: (bits & 2) != 0, sides: (bits & 4) != 0 }
     (swap, @standing_after(swap))
   })
 
-  (best, _) = outcomes
+  (best, left) = outcomes
     .filter(((_, after)) => not hides_trouble(now, after))
     .sorted_by(((_, after)) => (after.clashes.size, after.switches))[0]
-  if best == Swap {} { none } else { best }
+  if best == Swap {} { return none }
+  Improvement {
+    swap: best,
+    mended: now.clashes.count(at => not left.clashes.has(at)),
+    broken: left.clashes.count(at => not now.clashes.has(at)),
+    switches: now.switches - left.switches,
+  }
 }
 
 test "the swap that's offered is the model's, which weighs each megabase" (seed: u32) {
   set_time_limit(120s)
   for steps in [disputed_steps(seed), first_steps(seed)] {
     (chromosome, model) = after_steps(steps)
-    expect best_swap(chromosome)?.swap == model.offer()
+    expect best_swap(chromosome) == model.offer()
   }
 }
 

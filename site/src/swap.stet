@@ -1,17 +1,17 @@
 // Siblings' matches stay the same if the two colors of a side trade places, or if the two sides
 // do. So a painting can be right in all but its names, and only a known cousin can tell.
-import ./analysis { Analysis, analyze }
 import ./assignment { Assignment, carried, match_of }
 import ./chromosome { Chromosome }
-import ./definitions { is_possible, is_possible_alone }
 import ./family { Grandparent, Pair, Side, Strand }
+import ./standing { Standing, standing_of }
 import ./stretch { Colors, Stretch, no_colors }
 
 // The colors trade places within each side first, and then the sides do.
 pub data Swap { paternal: Bool = false, maternal: Bool = false, sides: Bool = false }
 
-// A swap that would help, with what it would save.
-pub data Improvement { swap: Swap, clashes: Int, switches: Int }
+// A swap that would help, with the megabases that it would mend, those that it would make clash,
+// and the switches that it would save.
+pub data Improvement { swap: Swap, mended: Int, broken: Int, switches: Int }
 
 // The smaller ones come first, and so win a tie.
 const swaps: List<Swap> = [
@@ -105,73 +105,73 @@ fn Swap.colors_for(self, stretch: Stretch) -> Colors {
   colors
 }
 
-// The swap that leaves the fewest clashes, and then the fewest switches, if it beats doing nothing.
+// The swap that leaves the fewest megabases clashing, and then the fewest switches, if it beats
+// doing nothing.
 pub fn best_swap(chromosome: Chromosome) -> Improvement? {
-  // A swap that's offered really helps, and saves just what's said.
   claim if result is some(better) {
-    (now, after) = (analyze(chromosome), analyze(better.swap.applied(chromosome)))
-    better.clashes == now.clash_count() - after.clash_count()
-      and better.switches == now.switches - after.switches
-      and (better.clashes > 0 or (better.clashes == 0 and better.switches > 0))
-  }
-
-  // It hides nothing. A clash that takes several stretches isn't cut short by a new one inside it,
-  // and switches aren't saved by making a stretch clash, so that it's left out of the count.
-  claim if result is some(better) {
-    swapped = better.swap.applied(chromosome)
-    every i, stretch in chromosome.stretches {
-      if is_possible(chromosome, i) {
-        is_possible(swapped, i) or better.clashes > 0
-      } else if is_possible_alone(stretch, chromosome.cousins) {
-        is_possible_alone(swapped.stretches[i], swapped.cousins)
-      }
-    }
+    (now, after) = (standing_of(chromosome), standing_of(better.swap.applied(chromosome)))
+    helps_as_said(better, now, after) and hides_nothing(better, now, after)
   }
 
   if chromosome.cousins.is_empty() or not chromosome.has_paint() { return none }
-  now = analyze(chromosome)
-  var best: Swap? = none, least = trouble(now)
-  for swap in swaps {
-    invariant if best is some(kept) {
-      not only_seems_to_help(now, analyze(kept.applied(chromosome)))
-    }
-
-    after = analyze(swap.applied(chromosome))
-    if trouble(after) < least and not only_seems_to_help(now, after) {
-      (best, least) = (swap, trouble(after))
-    }
-  }
-
-  Improvement {
-    swap: try best,
-    clashes: now.clash_count() - least.0,
-    switches: now.switches - least.1,
-  }
+  now = standing_of(chromosome)
+  swaps
+    .filter_map(swap => improvement(swap, now, standing_of(swap.applied(chromosome))))
+    .max_by(better => (better.mended - better.broken, better.switches))
 }
 
-// A stretch that clashes alone is cut from its neighbors, which can hide a longer clash. And the
-// switches in a stretch that clashes aren't counted.
-fn only_seems_to_help(now: Analysis, after: Analysis) -> Bool {
-  require now.findings.size == after.findings.size
+// It mends, breaks and saves just what's said. It mends more than it breaks, or else it saves
+// switches and does neither.
+pub spec fn helps_as_said(better: Improvement, now: Standing, after: Standing) -> Bool {
+  now.megabases.size == after.megabases.size
+    and better.mended == after.fitting_beyond(now)
+    and better.broken == now.fitting_beyond(after)
+    and better.switches == now.switches - after.switches
+    and (better.mended > better.broken
+      or (better.mended == 0 and better.broken == 0 and better.switches > 0))
+}
 
-  // This keeps the proof of best_swap short.
-  claim result or every i, finding in now.findings {
-    if not finding.is_clash() {
-      not after.findings[i].is_clash() or after.clash_count() < now.clash_count()
-    } else if not finding.clashes_alone {
-      not after.findings[i].clashes_alone
+// A clash that takes several stretches isn't cut short by a new one inside it, and switches aren't
+// saved by making a stretch clash, so that it's left out of the count.
+pub spec fn hides_nothing(better: Improvement, now: Standing, after: Standing) -> Bool {
+  after.length_that(:clashes_alone) <= now.length_that(:clashes_alone)
+    and every position, fit in now.megabases {
+      match fit {
+        :fits => after.megabases.get(position) == :fits or better.mended > better.broken
+        :clashes_with_neighbors => after.megabases.get(position) != :clashes_alone
+        :clashes_alone => true
+      }
+    }
+}
+
+fn improvement(swap: Swap, now: Standing, after: Standing) -> Improvement? {
+  require now.megabases.size == after.megabases.size
+  claim if result is some(better) {
+    better.swap == swap and helps_as_said(better, now, after) and hides_nothing(better, now, after)
+  }
+
+  if hides_clashes(now, after) { return none }
+  (mended, broken) = (after.fitting_beyond(now), now.fitting_beyond(after))
+  switches = now.switches - after.switches
+
+  // Moving a clash only seems to save switches, since those in a clashing stretch aren't counted.
+  helps = mended > broken or (broken == 0 and switches > 0)
+  if helps { Improvement { swap, mended, broken, switches } } else { none }
+}
+
+// A stretch that clashes alone is cut from its neighbors, which can hide a longer clash.
+fn hides_clashes(now: Standing, after: Standing) -> Bool {
+  require now.megabases.size == after.megabases.size
+  claim result or after.length_that(:clashes_alone) <= now.length_that(:clashes_alone)
+  claim result or every position, fit in now.megabases {
+    fit != :clashes_with_neighbors or after.megabases[position] != :clashes_alone
+  }
+
+  for position, fit in now.megabases {
+    if fit == :clashes_with_neighbors and after.megabases[position] == :clashes_alone {
+      return true
     }
   }
 
-  if after.lone_clash_count() > now.lone_clash_count() { return true }
-  saves_clashes = after.clash_count() < now.clash_count()
-  for i, finding in now.findings {
-    swapped = after.findings[i]
-    if finding.is_clash() and not finding.clashes_alone and swapped.clashes_alone { return true }
-    if not finding.is_clash() and swapped.is_clash() and not saves_clashes { return true }
-  }
-
-  false
+  after.length_that(:clashes_alone) > now.length_that(:clashes_alone)
 }
-
-fn trouble(analysis: Analysis) -> (Int, Int) { (analysis.clash_count(), analysis.switches) }

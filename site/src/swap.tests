@@ -1,5 +1,7 @@
+import ./analysis { analyze }
 import ./cousin { Comparison, Cousin, Line }
 import ./family { Sibling }
+import ./helpers { with_cousins }
 
 // The first two siblings share their paternal copy over both halves, and only the first is painted.
 fn painted() -> Chromosome {
@@ -33,12 +35,12 @@ test "no swap is offered without a cousin, or when the cousin agrees" {
 
 test "a cousin on the mother's side shows that the shared color is maternal" {
   expect best_swap(with_cousin(:side(:maternal), 0, 50))
-    == Improvement { swap: Swap { sides: true }, clashes: 1, switches: 0 }
+    == Improvement { swap: Swap { sides: true }, mended: 50, broken: 0, switches: 0 }
 }
 
 test "a cousin beyond the paint shows a swap by the switches that it saves" {
   expect best_swap(with_cousin(:grandparent(:fathers_mother), 50, 100))
-    == Improvement { swap: Swap { paternal: true }, clashes: 0, switches: 2 }
+    == Improvement { swap: Swap { paternal: true }, mended: 0, broken: 0, switches: 2 }
 }
 
 test "whichever way a painting was swapped, the cousins bring it back" (mistake: Swap) {
@@ -90,7 +92,7 @@ test "nor is such a swap offered when it mends another clash too" {
   expect clashes_in(chromosome) == [true, true, true, true]
   expect clashes_in(Swap.within(:paternal).applied(chromosome)) == [false, true, false, false]
   expect best_swap(chromosome)
-    == Improvement { swap: Swap { sides: true }, clashes: 1, switches: 0 }
+    == Improvement { swap: Swap { sides: true }, mended: 10, broken: 0, switches: 0 }
 }
 
 test "no swap is offered that only saves a switch by moving a clash on top of it" {
@@ -106,20 +108,9 @@ test "no swap is offered that only saves a switch by moving a clash on top of it
   expect best_swap(chromosome) is none
 }
 
-// Ada is painted Walter and Tomás from end to end, and matches each of these cousins.
-fn painted_throughout(cousins: [(Grandparent, Int, Int)]) -> Chromosome {
-  var chromosome = Chromosome(249)
-  chromosome.set_paint(0, :first_paternal, :fathers_father)
-  chromosome.set_paint(0, :first_maternal, :mothers_father)
-  for (source, from, to) in cousins {
-    chromosome.add_cousin(cousin_of(:first, :grandparent(source), from, to))
-  }
-
-  chromosome
-}
-
 test "splitting a short clash doesn't bring on a swap that makes a longer one" {
-  var chromosome = painted_throughout([(:fathers_father, 0, 40), (:fathers_mother, 50, 60)])
+  var chromosome =
+    with_cousins([("Kay", :fathers_father, 0, 40), ("Ruth", :fathers_mother, 50, 60)])
   expect best_swap(chromosome) is none
   chromosome.split(55)
   expect clashes_in(chromosome) == [false, false, true, true, false]
@@ -127,17 +118,23 @@ test "splitting a short clash doesn't bring on a swap that makes a longer one" {
 }
 
 test "a swap is offered that mends more than it breaks, however that's split" {
-  var chromosome = painted_throughout([(:fathers_mother, 0, 40), (:fathers_father, 50, 60)])
+  var chromosome =
+    with_cousins([("Kay", :fathers_mother, 0, 40), ("Ruth", :fathers_father, 50, 60)])
   offer = best_swap(chromosome)
-  expect offer?.swap == Swap.within(:paternal)
+  expect offer == Improvement { swap: Swap.within(:paternal), mended: 40, broken: 10, switches: 0 }
   for position in [52, 55, 58] {
     chromosome.split(position)
     expect best_swap(chromosome) == offer
   }
+
+  swapped = Swap.within(:paternal).applied(chromosome)
+  expect clashes_in(swapped) == [false, false, true, true, true, true, false]
+  expect best_swap(swapped) is none
 }
 
 test "no swap is offered that breaks as much as it mends" {
-  var chromosome = painted_throughout([(:fathers_father, 0, 20), (:fathers_mother, 50, 70)])
+  var chromosome =
+    with_cousins([("Kay", :fathers_father, 0, 20), ("Ruth", :fathers_mother, 50, 70)])
   chromosome.split(60)
   expect best_swap(chromosome) is none
 }

@@ -118,8 +118,10 @@ pub fn swap_text(swap: Swap, names: Names) -> Text {
 }
 
 pub fn savings_text(better: Improvement) -> Text {
-  if better.clashes > 0 {
-    "leave {better.clashes.with_noun("clash", "clashes")} fewer"
+  if better.broken > 0 {
+    "mend {better.mended} Mb and make {better.broken} Mb clash"
+  } else if better.mended > 0 {
+    "mend {better.mended} Mb"
   } else {
     "save {better.switches.with_noun("switch", "switches")}"
   }

@@ -1,0 +1,54 @@
+// How a chromosome stands, a megabase at a time. It has no stretches in it, so nothing that's
+// worked out from it can depend on how the chromosome is split.
+import ./analysis { Finding, analyze }
+import ./chromosome { Chromosome }
+import ./definitions { is_possible, is_possible_alone }
+
+pub type Fit = fits | clashes_with_neighbors | clashes_alone
+
+pub data Standing { megabases: List<Fit>, switches: Int }
+
+pub fn standing_of(chromosome: Chromosome) -> Standing {
+  claim result.megabases.size == chromosome.length()
+  claim every position, fit in result.megabases { fit == fit_at(chromosome, position) }
+  claim result.switches == analyze(chromosome).switches
+
+  analysis = analyze(chromosome)
+  megabases = List.filled_by(chromosome.length(), position => {
+    fit_of(analysis.findings[chromosome.index_at(position)])
+  })
+
+  Standing { megabases, switches: analysis.switches }
+}
+
+pub spec fn fit_at(chromosome: Chromosome, position: Int) -> Fit {
+  i = chromosome.index_at(position)
+  if not is_possible_alone(chromosome.stretches[i], chromosome.cousins) { return :clashes_alone }
+  if is_possible(chromosome, i) { :fits } else { :clashes_with_neighbors }
+}
+
+fn fit_of(finding: Finding) -> Fit {
+  if finding.clashes_alone { return :clashes_alone }
+  if finding.is_clash() { :clashes_with_neighbors } else { :fits }
+}
+
+pub fn Standing.length_that(self, wanted: Fit) -> Int { @megabases.count(fit => fit == wanted) }
+
+// How many megabases fit here, but clash in the other.
+pub fn Standing.fitting_beyond(self, other: Standing) -> Int {
+  require @megabases.size == other.megabases.size
+  claim result == range_list(0, @megabases.size).count(position => {
+    @megabases[position] == :fits and other.megabases[position] != :fits
+  })
+
+  claim (result == 0) == every position, fit in @megabases {
+    if fit == :fits { other.megabases[position] == :fits }
+  }
+
+  var length = 0
+  for position, fit in @megabases {
+    if fit == :fits and other.megabases[position] != :fits { length += 1 }
+  }
+
+  length
+}
