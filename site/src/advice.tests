@@ -95,3 +95,14 @@ test "the page says which side's grandparents no cousin tells apart" {
     "No cousin here tells Tomás from Inés, so their colors could trade places.",
   ]
 }
+
+test "an offer that a drag has made untrue isn't carried out" {
+  tab = open_with_cousins([("Kay", :fathers_mother, 0, 40)])
+  pick_tool(tab, "Edith")
+  tab.hover(cell("first_paternal", 1))
+  tab.pointer_down()
+  tab.press_in("Swap them", "enter")
+  tab.pointer_up()
+  expect lane(tab, "checks") == ["fits", "fits"]
+  expect lane(tab, "first_paternal") == ["Edith, painted", "Walter, painted"]
+}
