@@ -106,3 +106,50 @@ test "an offer that a drag has made untrue isn't carried out" {
   expect lane(tab, "checks") == ["fits", "fits"]
   expect lane(tab, "first_paternal") == ["Edith, painted", "Walter, painted"]
 }
+
+// Whether each megabase of chromosome 1 is shown to clash.
+fn clashing(tab: BrowserTab) -> List<Bool> {
+  var megabases = List<Bool>()
+  ends = spans(tab).map(span => span.cut_text("–").1?.strip_suffix(" Mb")?.to_int())
+  for i, check in lane(tab, "checks") {
+    megabases.grow_by(
+      (ends[i] else panic("a span has an end")) - megabases.size,
+      check == "clashes",
+    )
+  }
+
+  megabases
+}
+
+test "whatever tool is held down, Swap them does just what it says, or leaves the board alone" {
+  set_time_limit(120s)
+  tab = open_with_cousins([("Kay", :fathers_mother, 0, 40), ("Ruth", :fathers_father, 50, 60)])
+  var swapped_with = List<(Text, Int)>()
+  for tool in ["Inspect", "Split", "Edith", "Erase"] {
+    for stretch in 1..=3 {
+      pick_tool(tab, tool)
+      tab.hover(cell("first_paternal", stretch))
+      tab.pointer_down()
+      (paint, before, said) = (lane(tab, "first_paternal"), clashing(tab), hints(tab).join(" "))
+      tab.press_in("Swap them", "enter")
+      tab.pointer_up()
+      if lane(tab, "first_paternal") != paint {
+        after = clashing(tab)
+        changes = List.filled_by(249, at => (before[at], after[at]))
+        mended = changes.count(change => change == (true, false))
+        broken = changes.count(change => change == (false, true))
+        expect said.ends_with("would mend {mended} Mb and make {broken} Mb clash.")
+        swapped_with.push((tool, stretch))
+      }
+
+      while not tab.is_disabled("Undo") { tab.click("Undo") }
+    }
+  }
+
+  // These are the drags that leave the offer true.
+  expect swapped_with == [
+    ("Inspect", 1), ("Inspect", 2), ("Inspect", 3),
+    ("Split", 1), ("Split", 2), ("Split", 3),
+    ("Edith", 2), ("Erase", 2),
+  ]
+}
