@@ -106,7 +106,8 @@ model.tests compares the edits and the deductions with a plain model, a megabase
 - A swap moves your paint, so it's only made when you ask. The best leaves the fewest megabases
   clashing, and then the fewest switches. Of swaps that tie, the smallest is offered. One may be offered
   when cousins disagree, since a reported end often overshoots, and then it says how much would clash.
-- An edit that's made in the middle of a drag ends the drag, and keeps what it has done so far.
+- An edit that's made in the middle of a drag ends the drag, and keeps what it has done so far. If
+  that has changed the offer of a swap, **Swap them** only brings the offer up to date.
 - Tabs share one study. If two edit the same cousin at once, both versions are kept. A browser that's
   killed may lose the last minute's work.
 - Joining two stretches keeps only the matches and paint that they share.

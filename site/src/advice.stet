@@ -1,10 +1,11 @@
 // Says how the open chromosome stands, and what could be done next.
 import icons { Icon }
 import ./family { Pair }
-import ./swap { best_swap }
+import ./swap { Improvement, best_swap }
 import ./wording { savings_text, swap_text }
 import ./work
 
+// This takes eight analyses, so it waits for a drag to end.
 live improvement = best_swap(work.saved_chromosome)
 live clashes = work.analysis.clash_count()
 
@@ -22,17 +23,28 @@ pub view Advice() {
     if @improvement is some(better) {
       <div class="hint is-swap">
         <Icon name={icons.arrow_left_right}/>
-        <p>
-          "By the cousins, your colors may be the wrong way round. "
-          "Swapping {swap_text(better.swap, work.names)} would {savings_text(better)}."
-        </p>
-        <button class="small primary" on.click={work.swap_colors(better.swap)}>"Swap them"</button>
+        <p>"By the cousins, your colors may be the wrong way round. {offer_text(better)}"</p>
+        <button class="small primary" on.click={take_offer(better)}>"Swap them"</button>
       </div>
     }
     if @clashes == 0 and @improvement is none {
       <div class="hint"><Icon name={icons.lightbulb}/><p>{next_step()}</p></div>
     }
   </div>
+}
+
+fn offer_text(better: Improvement) -> Text {
+  "Swapping {swap_text(better.swap, work.names)} would {savings_text(better)}."
+}
+
+// A drag that's under way may have made the offer untrue. Then this just ends the drag, which
+// brings the offer up to date.
+fn take_offer(shown: Improvement) {
+  if best_swap(work.chromosome) is some(better) and offer_text(better) == offer_text(shown) {
+    work.swap_colors(better.swap)
+  } else {
+    work.finish_gesture()
+  }
 }
 
 fn next_step() -> Text {
