@@ -1,7 +1,9 @@
 import test_tabs { css, open_tab }
-import ./helpers { lane, spans }
+import ./helpers { lane, open_with_cousins, spans }
 
 with test_tabs
+
+const left_out = ", with the paint and matches of clashing stretches left out"
 
 test "the board shows the invented family's matches" {
   tab = open_tab("/")
@@ -62,4 +64,21 @@ test "another chromosome can be opened" {
   tab = open_tab("/")
   tab.type("Chromosome", "Chromosome 21")
   expect spans(tab).last() is some(last) and last.ends_with("–48 Mb")
+}
+
+test "the count of switches says that it leaves clashes out, until they're mended" {
+  tab = open_tab("/")
+  tab.type("Chromosome", "Chromosome 2")
+  expect tab.count(css(".copies .switch")) == 13
+  expect tab.texts(css("#summary")) == ["14 stretches · at least 8 switches{left_out}"]
+  expect tab.has_text(css(".hint.is-swap"), "Swapping the two sides would mend 124 Mb.")
+  tab.click("Swap them")
+  expect tab.texts(css("#summary")) == ["14 stretches · at least 13 switches"]
+}
+
+test "it says so too when no switch is needed" {
+  tab = open_with_cousins([("Kay", :fathers_father, 0, 40), ("Ruth", :fathers_mother, 50, 60)])
+  expect tab.texts(css("#summary")) == ["4 stretches · no switch needed{left_out}"]
+  tab.click("Remove Ruth, 50–60 Mb")
+  expect tab.texts(css("#summary")) == ["2 stretches · no switch needed"]
 }
