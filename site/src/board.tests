@@ -1,5 +1,9 @@
-import test_tabs { css, open_tab }
+import json
+import test_tabs { css, open_blank_tab, open_tab }
+import ./cousin { Cousin }
+import ./family { Grandparent, Sibling }
 import ./helpers { lane, open_with_cousins, spans }
+import ./study { Study }
 
 with test_tabs
 
@@ -81,4 +85,42 @@ test "it says so too when no switch is needed" {
   expect tab.texts(css("#summary")) == ["4 stretches · no switch needed{left_out}"]
   tab.click("Remove Ruth, 50–60 Mb")
   expect tab.texts(css("#summary")) == ["2 stretches · no switch needed"]
+}
+
+// One of four stretches.
+type Place = Int where 0 <= it < 4
+
+test "the line counts the best guess's switches, or else says that clashes are left out" (
+  dabs: [(Place, Sibling, Grandparent); 8],
+  cousin: Cousin?,
+) {
+  set_time_limit(120s)
+  var study = Study.blank()
+  edit chromosome = study.chromosomes[0]
+  for position in [10, 20, 30] { chromosome.split(position) }
+  for (place, sibling, color) in dabs {
+    chromosome.set_paint(place, sibling.strand(color.side), color)
+  }
+
+  if cousin is some(drawn) {
+    chromosome.add_cousin(Cousin { ..drawn, name: "Kay", from: 0, to: 30 })
+  }
+
+  tab = open_blank_tab()
+  tab.store(:local, "study", json.encode(study))
+  tab.visit("/")
+  line = tab.texts(css("#summary"))[0]
+  if lane(tab, "checks").has("clashes") {
+    expect line.ends_with(left_out)
+  } else {
+    tab.click("Best guess")
+    drawn = tab.count(css(".copies .switch"))
+    counted = if drawn == 0 {
+      "no switch needed"
+    } else {
+      "at least {drawn.with_noun("switch", "switches")}"
+    }
+
+    expect line == "4 stretches · {counted}"
+  }
 }
