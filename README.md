@@ -100,6 +100,7 @@ model.tests compares the edits and the deductions with a plain model, a megabase
   keeping them as paint.
 - Every switch counts the same, whatever the stretch's length or the parent's sex. An explanation
   ignores the matches and paint of a clashing stretch, so a mistake there doesn't sway its neighbors.
+  The count of switches says so while any stretch clashes, since the board may then draw more.
 - A cousin is related through one grandparent, or just on one side, and shares a segment through only
   one grandparent. "Doesn't match" is evidence, and "Not compared" isn't. Someone who's related on
   both sides, or an aunt or half sibling, doesn't fit that model.

@@ -2,7 +2,7 @@ import json
 import test_tabs { css, open_blank_tab, open_tab }
 import ./cousin { Cousin }
 import ./family { Grandparent, Sibling }
-import ./helpers { lane, open_with_cousins, spans }
+import ./helpers { cell, lane, open_with_cousins, pick_tool, spans }
 import ./study { Study }
 
 with test_tabs
@@ -85,6 +85,19 @@ test "it says so too when no switch is needed" {
   expect tab.texts(css("#summary")) == ["4 stretches · no switch needed{left_out}"]
   tab.click("Remove Ruth, 50–60 Mb")
   expect tab.texts(css("#summary")) == ["2 stretches · no switch needed"]
+}
+
+test "the board doesn't move when a stroke makes the line longer" {
+  set_time_limit(120s)
+  tab = open_tab("/")
+  pick_tool(tab, "Both")
+  for width in [320, 360, 600, 768, 900, 1100, 1280, 1600] {
+    tab.resize(width, 1200)
+    top = tab.bounding_box(css(".board")).y
+    tab.click(cell("first_third", 3))
+    expect tab.has_text(css("#summary"), left_out) and tab.bounding_box(css(".board")).y == top
+    tab.click("Undo")
+  }
 }
 
 // One of four stretches.

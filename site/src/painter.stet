@@ -18,12 +18,15 @@ pub view Painter() {
       >
         for index in 0..lengths.size { <option value="{index}">"Chromosome {index + 1}"</option> }
       </select>
-      <p class="muted" id="summary">
+      <p class="summary muted" id="summary">
         "{work.chromosome.stretches.size.with_noun("stretch", "stretches")} · "
         if work.analysis.switches == 0 {
           "no switch needed"
         } else {
           "at least {work.analysis.switches.with_noun("switch", "switches")}"
+        }
+        if work.analysis.clash_count() > 0 {
+          ", with the paint and matches of clashing stretches left out"
         }
       </p>
       <FillChoice/>

@@ -75,6 +75,15 @@ html, body { background: var(--paper) }
   font: 600 1.1rem var(--font-heading);
 }
 
+/* It always has room for the words about clashes, so that the board stays put under the brush. */
+.summary {
+  flex: 1 1 17.5rem;
+  align-content: center;
+  min-height: 2lh;
+  font-size: 0.8rem;
+  line-height: 1.25;
+}
+
 .fill-choice {
   display: flex;
   align-items: center;
