@@ -1,6 +1,7 @@
 import json
-import test_tabs { css, open_blank_tab, open_tab }
-import ./cousin { Cousin }
+import random
+import test_tabs { css, open_tab }
+import ./cousin { Comparison, Cousin, Line }
 import ./family { Grandparent, Sibling }
 import ./helpers { cell, lane, open_with_cousins, pick_tool, spans }
 import ./study { Study }
@@ -100,40 +101,36 @@ test "the board doesn't move when a stroke makes the line longer" {
   }
 }
 
-// One of four stretches.
-type Place = Int where 0 <= it < 4
-
-test "the line counts the best guess's switches, or else says that clashes are left out" (
-  dabs: [(Place, Sibling, Grandparent); 8],
-  cousin: Cousin?,
-) {
-  set_time_limit(120s)
-  var study = Study.blank()
+// Four stretches with some paint, and a cousin over three of them.
+fn scribbled(seed: Int) -> Study {
+  var rng = random.new(seed), study = Study.blank()
   edit chromosome = study.chromosomes[0]
   for position in [10, 20, 30] { chromosome.split(position) }
-  for (place, sibling, color) in dabs {
-    chromosome.set_paint(place, sibling.strand(color.side), color)
+  for _ in 0..8 {
+    color = Grandparent.all[rng.below(4)]
+    chromosome.set_paint(rng.below(4), Sibling.all[rng.below(3)].strand(color.side), color)
   }
 
-  if cousin is some(drawn) {
-    chromosome.add_cousin(Cousin { ..drawn, name: "Kay", from: 0, to: 30 })
-  }
+  line = if rng.chance(0.5) { Line.side(:paternal) } else { :grandparent(:fathers_father) }
+  comparisons = [Comparison.matches, Comparison.all[rng.below(3)], :not_compared]
+  chromosome.add_cousin(Cousin { name: "Kay", line, from: 0, to: 30, comparisons })
+  study
+}
 
-  tab = open_blank_tab()
-  tab.store(:local, "study", json.encode(study))
-  tab.visit("/")
-  line = tab.texts(css("#summary"))[0]
-  if lane(tab, "checks").has("clashes") {
-    expect line.ends_with(left_out)
-  } else {
-    tab.click("Best guess")
+test "the line counts the best guess's switches, or else says that clashes are left out" {
+  set_time_limit(120s)
+  tab = open_tab("/")
+  tab.click("Best guess")
+  for seed in 0..60 {
+    tab.store(:local, "study", json.encode(scribbled(seed)))
+    line = tab.texts(css("#summary"))[0]
     drawn = tab.count(css(".copies .switch"))
-    counted = if drawn == 0 {
-      "no switch needed"
+    if lane(tab, "checks").has("clashes") {
+      expect line.ends_with(left_out)
+    } else if drawn == 0 {
+      expect line == "4 stretches · no switch needed"
     } else {
-      "at least {drawn.with_noun("switch", "switches")}"
+      expect line == "4 stretches · at least {drawn.with_noun("switch", "switches")}"
     }
-
-    expect line == "4 stretches · {counted}"
   }
 }
