@@ -68,13 +68,16 @@ assignment for each stretch, with no switch that a cousin rules out.
   clashing by themselves.
 
 **Files**
+- Saved work that can't be read is only discarded after you've said yes to a question. That it's kept
+  and offered until then is only tested.
 - A file opens exactly when it can be read as a study, each cousin's segment is on its chromosome,
   and the names, once trimmed, meet the forms' rules. None is blank or too long, and no two siblings
   or grandparents have exactly the same one. Capitals count, and so does the way an accent is encoded.
 
-These are claims about the rules' code, for calls that return. They stop short of the page, so no
-proof says that a button calls the right rule, or that its answer is drawn. The deductions' claims
-are in the words of definitions.stet, and inheritance.stet checks those against real inheritance.
+Apart from the one about discarding, these are claims about the rules' code, for calls that return.
+They stop short of the page, so no proof says that a button calls the right rule, or that its answer
+is drawn. The deductions' claims are in the words of definitions.stet, and inheritance.stet checks
+those against real inheritance.
 
 ### Checked as the page runs
 - A study has 22 chromosomes, each of the right length, and a cousin matches at least one sibling.
@@ -129,7 +132,7 @@ It's all in site/src, with the styles in site/styles.
 | What the user enters | family, stretch, cousin, chromosome, study, study_file, gesture, positions, invented |
 | What follows from it | assignment, facts, ties, simplest, analysis, clues, coloring, standing, swap, shares, wording |
 | Only for proofs | definitions, inheritance, proofs/ |
-| State | work, pointer, keys |
+| State | work, unreadable, pointer, keys |
 | Views | app, and the rest |
 
 The page uses Stet's look, data table, dialogs, menus, toasts, tooltips, shortcuts, icons, file button

@@ -10,7 +10,12 @@ import ./match_form { MatchForm }
 import ./overview { Overview }
 import ./painter { Painter }
 import ./study_actions { StudyActions }
+import ./unreadable
+import ./unreadable_warning { UnreadableWarnings }
 import ./work
+
+// Work that can't be read is only discarded once she has agreed.
+claim before unreadable.discard(_) { dialog.confirm returned true }
 
 view Page() {
   <div class="page" on.keydown={keys.press(event)}>
@@ -24,11 +29,7 @@ view Page() {
       </hgroup>
       <div class="row actions"><StudyActions/><Help/></div>
     </header>
-    if work.is_unreadable {
-      <p class="alert warning" role="alert">
-        "The work that was saved in this browser couldn't be read, so this is the invented family."
-      </p>
-    }
+    <UnreadableWarnings/>
     <main class="desk">
       <Painter/>
       <Inspector/>

@@ -7,8 +7,9 @@ import ./gesture { Gesture }
 import ./invented
 import ./study { Study }
 import ./swap { Swap }
+import ./unreadable { study_key }
 
-live slot = storage.slot("study", invented.study(), on.outside_change: forget_history())
+live slot = storage.slot(study_key, invented.study(), on.outside_change: forget_history())
 
 pub var history = undo.History<Study>.new(max_steps: 200)
 pub var chromosome_index = 0
@@ -23,7 +24,6 @@ pub var fill = Basis.likely
 pub var gesture: Gesture? = none
 
 pub live study = @slot.value
-pub live is_unreadable = @slot.is_unreadable
 pub live names = @study.names
 pub live saved_chromosome = @study.chromosomes[@chromosome_index]
 pub live chromosome = with_gesture(@saved_chromosome, @gesture)
@@ -99,6 +99,13 @@ fn show(take next: Study) {
   changed = @study.changed_chromosomes(next)
   if not changed.is_empty() and not changed.has(@chromosome_index) { open_chromosome(changed[0]) }
   @slot.set(next)
+}
+
+// If the text was saved in place of the study, the one that's open is saved there instead.
+pub fn discard_unreadable(text: Str) {
+  (open, is_in_place) = (copy @study, unreadable.in_place_of_study() == text)
+  unreadable.discard(text)
+  if is_in_place { @slot.set(open) }
 }
 
 // Another tab has saved, and stepping back from here would erase what it did.

@@ -37,6 +37,15 @@ html, body { background: var(--paper) }
   span { background: var(--tone); border-radius: 0.4rem }
 }
 
+.unreadable {
+  display: flex;
+  flex-wrap: wrap;
+  align-items: center;
+  gap: 0.5rem;
+
+  p { flex: 1 1 20rem; margin: 0 }
+}
+
 .desk {
   display: grid;
   gap: 1rem;

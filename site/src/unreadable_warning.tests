@@ -1,0 +1,112 @@
+import json
+import test_tabs { BrowserTab, css, open_blank_tab, open_tab, role, wait }
+import ./helpers { spans }
+import ./study { Study }
+
+with test_tabs
+
+fn open_with(saved: Str) -> BrowserTab {
+  tab = open_blank_tab()
+  tab.store(:local, "study", saved)
+  tab.visit("/")
+  tab
+}
+
+// This splits the first stretch, so the number of stretches shows how many have been entered.
+fn enter_match(tab: BrowserTab, to: Int) {
+  tab.type(role(:field, "From"), "0")
+  tab.type(role(:field, "To"), "{to}")
+  tab.click("Enter match")
+}
+
+// What each warning's download holds.
+fn offered(tab: BrowserTab) -> List<Text> {
+  List.filled_by(tab.count(css(".unreadable")), i => {
+    tab.click(css(".unreadable:nth-of-type({i + 1}) button", text: "Download that work"))
+    wait(1s)
+    tab.downloads().last()?.text() else panic("nothing was downloaded")
+  })
+}
+
+fn dismiss(tab: BrowserTab, answer: Str = "Dismiss") {
+  tab.click(css(".unreadable:nth-of-type(1) button", text: "Dismiss this warning"))
+  tab.click(css(".confirm-buttons button", text: answer))
+}
+
+test "the warning and its download outlast edits and reloads, until she dismisses it" {
+  tab = open_with("[1, 2")
+  expect offered(tab) == ["[1, 2"]
+  enter_match(tab, 10)
+  expect offered(tab) == ["[1, 2"]
+  tab.reload()
+  expect spans(tab)[0] == "0–10 Mb" and offered(tab) == ["[1, 2"]
+  dismiss(tab, answer: "Cancel")
+  expect offered(tab) == ["[1, 2"]
+  dismiss(tab)
+  expect spans(tab)[0] == "0–10 Mb" and offered(tab).is_empty()
+  tab.reload()
+  expect spans(tab)[0] == "0–10 Mb" and offered(tab).is_empty()
+}
+
+test "the download is exactly what was saved" {
+  set_time_limit(120s)
+  for saved in [
+    "",
+    " \r\n\u{feff}é\u{0}🧬\\n\n",
+    "\u{feff}[",
+    json.encode(Study.blank()).replace("249", "250"),
+  ] {
+    tab = open_with(saved)
+    expect offered(tab) == [saved]
+    enter_match(tab, 10)
+    expect offered(tab) == [saved]
+    dismiss(tab)
+    tab.close()
+  }
+}
+
+test "a warning that's dismissed before any edit doesn't come back" {
+  tab = open_with("[1, 2")
+  dismiss(tab)
+  expect tab.is_disabled("Undo")
+  tab.reload()
+  expect offered(tab).is_empty() and spans(tab).size == 9
+  enter_match(tab, 10)
+  expect offered(tab).is_empty()
+}
+
+test "work that an earlier version of the page set aside is offered too" {
+  tab = open_with(json.encode(Study.blank()))
+  expect offered(tab).is_empty()
+  tab.store(:local, "study.unread", "[1, 2")
+  tab.reload()
+  expect offered(tab) == ["[1, 2"] and spans(tab) == ["0–249 Mb"]
+}
+
+test "dismissing keeps the open family and its Undo, though it's the only copy" {
+  tab = open_tab("/")
+  enter_match(tab, 10)
+  tab.store(:local, "study", "[1, 2")
+  expect offered(tab) == ["[1, 2"]
+  dismiss(tab)
+  expect spans(tab)[0] == "0–10 Mb" and not tab.is_disabled("Undo")
+  tab.reload()
+  expect spans(tab)[0] == "0–10 Mb" and offered(tab).is_empty()
+}
+
+test "when the browser can't save, the work is still offered, and dismissing keeps her edits" {
+  tab = open_with("[1, 2")
+  tab.set_storage_full(true)
+  enter_match(tab, 10)
+  expect offered(tab) == ["[1, 2"]
+  dismiss(tab)
+  expect spans(tab)[0] == "0–10 Mb" and offered(tab).is_empty()
+}
+
+test "two tabs share the warning, and its dismissal" {
+  (one, other) = (open_with("[1, 2"), open_tab("/"))
+  enter_match(one, 10)
+  expect offered(other) == ["[1, 2"]
+  dismiss(other)
+  expect offered(one).is_empty() and spans(one)[0] == "0–10 Mb" and not one.is_disabled("Undo")
+}
