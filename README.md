@@ -123,6 +123,8 @@ model.tests compares the edits and the deductions with a plain model, a megabase
 - Saved work that can't be read gets a warning, which offers it as a download, exactly as it was saved.
   The warning stays through edits, reloads and downloads until you dismiss it, which asks first and
   then deletes that work. Neither changes the family that's open.
+- If that happens again, each piece of work has its own warning. An edit is refused if saving it would
+  erase one of them for want of room.
 
 ## The code
 It's all in site/src, with the styles in site/styles.

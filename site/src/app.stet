@@ -17,6 +17,9 @@ import ./work
 // Work that can't be read is only discarded once she has agreed.
 claim before unreadable.discard(_) { dialog.confirm returned true }
 
+// Nor is the study saved until there's a place for such work to be set aside.
+claim before work.show(_) { unreadable.make_way returned true }
+
 view Page() {
   <div class="page" on.keydown={keys.press(event)}>
     <header class="masthead">

@@ -6,9 +6,10 @@ import ./unreadable
 import ./work
 
 pub view UnreadableWarnings() {
-  for text in unreadable.texts {
+  for i, text in unreadable.texts key text {
+    which = if i == 0 { "Some work" } else { "Some later work" }
     <div class="alert warning unreadable" role="alert">
-      <p>"Some work that was saved in this browser couldn't be read, so it isn't shown here."</p>
+      <p>"{which} that was saved in this browser couldn't be read, so it isn't shown here."</p>
       <button class="small" on.click={download(text)}>
         <Icon name={icons.download}/>"Download that work"
       </button>

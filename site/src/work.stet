@@ -1,6 +1,7 @@
 // The study that's open, its history, and the chromosome of it that's being worked on.
 import storage
 import extra/undo
+import widgets/toasts
 import ./analysis { Basis, analyze }
 import ./chromosome { Chromosome }
 import ./gesture { Gesture }
@@ -76,7 +77,7 @@ pub fn change_chromosome(make_change: fn(edit Chromosome)) {
 }
 
 pub fn replace_study(take next: Study) {
-  if next == @study { return }
+  if next == @study or not can_change() { return }
   @history.record(@study)
   show(next)
 }
@@ -85,12 +86,23 @@ pub fn swap_colors(swap: Swap) { change_chromosome(it => it = swap.applied(it)) 
 
 pub fn undo_change() {
   var earlier = @study
-  if @history.undo(edit earlier) { show(earlier) }
+  if can_change() and @history.undo(edit earlier) { show(earlier) }
 }
 
 pub fn redo_change() {
   var later = @study
-  if @history.redo(edit later) { show(later) }
+  if can_change() and @history.redo(edit later) { show(later) }
+}
+
+// No change is made if saving it could erase work that can't be read.
+fn can_change() -> Bool {
+  if unreadable.make_way() { return true }
+  toasts.show(
+    "There's no room to save that beside the work that couldn't be read. Download that work, and dismiss its warning.",
+    kind: :error,
+  )
+
+  false
 }
 
 // This turns to a chromosome that has changed, so that Undo never does its work out of sight.
