@@ -66,6 +66,7 @@ assignment for each stretch, with no switch that a cousin rules out.
   breaks. Or else it saves just the switches that it says, and the same megabases clash as before. It
   never hides a clash of several stretches behind a new one inside it, or leaves more megabases
   clashing by themselves.
+- Splitting a stretch never changes whether a swap is offered, which one it is, or its figures.
 
 **Files**
 - Saved work that can't be read is only discarded after you've said yes to a question. That it's kept
@@ -89,7 +90,6 @@ model.tests compares the edits and the deductions with a plain model, a megabase
 - The facts that explain a color or a clash which takes several tied stretches.
 - How many assignments a stretch is said to allow.
 - Which color a swap turns into which, and that the best swap is offered when there is one.
-- That splitting a stretch doesn't change the offer.
 - Reading typed positions, and trimming names.
 - Each sibling's share of each grandparent.
 - All that's drawn and worded, the pointer and the keys, Undo, saving and downloading.

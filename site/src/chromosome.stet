@@ -99,6 +99,7 @@ pub fn Chromosome.set_match(edit self, index: Int, pair: Pair, level: Match?) {
 // Both halves keep the matches and the paint. It does nothing where there's a boundary already.
 pub fn Chromosome.split(edit self, position: Int) {
   claim @has_paint_of(old self) and @has_matches_of(old self) and @cousins == old @cousins
+  claim self == old self or any index: Int { is_split(old self, index, self) }
   claim every stretch in @stretches { not stretch.is_cut_by(position) }
   claim every other: Int {
     if every stretch in old @stretches { not stretch.is_cut_by(other) } {

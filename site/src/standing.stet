@@ -1,17 +1,23 @@
 // How a chromosome stands, a megabase at a time. It has no stretches in it, so nothing that's
 // worked out from it can depend on how the chromosome is split.
 import ./analysis { Finding, analyze }
-import ./chromosome { Chromosome }
-import ./definitions { is_possible, is_possible_alone }
+import ./assignment { Assignment, switches_between }
+import ./chromosome { Chromosome, is_split, stretches_are_in_order }
+import ./definitions {
+  can_meet, explains, fits_ahead, fits_alone, fits_behind, is_allowed, is_held, is_possible,
+  is_possible_alone, is_tied,
+}
+import ./family { Strand }
+import ./simplest { switches_in }
+
+part proofs/standing
 
 pub type Fit = fits | clashes_with_neighbors | clashes_alone
 
 pub data Standing { megabases: List<Fit>, switches: Int }
 
 pub fn standing_of(chromosome: Chromosome) -> Standing {
-  claim result.megabases.size == chromosome.length()
-  claim every position, fit in result.megabases { fit == fit_at(chromosome, position) }
-  claim result.switches == analyze(chromosome).switches
+  claim is_standing_of(result, chromosome)
 
   analysis = analyze(chromosome)
   megabases = List.filled_by(chromosome.length(), position => {
@@ -19,6 +25,21 @@ pub fn standing_of(chromosome: Chromosome) -> Standing {
   })
 
   Standing { megabases, switches: analysis.switches }
+}
+
+pub spec fn is_standing_of(standing: Standing, chromosome: Chromosome) -> Bool {
+  standing.megabases.size == chromosome.length()
+    and (every position, fit in standing.megabases { fit == fit_at(chromosome, position) })
+    and are_fewest(standing.switches, chromosome)
+}
+
+pub spec fn are_fewest(switches: Int, chromosome: Chromosome) -> Bool {
+  (any picks: List<Assignment> {
+    explains(chromosome, picks) and switches_in(picks) == switches
+  })
+    and every picks: List<Assignment> {
+      if explains(chromosome, picks) { switches_in(picks) >= switches }
+    }
 }
 
 pub spec fn fit_at(chromosome: Chromosome, position: Int) -> Fit {

@@ -1,10 +1,12 @@
 // Siblings' matches stay the same if the two colors of a side trade places, or if the two sides
 // do. So a painting can be right in all but its names, and only a known cousin can tell.
 import ./assignment { Assignment, carried, match_of }
-import ./chromosome { Chromosome }
+import ./chromosome { Chromosome, is_split }
 import ./family { Grandparent, Pair, Side, Strand }
-import ./standing { Standing, standing_of }
+import ./standing { Standing, is_standing_of, splitting_keeps_standing, standing_of }
 import ./stretch { Colors, Stretch, no_colors }
+
+part proofs/swap
 
 // The colors trade places within each side first, and then the sides do.
 pub data Swap { paternal: Bool = false, maternal: Bool = false, sides: Bool = false }
@@ -114,9 +116,20 @@ pub fn best_swap(chromosome: Chromosome) -> Improvement? {
   }
 
   if chromosome.cousins.is_empty() or not chromosome.has_paint() { return none }
-  now = standing_of(chromosome)
-  swaps
-    .filter_map(swap => improvement(swap, now, standing_of(swap.applied(chromosome))))
+  best_of(standing_of(chromosome), outcomes_of(chromosome))
+}
+
+fn outcomes_of(chromosome: Chromosome) -> List<(Swap, Standing)> {
+  claim result.size == swaps.size and every i, swap in swaps {
+    result[i].0 == swap and is_standing_of(result[i].1, swap.applied(chromosome))
+  }
+
+  swaps.map(swap => (swap, standing_of(swap.applied(chromosome))))
+}
+
+fn best_of(now: Standing, outcomes: [(Swap, Standing)]) -> Improvement? {
+  outcomes
+    .filter_map(((swap, after)) => improvement(swap, now, after))
     .max_by(better => (better.mended - better.broken, better.switches))
 }
 

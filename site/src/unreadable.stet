@@ -27,15 +27,17 @@ fn stored_texts() -> List<Text> {
 // The slot's own key comes last, since it has the newest of these texts.
 fn aside_keys() -> List<Text> { moved_keys() + [Text(aside_key)] }
 
-fn moved_keys() -> List<Text> { Storage.keys(:local).filter(key => key.starts_with("{aside_key}+")) }
+fn moved_keys() -> List<Text> {
+  Storage.keys(:local).filter(key => key.starts_with("{aside_key}+"))
+}
 
 pub fn in_place_of_study() -> Text? {
   text = try Storage.get(:local, study_key)
   if json.try_decode<Study>(text) is none { text } else { none }
 }
 
-// The slot would set a second text aside on top of the first, so this moves the first to a key of its
-// own. It returns false if there's no room for that, and then the study mustn't be saved.
+// The slot would set a second text aside on top of the first, so this moves the first to a key of
+// its own. It returns false if there's no room for that, and then the study mustn't be saved.
 pub fn make_way() -> Bool {
   earlier = Storage.get(:local, aside_key) else return true
   later = in_place_of_study() else return true

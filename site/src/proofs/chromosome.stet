@@ -26,10 +26,11 @@ pub proof fn each_position_has_one_stretch(chromosome: Chromosome) {
 }
 
 // The stretch at `index` in `whole` is two in `parts`, which both have its matches and paint.
-spec fn is_split(whole: Chromosome, index: Int, parts: Chromosome) -> Bool {
+pub spec fn is_split(whole: Chromosome, index: Int, parts: Chromosome) -> Bool {
   0 <= index < whole.stretches.size
     and parts.stretches.size == whole.stretches.size + 1
     and parts.length() == whole.length()
+    and parts.cousins == whole.cousins
     and every i, part in parts.stretches {
       source = whole.stretches[if i <= index { i } else { i - 1 }]
       part.is_within(source.from, source.to)
