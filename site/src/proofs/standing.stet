@@ -180,17 +180,7 @@ proof fn dropping_a_pick(longer: [Assignment], at: Int, shorter: [Assignment]) {
   claim switches_in(shorter) <= switches_in(longer)
   claim if longer[at] == longer[at - 1] { switches_in(shorter) == switches_in(longer) }
 
-  if at == shorter.size {
-    prove longer[..at] == shorter
-  } else if at + 1 == shorter.size {
-    prove longer[..at + 1][..at] == shorter[..at]
-    no_shortcut(longer[at - 1], longer[at], longer[at + 1])
-  } else {
+  if at + 1 < shorter.size {
     dropping_a_pick(longer[..shorter.size], at, shorter[..shorter.size - 1])
   }
-}
-
-proof fn no_shortcut(left: Assignment, middle: Assignment, right: Assignment) {
-  claim switches_between(left, right)
-    <= switches_between(left, middle) + switches_between(middle, right)
 }
