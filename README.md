@@ -69,13 +69,13 @@ assignment for each stretch, with no switch that a cousin rules out.
 - Splitting a stretch never changes whether a swap is offered, which one it is, or its figures.
 
 **Files**
-- Saved work that can't be read is only discarded after you've said yes to a question. That it's kept
-  and offered until then is only tested.
 - A file opens exactly when it can be read as a study, each cousin's segment is on its chromosome,
   and the names, once trimmed, meet the forms' rules. None is blank or too long, and no two siblings
   or grandparents have exactly the same one. Capitals count, and so does the way an accent is encoded.
+- The code that discards unreadable saved work only runs after you've said yes to a question. That
+  nothing else loses such work, and that its download is exact, is only tested.
 
-Apart from the one about discarding, these are claims about the rules' code, for calls that return.
+Apart from that last one, these are claims about the rules' code, for calls that return.
 They stop short of the page, so no proof says that a button calls the right rule, or that its answer
 is drawn. The deductions' claims are in the words of definitions.stet, and inheritance.stet checks
 those against real inheritance.
@@ -86,10 +86,12 @@ those against real inheritance.
 - A file or saved work that breaks a rule about sides or stretches is refused.
 
 ### Only tested
-model.tests compares the edits and the deductions with a plain model, a megabase at a time.
+model.tests compares the edits, the deductions and the offer of a swap with a plain model, a megabase
+at a time.
 - The facts that explain a color or a clash which takes several tied stretches.
 - How many assignments a stretch is said to allow.
-- Which color a swap turns into which, and that the best swap is offered when there is one.
+- Which color a swap turns into which, that the best swap is offered when there is one, and that
+  **Swap them** makes the one that's described.
 - Reading typed positions, and trimming names.
 - Each sibling's share of each grandparent.
 - All that's drawn and worded, the pointer and the keys, Undo, saving and downloading.

@@ -175,6 +175,8 @@ fn improvement(swap: Swap, now: Standing, after: Standing) -> Improvement? {
 // A stretch that clashes alone is cut from its neighbors, which can hide a longer clash.
 fn hides_clashes(now: Standing, after: Standing) -> Bool {
   require now.megabases.size == after.megabases.size
+
+  // These tell the proof of `improvement` what the loop has found.
   claim result or after.length_that(:clashes_alone) <= now.length_that(:clashes_alone)
   claim result or every position, fit in now.megabases {
     fit != :clashes_with_neighbors or after.megabases[position] != :clashes_alone
