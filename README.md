@@ -13,20 +13,52 @@ written in Stet, whose pages are experimental and have been tried mostly in Chro
 It opens on an invented family with all 22 chromosomes. **Family** renames it or starts a blank one.
 
 1. **Enter matches.** Mark where each pair matches on both copies, on one or on neither, with a brush
-   or by position. Each change begins a new *stretch*, which you can split, join or resize.
+   or by position, or bring in a testing company's tables. Each change begins a new *stretch*, which
+   you can split, join or resize.
 2. **Paint.** Pick a grandparent, and click or drag along a sibling's paternal or maternal copy. The
    page fills in what's *forced*, hatches what's *likely* and flags each stretch that *clashes*.
    Select a stretch to read why.
-3. **Add a known cousin's segment.** That settles which color is whose. If your colors are the wrong
-   way round, the page offers to swap them. Try it on chromosome 2.
+3. **Add a known cousin's segment,** or bring in her tables. That settles which color is whose. If your
+   colors are the wrong way round, the page offers to swap them. Try it on chromosome 2.
 
 Your work is kept in the browser, and can be downloaded and opened again. **Guide** lists the keys.
+
+## Bringing in tables
+A *table* is one comparison, pasted or read from a file. Its first line that isn't blank has the
+headings. Fields may be quoted, and are separated by tabs if the headings are, or else by commas.
+Ignoring capitals, the page uses the first column whose heading begins with "chr", the first with the
+word "start" and the first with the word "end". Positions are whole base pairs, perhaps with commas,
+and are rounded to megabases. Rows that then overlap or meet make one segment, and rows for X or 23
+are skipped.
+
+Everything is refused for a missing table or column, an unreadable row, an unknown chromosome, or an
+end that's before its start, below 10,000, or past the chromosome once rounded. The message names the
+table and line, and your text stays to be mended.
+
+Only chromosomes that have a row change, and there, boundaries that mark nothing go. No paint changes.
+A preview counts the rows, and the stretches that would clash. Nothing changes until you accept, and
+one Undo takes it all back. The *slack* is a whole number from 0 to 10 Mb, at first 3.
+
+**The siblings** need a half-identical and a fully identical table for each pair, which replace its
+matches: both copies in a full segment, one elsewhere in a half segment, and neither in the rest. Where
+no table lists anything, all three pairs are left blank. Then each unbroken run of megabases whose three
+matches can't all be true is mended, if it's no longer than the slack. Its left half, with any odd
+megabase, takes the matches just before it, and its right half those just after, blank or not. At a
+chromosome's end, its one neighbor takes it all. A longer run stays, and clashes.
+
+**A cousin** needs a name, a relation and at least one sibling's table. A sibling with no table is "Not
+compared", and one with a table matches just inside its segments. Each segment's ends move to the
+nearest place within the slack where the siblings' matches change. Of two as near, they take the one
+that shortens it. The segments are cut into pieces wherever who matches changes, and pieces no longer
+than the slack are dropped. The rest replace that name's segments on those chromosomes.
 
 ## The rules
 An *assignment* gives a grandparent to each of the six copies in a stretch, and a *switch* is a copy
 changing grandparent from one stretch to the next. A cousin's segment comes through one grandparent,
 even if only the side is known. So a sibling who matches such a cousin can't switch on that side
-inside the segment, which *ties* its stretches together.
+inside the segment, which *ties* its stretches together. Where two segments meet that have the same
+name and the same side-only relation, a sibling who matches in both can't switch there either, whether
+they were typed or brought in.
 
 An assignment is *allowed* if it agrees with its stretch's matches, cousins and paint, and can be
 carried on through all the stretches that are tied to it. An *explanation* picks an allowed
