@@ -20,6 +20,18 @@ test "the page fits a phone, where a narrow cell has initials and a tap paints i
   expect tab.texts(cell("third_paternal", 9)) == ["E"]
 }
 
+test "on a screen 320 px wide, the Fill in buttons stay in their card, with their words whole" {
+  tab = open_tab("/")
+  tab.resize(320, 640)
+  expect not tab.overflows_horizontally(css("html"))
+  card = tab.bounding_box(css("#painter > header"))
+  for label in ["Nothing", "Forced", "Likely", "Best guess"] {
+    button = tab.bounding_box(role(:button, label))
+    expect card.x <= button.x and button.x + button.width <= card.x + card.width
+    expect not tab.overflows_horizontally(role(:button, label))
+  }
+}
+
 test "a chromosome that's split at every megabase can still be painted" {
   set_time_limit(120s)
   var finest = Study.blank()

@@ -95,8 +95,9 @@ html, body { background: var(--paper) }
 
 .fill-choice {
   display: flex;
+  flex-wrap: wrap;
   align-items: center;
-  gap: 0.5rem;
+  gap: 0.25rem 0.5rem;
   margin-inline-start: auto;
 }
 
