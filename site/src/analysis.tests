@@ -99,3 +99,30 @@ test "a stretch that clashes by itself doesn't sway the rest of a cousin's segme
   expect clashes(chromosome) == [false, true, false, false]
   expect analyze(chromosome).findings[2].mark(:first_paternal)?.basis == :likely
 }
+
+// The first sibling is painted with one grandparent up to 10 Mb, and with the other from there on.
+fn clashes_beside(right: Cousin) -> List<Bool> {
+  var chromosome = Chromosome(20)
+  chromosome.add_cousin(first_cousin(:paternal, 0, 10, [:matches, :differs, :not_compared]))
+  chromosome.add_cousin(right)
+  for i, stretch in copy chromosome.stretches {
+    color = if stretch.from < 10 { Grandparent.fathers_father } else { :fathers_mother }
+    chromosome.set_paint(i, :first_paternal, color)
+  }
+
+  clashes(chromosome)
+}
+
+test "two segments are tied if they meet, and share a name, a side and a sibling who matches" {
+  right = first_cousin(:paternal, 10, 20, [:matches, :matches, :not_compared])
+  expect clashes_beside(right) == [true, true]
+  for untied in [
+    Cousin { ..right, from: 11 },
+    Cousin { ..right, name: "Lee" },
+    Cousin { ..right, line: :side(:maternal) },
+    Cousin { ..right, line: :grandparent(:fathers_mother) },
+    Cousin { ..right, comparisons: [:not_compared, :matches, :not_compared] },
+  ] {
+    expect not clashes_beside(untied).has(true)
+  }
+}

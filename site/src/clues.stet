@@ -31,7 +31,7 @@ fn clues_against(chromosome: Chromosome, index: Int, unwanted: [Assignment]) -> 
   last = max(index, needed.find_last_where(facts => not facts.is_empty()) else index)
   tying = chromosome.cousins.filter(cousin => {
     chromosome.stretches[first + 1..last + 1].any(stretch => {
-      Strand.all.any(strand => cousin.holds(strand, stretch.from))
+      Strand.all.any(strand => cousin.holds(strand, stretch.from, chromosome.cousins))
     })
   })
 

@@ -49,10 +49,21 @@ pub fn Cousin.allows(self, assignment: Assignment) -> Bool {
   }
 }
 
-// Whether this segment keeps a copy from switching at a position. There's no need for that when the
-// grandparent is known, since each stretch then forces the color by itself.
-pub fn Cousin.holds(self, strand: Strand, position: Int) -> Bool {
-  @from < position < @to and @line == :side(strand.side) and @comparison(strand.sibling) == :matches
+// Whether this segment keeps a copy from switching at a position, by itself or with another of the
+// same name that it meets there.
+pub fn Cousin.holds(self, strand: Strand, position: Int, cousins: [Cousin]) -> Bool {
+  if not @ties(strand) { return false }
+  if position != @from and position != @to { return @from < position < @to }
+  cousins.any(other => {
+    meets = if position == @to { other.from == position } else { other.to == position }
+    meets and other.name == @name and other.ties(strand)
+  })
+}
+
+// There's no need for a tie when the grandparent is known, since each stretch then forces the color
+// by itself.
+fn Cousin.ties(self, strand: Strand) -> Bool {
+  @line == :side(strand.side) and @comparison(strand.sibling) == :matches
 }
 
 fn Cousin.came_through(self, source: Grandparent, assignment: Assignment) -> Bool {

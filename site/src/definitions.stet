@@ -30,16 +30,32 @@ pub spec fn is_possible_alone(stretch: Stretch, cousins: [Cousin]) -> Bool {
 }
 
 // A copy is held at a boundary if its sibling matches a cousin, known only by that side, whose
-// segment runs across. A boundary is known by the index of the stretch that it begins.
+// segment runs across, or two of whose segments meet there. A boundary is known by the index of the
+// stretch that it begins.
 pub spec fn is_held(chromosome: Chromosome, boundary: Int, strand: Strand) -> Bool {
   0 < boundary < chromosome.stretches.size
     and is_possible_alone(chromosome.stretches[boundary - 1], chromosome.cousins)
     and is_possible_alone(chromosome.stretches[boundary], chromosome.cousins)
-    and any cousin in chromosome.cousins {
-      cousin.from < chromosome.stretches[boundary].from < cousin.to
-        and cousin.line == :side(strand.side)
-        and cousin.comparison(strand.sibling) == :matches
+    and is_held_by(chromosome.cousins, chromosome.stretches[boundary].from, strand)
+}
+
+pub spec fn is_held_by(cousins: [Cousin], position: Int, strand: Strand) -> Bool {
+  runs_across = any cousin in cousins {
+    cousin.from < position < cousin.to and matches_by_side(cousin, strand)
+  }
+
+  runs_across or any left in cousins {
+    any right in cousins {
+      left.to == position == right.from
+        and left.name == right.name
+        and matches_by_side(left, strand)
+        and matches_by_side(right, strand)
     }
+  }
+}
+
+pub spec fn matches_by_side(cousin: Cousin, strand: Strand) -> Bool {
+  cousin.line == :side(strand.side) and cousin.comparison(strand.sibling) == :matches
 }
 
 pub spec fn is_tied(chromosome: Chromosome, boundary: Int) -> Bool {

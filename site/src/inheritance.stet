@@ -14,15 +14,42 @@ import ./family { Grandparent, Sibling, Strand }
 part proofs/inheritance
 
 // An inheritance agrees with all that was entered, and brings the whole of each cousin's segment
-// down through one grandparent.
+// down through one grandparent. A segment that goes on in another brings both through the same one.
 pub spec fn is_inheritance(chromosome: Chromosome, picks: [Assignment]) -> Bool {
   picks.size == chromosome.stretches.size
     and (every i, stretch in chromosome.stretches {
       fits_alone(stretch, chromosome.cousins, picks[i])
     })
-    and every cousin in chromosome.cousins {
+    and (every cousin in chromosome.cousins {
       any source: Grandparent { comes_through(cousin, source, chromosome, picks) }
+    })
+    and every left in chromosome.cousins {
+      every right in chromosome.cousins {
+        if goes_on(left, right) { have_one_source(left, right, chromosome, picks) }
+      }
     }
+}
+
+// The two meet, with the same name and the same side-only relation, and a sibling matches in both.
+pub spec fn goes_on(left: Cousin, right: Cousin) -> Bool {
+  left.to == right.from
+    and left.name == right.name
+    and left.line is :side(_)
+    and left.line == right.line
+    and any sibling: Sibling {
+      left.comparison(sibling) == :matches and right.comparison(sibling) == :matches
+    }
+}
+
+pub spec fn have_one_source(
+  left: Cousin,
+  right: Cousin,
+  chromosome: Chromosome,
+  picks: [Assignment],
+) -> Bool {
+  any source: Grandparent {
+    comes_through(left, source, chromosome, picks) and comes_through(right, source, chromosome, picks)
+  }
 }
 
 pub spec fn comes_through(

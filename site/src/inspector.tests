@@ -93,6 +93,33 @@ test "a cousin who's known only by side carries a color along her segment, and c
     == ["{kay}.", "{walter}.", "Ada's paternal copy is painted Edith (50–100 Mb)."]
 }
 
+test "two typed segments that meet are tied, and both are given as the reason" {
+  tab = open_tab("/")
+  choose_for_chromosome(tab, "Clear paint, matches and cousins")
+  for (from, to, ben) in [("26", "38", "Doesn't match"), ("14", "26", "Matches")] {
+    tab.click("Add a cousin")
+    tab.type("Cousin's name", "Kay")
+    tab.type("Starts at (Mb)", from)
+    tab.type("Ends at (Mb)", to)
+    tab.type(role(:field, "Ada"), "Matches")
+    tab.type(role(:field, "Ben"), ben)
+    tab.click("Save")
+  }
+
+  choose(tab, "Paint for Ada's paternal copy", "Walter")
+  expect lane(tab, "first_paternal")[1..3] == ["Walter, painted", "Walter, forced"]
+  expect lane(tab, "second_paternal")[1..3] == ["Walter, forced", "Edith, forced"]
+  tab.click("Next stretch")
+  choose(tab, "Paint for Ada's paternal copy", "Edith")
+  expect lane(tab, "checks") == ["fits", "clashes", "clashes", "fits"]
+  expect tab.texts(css(".verdict li")) == [
+    "Kay, a cousin on the father's side, matches Ada but not Ben (26–38 Mb).",
+    "Kay, a cousin on the father's side, matches Ada and Ben (14–26 Mb).",
+    "Ada's paternal copy is painted Walter (14–26 Mb).",
+    "Ada's paternal copy is painted Edith (26–38 Mb).",
+  ]
+}
+
 test "each control does the same in the middle of a cut as it does after it" {
   set_time_limit(120s)
   tab = open_tab("/")

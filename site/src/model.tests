@@ -5,7 +5,7 @@ import ./analysis { Basis, Finding, Mark, analyze }
 import ./chromosome { Chromosome }
 import ./clues { Clue, clues_to_clash, clues_to_color }
 import ./cousin { Comparison, Cousin, Line }
-import ./family { Grandparent, Match, Pair, Strand }
+import ./family { Grandparent, Match, Pair, Sibling, Strand }
 import ./gesture { Gesture, Lane, Tool }
 import ./swap { Improvement, Swap, best_swap }
 
@@ -21,7 +21,7 @@ type Reach = Int where -1 <= it <= length + 1
 // Which cousin or boundary, counting round again if there are fewer.
 type Nth = Int where 0 <= it < length
 
-data Segment { line: Line, comparisons: [Comparison; 3], ends: [Position; 2] }
+data Segment { line: Line, comparisons: [Comparison; 3], ends: [Position; 2], is_kay: Bool = false }
 
 type Step =
   | split(Position)
@@ -184,7 +184,13 @@ fn Spot.swapped(self, swap: Swap) -> Spot {
 fn Segment.cousin(self) -> Cousin? {
   if not @comparisons.has(:matches) { return none }
   (from, to) = (min(@ends[0], @ends[1]), max(@ends[0], @ends[1]) + 1)
-  Cousin { name: "Ruth", line: @line, from, to, comparisons: @comparisons }
+  Cousin {
+    name: if @is_kay { "Kay" } else { "Ruth" },
+    line: @line,
+    from,
+    to,
+    comparisons: @comparisons,
+  }
 }
 
 fn take_step(step: Step, edit chromosome: Chromosome, edit model: Model) {
@@ -336,12 +342,25 @@ fn switches_up_to(choices: [List<List<Grandparent>>]) -> List<Int> {
   fewest
 }
 
+// Whether two segments meet, have the same name and side-only relation, and both match a sibling.
+fn are_linked(left: Cousin, right: Cousin) -> Bool {
+  (left.to, left.name, left.line) == (right.from, right.name, right.line)
+    and sources_of(left).size == 2
+    and [0, 1, 2].any(it => left.comparisons[it] == :matches and right.comparisons[it] == :matches)
+}
+
 // Each way to say which grandparent every cousin's segment came through.
 fn every_tracing(cousins: [Cousin]) -> List<List<Cousin>> {
   var tracings: List<List<Cousin>> = [[]]
   for cousin in cousins {
     traced = sources_of(cousin).map(source => Cousin { ..cousin, line: :grandparent(source) })
     tracings = tracings.flat_map(start => traced.map(it => start + [it]))
+  }
+
+  for i, left in cousins {
+    for k, right in cousins {
+      if are_linked(left, right) { tracings.retain(traced => traced[i].line == traced[k].line) }
+    }
   }
 
   tracings
@@ -371,6 +390,7 @@ fn Model.joined_to(self, position: Int) -> List<Int> {
   positions.filter(other => {
     positions[min(position, other)..max(position, other)].all(left => {
       @cousins.any(it => it.line is :side(_) and it.from <= left and left + 1 < it.to)
+        or @cousins.any(it => it.to == left + 1 and @cousins.any(next => are_linked(it, next)))
     })
   })
 }
@@ -487,9 +507,8 @@ fn Model.has_clue(self, clue: Clue) -> Bool {
   }
 }
 
-test "the clues to a clash or a forced color were entered, and are enough" (seed: u32) {
-  set_time_limit(120s)
-  (chromosome, model) = after_steps(first_steps(seed))
+fn expect_enough_clues(steps: [Step]) {
+  (chromosome, model) = after_steps(steps)
   for index, finding in analyze(chromosome).findings {
     if finding.is_clash() {
       clues = clues_to_clash(chromosome, index)
@@ -505,6 +524,45 @@ test "the clues to a clash or a forced color were entered, and are enough" (seed
       }
     }
   }
+}
+
+test "the clues to a clash or a forced color were entered, and are enough" (seed: u32) {
+  set_time_limit(120s)
+  expect_enough_clues(first_steps(seed))
+}
+
+// A row of segments that meet, most of which have the same name and relation, and a little else.
+fn meeting_steps(seed: u32) -> List<Step> {
+  var rng = random.new(seed), steps = List<Step>(), from = 0
+  others: List<Line> = [:side(:maternal), :grandparent(:fathers_father)]
+  while from < length and steps.size < 3 {
+    last = min(from + rng.below(3), length - 1)
+    line = if rng.chance(0.85) { Line.side(:paternal) } else { others[rng.below(2)] }
+    var comparisons = [Comparison.matches; 3]
+    for _ in 0..2 { comparisons[rng.below(3)] = Comparison.all[rng.below(3)] }
+    segment = Segment { line, comparisons, ends: [from, last], is_kay: rng.chance(0.85) }
+    steps.insert(rng.below(steps.size + 1), :add_cousin(segment))
+    from = last + if rng.chance(0.85) { 1 } else { 2 }
+  }
+
+  for _ in 0..1 + rng.below(3) {
+    steps.push(
+      :paint(
+        Sibling.all[rng.below(3)].strand(:paternal),
+        Grandparent.all[rng.below(2)],
+        rng.below(length),
+      )
+    )
+  }
+
+  position = rng.below(length)
+  steps + [:enter(Pair.all[rng.below(3)], Match.all[rng.below(3)], position, position)]
+}
+
+test "where segments meet, the deductions are the model's, and the clues are enough" (seed: u32) {
+  set_time_limit(120s)
+  expect_same_deductions(meeting_steps(seed))
+  expect_enough_clues(meeting_steps(seed))
 }
 
 // Long strokes, under a row of cousins who often disagree with them and with one another. Their

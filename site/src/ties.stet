@@ -1,6 +1,6 @@
 // A cousin's segment comes through one grandparent, even when only the side is known. So a sibling
 // who matches such a cousin can't switch on that side anywhere inside the segment, and that ties
-// its stretches together.
+// its stretches together. Nor can one who matches in two segments of the same name, where they meet.
 import ./assignment { Assignment, Held, has_copy, held_of, keeps }
 import ./chromosome { Chromosome }
 import ./definitions {
@@ -55,8 +55,8 @@ fn held_at(chromosome: Chromosome, alone: [Ways], i: Int) -> Held {
   claim is_held_at(result, chromosome, i)
 
   if i == 0 or alone[i - 1].is_empty() or alone[i].is_empty() { return 0 }
-  position = chromosome.stretches[i].from
-  held = held_of(Strand.all.map(strand => chromosome.cousins.any(it => it.holds(strand, position))))
+  (position, cousins) = (chromosome.stretches[i].from, chromosome.cousins)
+  held = held_of(Strand.all.map(strand => cousins.any(it => it.holds(strand, position, cousins))))
   prove every strand: Strand { has_copy(held, strand) == is_held(chromosome, i, strand) }
   held
 }
