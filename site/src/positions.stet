@@ -6,7 +6,7 @@ pub data Range { from: Int, to: Int } where 0 <= from < to
 pub data RangeError { message: Text }
 
 // No chromosome has this many megabases, so a number this large counts base pairs.
-const least_base_pairs = 10_000
+pub const least_base_pairs = 10_000
 
 pub fn read_range(from_text: Str, to_text: Str, length: Int) -> Range {
   claim if succeeds { result.to <= length }
@@ -26,7 +26,13 @@ pub fn read_range(from_text: Str, to_text: Str, length: Int) -> Range {
 }
 
 pub fn in_megabases(position: Int) -> Int {
-  if position >= least_base_pairs { (position / 500_000 + 1) / 2 } else { position }
+  if position >= least_base_pairs { nearest_megabase(position) } else { position }
+}
+
+pub fn nearest_megabase(base_pairs: Int) -> Int {
+  claim if base_pairs >= 0 { -500_000 <= base_pairs - result * 1_000_000 < 500_000 }
+
+  (base_pairs / 500_000 + 1) / 2
 }
 
 // A segment in base pairs may start at the first, or too near it for the size to give the unit.
@@ -41,7 +47,7 @@ fn read_position(text: Str) -> Int? {
 }
 
 // Commas group the digits, so "12,5" isn't 125.
-fn whole_number(text: Str) -> Int? {
+pub fn whole_number(text: Str) -> Int? {
   if text.trim().cut_last(',').1 is some(last_group) and last_group.size != 3 { return none }
   text.trim().replace(",", "").to_int()
 }

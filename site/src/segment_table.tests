@@ -1,0 +1,107 @@
+fn row(number: Int, from: Int, to: Int) -> Row { Row { chromosome: number - 1, from, to } }
+
+fn refusal(text: Str) -> (Int?, Text)? {
+  _ = read_table(text) catch error { return (error.line, error.problem) }
+  none
+}
+
+test "a table with tabs is read, and its row for X is skipped" {
+  text = """
+    Chr|B37 Start Pos'n|B37 End Pos'n|Centimorgans (cM)|SNPs
+    21|14,410,000|48,090,000|62.1|9,870
+    X|2,700,000|60,000,000|88.0|7,004
+    """
+  expect read_table(text.replace("|", "\t")) == Table { rows: [row(21, 14, 48)], skipped: 1 }
+}
+
+test "a table with commas and quotes is read, by the first column that fits" {
+  text = """
+    Name,Match Name,Chromosome,Start Location,End Location,Start RSID,End RSID
+    Ada,"Hale, Ben",21,"14,410,000",24499999,rs1,rs2
+    """
+  expect read_table(text) == Table { rows: [row(21, 14, 24)] }
+}
+
+test "a heading has to begin with chr, or have start or end as a word" {
+  text = "Gender,Restart,Synchrony,Endérmico,END_BP,CHROM,bp (start)\nF,9,9,9,30000000,2,10000000"
+  expect read_table(text).rows == [row(2, 10, 30)]
+}
+
+test "only a tab between headings makes tabs the separator" {
+  for text in [
+    "\tChr,Start,End\t\n1,0,5000000",
+    "\"A\tB\",Chr,Start,End\nAda\tBen,1,0,5000000",
+    "\"Name, in full\"\t\"Chr\"\tStart\tEnd\nHale, Ben\t\"1\"\t0\t5,000,000",
+    "\tName\tChr\tStart\tEnd\n\t\t\"1\"\t0\t\"5,000,000\"\t",
+  ] {
+    expect read_table(text).rows == [row(1, 0, 5)]
+  }
+}
+
+test "spaces, and quotes or line breaks in a name, don't stop a row from being read" {
+  for name in [` "Hale, Ben" `, `Ben "Bud" Hale`, `"Bud" Hale`, `"Ben ""Bud"""`, "\"Ben\nHale\""] {
+    text = "Name, Chr, Start, End\n{name}, 1\u{a0}, \"1,000,000\" , 5000000 "
+    expect read_table(text).rows == [row(1, 1, 5)]
+  }
+}
+
+test "blank lines are ignored, but still counted, however lines end" {
+  for ending in ["\n", "\r\n", "\r"] {
+    lines: List<Text> = ["\u{feff}", " \t ", "Chr,Start,End", "", "1,0,5000000", "\t", ",,", ""]
+    expect read_table(lines.join(ending)) == Table { rows: [row(1, 0, 5)] }
+    expect refusal((lines + ["1,0"]).join(ending)) == (9, "the end is missing.")
+  }
+}
+
+test "a table may have only headings, but has to have those" {
+  expect read_table("chr,start,end") == Table { rows: [] }
+  expect refusal(" \n\t\n") is some((none, _))
+  expect refusal("\n1,0,5000000") == (2, `no heading begins with "chr".`)
+  expect refusal("Chr,From,End") == (1, `no heading has the word "start".`)
+  expect refusal("Chr,Start,Ending") == (1, `no heading has the word "end".`)
+}
+
+test "rows for X or 23 are skipped, whatever their positions" {
+  expect read_table("Chr,Start,End\nX,1,155000000\nx,9,1\n23") == Table { rows: [], skipped: 3 }
+}
+
+test "every position is in base pairs, and is rounded to the nearest Mb" {
+  text = "Chr,Start,End\n21,37,48499999\n21,9999,10000\n21,499999,500000\n21,1500000,1500000"
+  expect read_table(text).rows == [row(21, 0, 48), row(21, 0, 0), row(21, 0, 1), row(21, 2, 2)]
+}
+
+test "a row that can't be right is refused, by its line" {
+  refused: List<(Text, Text)> = [
+    ("21,37000000,48500000", "the end, 48,500,000, is past chromosome 21, which ends at 48 Mb."),
+    ("21,37,48", "the end, 48, is below 10,000. Give it in base pairs."),
+    ("21,0,9999", "the end, 9,999, is below 10,000. Give it in base pairs."),
+    ("21,14,410,000,48,090,000", "the end, 410, is below 10,000. Give it in base pairs."),
+    ("21,37000001,37000000", "the end, 37,000,000, is before the start."),
+    ("24,37000000,48000000", `there's no chromosome "24". Give 1 to 23, or X.`),
+    ("0,37000000,48000000", `there's no chromosome "0". Give 1 to 23, or X.`),
+    ("Y,37000000,48000000", `there's no chromosome "Y". Give 1 to 23, or X.`),
+    (",37000000,48000000", "the chromosome is missing."),
+    ("21,,48000000", "the start is missing."),
+    ("21,-1,48000000", `the start, "-1", isn't a whole number of base pairs.`),
+    ("21,37.5,48000000", `the start, "37.5", isn't a whole number of base pairs.`),
+    (`21,"37,5",48000000`, `the start, "37,5", isn't a whole number of base pairs.`),
+    (
+      "21,0,99999999999999999999",
+      `the end, "99999999999999999999", isn't a whole number of base pairs.`,
+    ),
+    (`21,"0,48000000`, "a quote isn't closed."),
+  ]
+  for (line, problem) in refused {
+    expect refusal("Chr,Start,End\n21,0,5000000\n{line}\n22,0,5000000\n") == (3, problem)
+  }
+}
+
+test "any text is read or refused, and a refusal names one of its lines" (
+  pieces: List<u8>,
+  has_tabs: Bool,
+) {
+  parts: List<Text> = [",", ",", "\t", "\n", "\n", "\"", " ", "21", "X", "0", "30000000", "é"]
+  headings = if has_tabs { "chr\tstart\tend" } else { "chr,start,end" }
+  text = "{headings}\n{pieces.map(piece => parts[Int(piece) % parts.size]).join("")}"
+  if refusal(text) is some((line, _)) { expect line is some(at) and 2 <= at <= text.lines().size }
+}
