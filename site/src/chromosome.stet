@@ -2,7 +2,7 @@
 import json { Json }
 import ./cousin { Cousin }
 import ./family { Grandparent, Match, Pair, Strand }
-import ./stretch { Colors, Stretch, in_common, no_colors }
+import ./stretch { Colors, Matches, Stretch, in_common, no_colors }
 
 part proofs/chromosome
 
@@ -179,6 +179,20 @@ pub fn Chromosome.remove_boundary(edit self, boundary: Int) {
   }
 }
 
+// Every boundary marks a change of matches or paint, or the end of a cousin's segment.
+pub spec fn Chromosome.is_tidy(self) -> Bool {
+  every boundary in 1..@stretches.size { not (@is_idle(boundary) and @is_loose(boundary)) }
+}
+
+pub fn Chromosome.remove_idle_boundaries(edit self) {
+  claim @has_paint_of(old self) and @has_matches_of(old self) and @cousins == old @cousins
+  claim @is_tidy()
+
+  for boundary in reverse 1..@stretches.size {
+    if @is_idle(boundary) { @remove_boundary(boundary) }
+  }
+}
+
 // Sets a pair's match between two positions, as a testing company reports it.
 pub fn Chromosome.enter_match(edit self, pair: Pair, level: Match?, from: Int, to: Int) {
   claim @has_paint_of(old self) and @cousins == old @cousins
@@ -197,6 +211,21 @@ pub fn Chromosome.enter_match(edit self, pair: Pair, level: Match?, from: Int, t
   }
 
   proof entering_sets_each_position(cut, self, pair, level, from, to)
+}
+
+// Replaces all the matches with those that are given for each megabase.
+pub fn Chromosome.replace_matches(edit self, matches: [Matches]) {
+  require matches.size == @length()
+  claim @has_paint_of(old self) and @cousins == old @cousins and @is_tidy()
+  claim every position, levels in matches {
+    every pair: Pair { @match_at(position, pair) == levels[Int(pair)] }
+  }
+
+  for position, levels in matches {
+    for pair in Pair.all { @enter_match(pair, levels[Int(pair)], position, position + 1) }
+  }
+
+  @remove_idle_boundaries()
 }
 
 // A report only lists where a pair does match, so this finishes entering one.

@@ -5,6 +5,7 @@ import ./chromosome { Chromosome }
 import ./cousin { Comparison, Cousin }
 import ./family { Grandparent }
 import ./invented
+import ./segment_table { Row, Table }
 
 // A cousin's name, the grandparent whom she's through, and where she matches Ada.
 pub type Relative = (Text, Grandparent, Int, Int)
@@ -29,6 +30,18 @@ pub fn open_with_cousins(relatives: [Relative]) -> BrowserTab {
   tab.store(:local, "study", json.encode(study))
   tab.visit("/")
   tab
+}
+
+// A table with these segments, in Mb, on one chromosome. Those are counted from 1 here.
+pub fn table_on(number: Int, segments: [(Int, Int)]) -> Table {
+  Table { rows: segments.map(((from, to)) => Row { chromosome: number - 1, from, to }) }
+}
+
+// Each stretch's positions and three matches, such as "14–26 both one one". A blank is a dash.
+pub fn stretch_texts(chromosome: Chromosome) -> List<Text> {
+  chromosome.stretches.map(it => {
+    "{it.from}–{it.to} {it.matches.map(level => Text(level?.name else "-")).join(" ")}"
+  })
 }
 
 // What each cell of a lane tells a screen reader, without its positions.

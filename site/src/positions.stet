@@ -3,6 +3,11 @@
 
 pub data Range { from: Int, to: Int } where 0 <= from < to
 
+// How far apart two reports of the same place may be, in megabases.
+pub type Slack = Int where 0 <= it <= most_slack
+
+pub const most_slack = 10
+
 pub data RangeError { message: Text }
 
 // No chromosome has this many megabases, so a number this large counts base pairs.

@@ -7,11 +7,14 @@ pub type Colors = [Grandparent?; 6]
 
 pub const no_colors: Colors = [none; 6]
 
+// A match, or none, for each of the three pairs.
+pub type Matches = [Match?; 3]
+
 // Positions are in megabases (Mb). A pair's match is none until it has been entered.
 pub type Stretch {
   pub readonly from: Int,
   pub readonly to: Int,
-  pub readonly matches: [Match?; 3],
+  pub readonly matches: Matches,
   pub readonly paint: Colors,
 }
   claim 0 <= @from < @to
