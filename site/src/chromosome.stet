@@ -64,6 +64,14 @@ pub fn Chromosome.index_at(self, position: Int) -> Int {
   @stretches.find_where(stretch => position < stretch.to) else (@stretches.size - 1)
 }
 
+pub fn Chromosome.matches_by_megabase(self) -> List<Matches> {
+  claim result.size == @length() and every position, levels in result {
+    every pair: Pair { levels[Int(pair)] == @match_at(position, pair) }
+  }
+
+  List.filled_by(@length(), position => @stretches[@index_at(position)].matches)
+}
+
 pub fn Chromosome.set_paint(edit self, index: Int, strand: Strand, color: Grandparent?) {
   @stretches[index].set_paint(strand, color)
 }
@@ -277,4 +285,28 @@ pub fn Chromosome.replace_cousin(edit self, original: Cousin?, cousin: Cousin) {
 
   if @cousins.find_where(other => other == original) is some(index) { @remove_cousin(index) }
   @add_cousin(cousin)
+}
+
+// The new segments go where that name's first one was, so that doing it again reorders nothing.
+pub fn Chromosome.replace_segments(edit self, name: Str, segments: [Cousin]) {
+  require every segment in segments { segment.name == name }
+  claim @has_paint_of(old self) and @has_matches_of(old self) and @is_tidy()
+  claim @cousins == with_segments(old @cousins, name, segments)
+
+  for segment in segments {
+    @split(segment.from)
+    @split(segment.to)
+  }
+
+  @cousins = with_segments(@cousins, name, segments)
+  @remove_idle_boundaries()
+}
+
+pub fn with_segments(cousins: [Cousin], name: Str, segments: [Cousin]) -> List<Cousin> {
+  require every segment in segments { segment.name == name }
+  claim result.filter(it => it.name == name) == segments
+  claim result.filter(it => it.name != name) == cousins.filter(it => it.name != name)
+
+  place = cousins.find_where(it => it.name == name) else cousins.size
+  cousins[..place] + segments + cousins[place..].filter(it => it.name != name)
 }

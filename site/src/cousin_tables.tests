@@ -1,0 +1,77 @@
+import ./helpers { table_on }
+
+// The matches change at 14, 26 and 38 Mb.
+fn measured() -> Chromosome {
+  var chromosome = Chromosome(48)
+  chromosome.enter_match(:first_second, :one, 14, 48)
+  chromosome.enter_match(:first_third, :one, 26, 38)
+  chromosome
+}
+
+fn kay(segments: [List<(Int, Int)>?]) -> CousinTables {
+  tables = segments.map(given => given.map(it => table_on(21, it)))
+  CousinTables { name: "Kay", line: :side(:paternal), tables }
+}
+
+fn listed(chromosome: Chromosome) -> List<Text> {
+  chromosome.cousins.map(it => {
+    "{it.name} {it.from}–{it.to} {it.comparisons.map(said => Text(said.name)).join(" ")}"
+  })
+}
+
+fn spans_for(segments: List<(Int, Int)>, slack: Slack) -> List<(Int, Int)> {
+  kay([segments, none, none]).applied(measured(), 20, slack).cousins.map(it => (it.from, it.to))
+}
+
+test "segments move to where the matches change, and are cut where who matches does" {
+  expect listed(kay([[(15, 37)], [(16, 25)], none]).applied(measured(), 20, 3))
+    == ["Kay 14–26 matches matches not_compared", "Kay 26–38 matches differs not_compared"]
+}
+
+test "pieces no longer than the slack are dropped, with their boundaries" {
+  tables = kay([[(10, 30)], [(11, 32)], []])
+  fine = tables.applied(Chromosome(48), 20, 0)
+  expect listed(fine) == [
+    "Kay 10–11 matches differs differs",
+    "Kay 11–30 matches matches differs",
+    "Kay 30–32 differs matches differs",
+  ]
+  expect listed(tables.applied(fine, 20, 1)) == listed(fine)[1..]
+  expect listed(tables.applied(fine, 20, 2)) == listed(fine)[1..2]
+  expect tables.applied(fine, 20, 2).stretches.map(it => it.from) == [0, 11, 30]
+}
+
+test "of two places as near, an end takes the one that shortens the segment" {
+  expect spans_for([(32, 46)], 6) == [(38, 46)]
+  expect spans_for([(2, 20)], 6) == [(2, 14)]
+  expect spans_for([(32, 46)], 5) == [(32, 46)]
+}
+
+test "rows that meet are one segment before its ends move, and one that's left empty goes" {
+  expect spans_for([(20, 33), (5, 20)], 6) == [(5, 38)]
+  expect spans_for([(5, 25), (27, 44)], 3) == [(5, 44)]
+  expect spans_for([(23, 29), (32, 32)], 3).is_empty()
+}
+
+test "an end doesn't move to a boundary that only paint or a cousin makes" {
+  var chromosome = Chromosome(48)
+  chromosome.split(10)
+  chromosome.set_paint(0, :first_paternal, :fathers_father)
+  lee = Cousin { name: "Lee", line: :side(:paternal), from: 30, to: 40, comparisons: [:matches; 3] }
+  chromosome.add_cousin(lee)
+  expect listed(kay([[(11, 29)], [], []]).applied(chromosome, 20, 3))[1]
+    == "Kay 11–29 matches differs differs"
+}
+
+test "only that name's segments are replaced, whatever their relation, and keep their place" {
+  var chromosome = measured()
+  for name in ["Ruth", "Kay", "kay", "Kay"] {
+    line = Line.grandparent(:mothers_mother)
+    chromosome.add_cousin(Cousin { name, line, from: 1, to: 9, comparisons: [:matches; 3] })
+  }
+
+  after = kay([[(15, 37)], none, none]).applied(chromosome, 20, 3)
+  expect after.cousins.map(it => "{it.name} {it.from}") == ["Ruth 1", "Kay 14", "kay 1"]
+  emptied = kay([[(4, 5)], none, none]).applied(after, 20, 3)
+  expect emptied.cousins.map(it => it.name) == ["Ruth", "kay"]
+}
