@@ -10,6 +10,7 @@ import ./match_form { MatchForm }
 import ./overview { Overview }
 import ./painter { Painter }
 import ./study_actions { StudyActions }
+import ./tables_panel { TablesPanel }
 import ./unreadable
 import ./unreadable_warning { UnreadableWarnings }
 import ./work
@@ -36,6 +37,7 @@ view Page() {
     <main class="desk">
       <Painter/>
       <Inspector/>
+      <TablesPanel/>
       <MatchForm key={work.chromosome_index}/>
       <CousinList/>
       <Overview/>

@@ -230,7 +230,9 @@ pub fn Chromosome.replace_matches(edit self, matches: [Matches]) {
   }
 
   for position, levels in matches {
-    for pair in Pair.all { @enter_match(pair, levels[Int(pair)], position, position + 1) }
+    for pair in Pair.all {
+      @enter_match(pair, levels[Int(pair)], position, position + 1)
+    }
   }
 
   @remove_idle_boundaries()

@@ -48,7 +48,8 @@ pub spec fn have_one_source(
   picks: [Assignment],
 ) -> Bool {
   any source: Grandparent {
-    comes_through(left, source, chromosome, picks) and comes_through(right, source, chromosome, picks)
+    comes_through(left, source, chromosome, picks)
+      and comes_through(right, source, chromosome, picks)
   }
 }
 

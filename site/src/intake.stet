@@ -1,4 +1,5 @@
 // Tables that have been read, and what bringing them in does to a study.
+import fields
 import ./analysis { analyze }
 import ./chromosome { Chromosome }
 import ./cousin_tables { CousinTables }
@@ -13,6 +14,8 @@ pub data Intake { source: Source, slack: Slack }
 
 // A chromosome that has a row, counted from 1, and how many of its stretches would clash.
 pub data Outcome { chromosome: Int, clashes: Int }
+
+pub Outcome is fields.Fields
 
 pub data Preview { used: Int, skipped: Int, outcomes: List<Outcome> }
 

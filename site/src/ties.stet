@@ -1,6 +1,7 @@
 // A cousin's segment comes through one grandparent, even when only the side is known. So a sibling
 // who matches such a cousin can't switch on that side anywhere inside the segment, and that ties
-// its stretches together. Nor can one who matches in two segments of the same name, where they meet.
+// its stretches together. Two segments of the same name that meet are tied in the same way, by a
+// sibling who matches in both.
 import ./assignment { Assignment, Held, has_copy, held_of, keeps }
 import ./chromosome { Chromosome }
 import ./definitions {

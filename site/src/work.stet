@@ -69,9 +69,14 @@ pub fn move_boundary(boundary: Int, position: Int) {
 }
 
 // Callers count the stretches as they're shown, so an unfinished gesture is kept as it stands.
+pub fn study_as_shown() -> Study {
+  var shown = @study
+  shown.chromosomes[@chromosome_index] = @chromosome
+  shown
+}
+
 pub fn change_chromosome(make_change: fn(edit Chromosome)) {
-  var changed = @study
-  changed.chromosomes[@chromosome_index] = @chromosome
+  var changed = study_as_shown()
   make_change(edit changed.chromosomes[@chromosome_index])
   replace_study(changed)
 }

@@ -25,6 +25,55 @@
 
 dialog.roomy { width: min(34rem, 100vw - 1.5rem); max-width: none }
 
+dialog.tables {
+  width: min(46rem, 100vw - 1.5rem);
+
+  form { grid-template-columns: minmax(0, 1fr); max-width: none }
+  label, [role="alert"] { overflow-wrap: anywhere }
+  .slack input { width: 5rem }
+  #slack-hint { margin-top: -0.6rem }
+}
+
+.table-fields {
+  display: grid;
+  gap: 0.6rem;
+  grid-template-columns: repeat(auto-fit, minmax(min(13rem, 100%), 1fr));
+  align-items: start;
+}
+
+.table-field {
+  display: grid;
+  gap: 0.2rem;
+  grid-template-columns: minmax(0, 1fr);
+
+  label { grid-template-columns: minmax(0, 1fr) }
+  button { justify-self: start }
+
+  textarea {
+    field-sizing: fixed;
+    width: 100%;
+    height: 4.75rem;
+    min-height: 0;
+    text-overflow: clip;
+    font: 0.8rem / 1.3 ui-monospace, monospace;
+  }
+}
+
+.preview {
+  display: grid;
+  gap: 0.6rem;
+  grid-template-columns: minmax(0, 1fr);
+  padding-top: 1rem;
+  border-top: 1px solid var(--border);
+  scroll-margin: 1.5rem;
+
+  > div { max-width: 18rem }
+  h3 { outline: none }
+  h3, p { margin: 0 }
+  td { height: auto; padding-block: 0.2rem }
+  footer { display: flex; justify-content: end }
+}
+
 .cousin-list {
   --background: var(--card);
 

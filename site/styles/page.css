@@ -54,8 +54,8 @@ html, body { background: var(--paper) }
 }
 
 @media (min-width: 68rem) {
-  .desk { grid-template: auto auto 1fr auto / minmax(0, 1fr) 22.5rem }
-  .inspector { grid-area: 1 / 2 / 4 }
+  .desk { grid-template: auto auto auto 1fr auto / minmax(0, 1fr) 22.5rem }
+  .inspector { grid-area: 1 / 2 / 5 }
   .overview { grid-column: 1 / -1 }
 }
 

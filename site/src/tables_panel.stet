@@ -1,0 +1,53 @@
+// The card from which a testing company's tables are brought in.
+import ./draft { full_title, half_title }
+import ./family { Pair }
+import ./tables_dialog { TableField, TablesDialog }
+import ./work
+
+type Form = closed | siblings
+
+var form = Form.closed
+
+pub view TablesPanel() {
+  <section class="panel" aria-labelledby="tables-title">
+    <header>
+      <h2 id="tables-title">"Bring in tables"</h2>
+      <p class="muted">"A testing company's segments, for all the chromosomes at once."</p>
+    </header>
+    <div class="row">
+      <button on.click={@form = :siblings}>"The siblings' tables"</button>
+    </div>
+    match @form {
+      :closed => {}
+      :siblings => <SiblingsForm on.close={@form = :closed}/>
+    }
+  </section>
+}
+
+view SiblingsForm(on.close) {
+  var half: [Text; 3] = ["", "", ""]
+  var full: [Text; 3] = ["", "", ""]
+
+  <TablesDialog
+    title="Bring in the siblings' tables"
+    draft={:siblings(@half, @full)}
+    slack_hint="Where the matches can't all be true for at most this far, their ends are lined up."
+    on.close={on.close()}
+  >
+    <p>
+      "Paste each table with its headings, or open its file. One with no rows needs just its headings."
+    </p>
+    for pair in Pair.all {
+      <div class="table-fields">
+        // allow(old-index): each pair's tables always have the same place.
+        <TableField
+          title={half_title(pair, work.names)}
+          text={edit @half[Int(pair)]}
+          autofocus={pair == :first_second}
+        />
+        // allow(old-index): as above.
+        <TableField title={full_title(pair, work.names)} text={edit @full[Int(pair)]}/>
+      </div>
+    }
+  </TablesDialog>
+}

@@ -1,0 +1,267 @@
+import json
+import test_tabs { BrowserTab, css, open_blank_tab, open_tab, role, wait }
+import ./helpers { cell, lane, pick_tool, spans, stretch_texts }
+import ./invented
+import ./study { Study }
+
+with test_tabs
+
+const titles: List<Text> = [
+  "Ada and Ben's half-identical table", "Ada and Ben's fully identical table",
+  "Ada and Cora's half-identical table", "Ada and Cora's fully identical table",
+  "Ben and Cora's half-identical table", "Ben and Cora's fully identical table",
+]
+
+const headings = "Chr,Start,End"
+
+fn blank_family() -> Study { Study.blank().renamed(invented.study().names) }
+
+fn open_with(study: Study) -> BrowserTab {
+  tab = open_blank_tab()
+  tab.store(:local, "study", json.encode(study))
+  tab.visit("/")
+  tab
+}
+
+fn open_blank() -> BrowserTab { open_with(blank_family()) }
+
+fn saved(tab: BrowserTab) -> Study {
+  json.try_decode<Study>(tab.stored(:local, "study") else "") else panic("no study is saved")
+}
+
+// The segments are given in Mb, and written in base pairs.
+fn rows(number: Int, segments: [(Int, Int)]) -> Text {
+  lines = segments.map(((from, to)) => "\n{number},{from * 1_000_000},{to * 1_000_000}")
+  "{headings}{lines.join("")}"
+}
+
+// The tables of the ticket's first case, in the order of `titles`.
+fn first_tables() -> List<Text> {
+  half = """
+    Chr|B37 Start Pos'n|B37 End Pos'n|Centimorgans (cM)|SNPs
+    21|14,410,000|48,090,000|62.1|9,870
+    X|2,700,000|60,000,000|88.0|7,004
+    """
+  full = """
+    Name,Match Name,Chromosome,Start Location,End Location,Start RSID,End RSID
+    Ada,"Hale, Ben",21,"14,410,000",24499999,rs1,rs2
+    """
+  [
+    half.replace("|", "\t"),
+    full,
+    rows(21, [(14, 39)]),
+    headings,
+    rows(21, [(14, 27), (37, 48)]),
+    headings,
+  ]
+}
+
+const first_stretches: List<Text> = [
+  "0–14 - - -",
+  "14–26 both one one",
+  "26–38 one one neither",
+  "38–48 one neither one",
+]
+
+const slack_field = "Slack (0 to 10 Mb)"
+
+fn preview_siblings(tab: BrowserTab, texts: [Text], slack: Int? = none) {
+  tab.click("The siblings' tables")
+  for i, text in texts { tab.paste(titles[i], text) }
+  if slack is some(given) { tab.type(slack_field, "{given}") }
+  tab.click("Preview")
+}
+
+fn bring_siblings(tab: BrowserTab, texts: [Text], slack: Int? = none) {
+  preview_siblings(tab, texts, slack: slack)
+  tab.click("Accept")
+}
+
+// The counts of rows, and then each chromosome and its clashes.
+fn previewed(tab: BrowserTab) -> List<Text> { tab.texts(css(".preview :is(h3, td)")) }
+
+fn clashing(tab: BrowserTab) -> List<Text> {
+  var found = List<Text>()
+  places = spans(tab)
+  for i, check in lane(tab, "checks") {
+    if check == "clashes" { found.push(places[i]) }
+  }
+
+  found
+}
+
+test "the siblings' tables are previewed, and change nothing until they're accepted" {
+  set_time_limit(120s)
+  tab = open_blank()
+  preview_siblings(tab, first_tables())
+  expect previewed(tab) == ["5 rows used, and 1 skipped", "21", "none"]
+  expect tab.value(slack_field) == "3" and tab.is_focused(css("#preview-title"))
+  expect saved(tab) == blank_family()
+  tab.click("Accept")
+  expect tab.count(css("dialog")) == 0 and tab.is_focused("The siblings' tables")
+  expect spans(tab) == ["0–14 Mb", "14–26 Mb", "26–38 Mb", "38–48 Mb"] and clashing(tab).is_empty()
+  expect stretch_texts(saved(tab).chromosomes[20]) == first_stretches
+  expect saved(tab).changed_chromosomes(blank_family()) == [20]
+}
+
+test "with a slack of 2, one run is too long, and clashes as the preview said" {
+  set_time_limit(120s)
+  tab = open_blank()
+  preview_siblings(tab, first_tables(), slack: 2)
+  expect previewed(tab)[1..] == ["21", "1"]
+  tab.click("Accept")
+  expect saved(tab).chromosomes[20].stretches.map(it => it.from) == [0, 14, 24, 27, 38]
+  expect stretch_texts(saved(tab).chromosomes[20])[2] == "24–27 one one one"
+  expect clashing(tab) == ["24–27 Mb"]
+}
+
+test "bringing tables in again with more slack mends the clashes, and keeps the paint" {
+  set_time_limit(120s)
+  var painted = blank_family()
+  for position in [20, 30] { painted.chromosomes[20].split(position) }
+  painted.chromosomes[20].set_paint(1, :first_paternal, :fathers_father)
+  tab = open_with(painted)
+
+  bring_siblings(tab, first_tables(), slack: 0)
+  expect clashing(tab) == ["24–27 Mb", "37–39 Mb"]
+  bring_siblings(tab, first_tables(), slack: 3)
+  stretches = saved(tab).chromosomes[20].stretches
+  expect stretches.map(it => it.from) == [0, 14, 20, 26, 30, 38] and clashing(tab).is_empty()
+  expect stretches.map(it => it.paint.filter_map(color => color))
+    == [[], [], [:fathers_father], [:fathers_father], [], []]
+
+  // The same tables once more leave nothing more to undo.
+  bring_siblings(tab, first_tables())
+  tab.click("Undo")
+  expect clashing(tab) == ["24–27 Mb", "37–39 Mb"]
+}
+
+test "only the chromosomes that have a row change" {
+  set_time_limit(120s)
+  tab = open_blank()
+  bring_siblings(tab, first_tables())
+  bring_siblings(tab, [
+    rows(22, [(16, 51)]),
+    headings,
+    rows(22, [(17, 49)]),
+    headings,
+    headings,
+    headings,
+  ])
+  expect stretch_texts(saved(tab).chromosomes[21]) == ["0–17 - - -", "17–51 one one neither"]
+  expect stretch_texts(saved(tab).chromosomes[20]) == first_stretches
+  expect spans(tab) == ["0–17 Mb", "17–51 Mb"]
+}
+
+test "a bad row refuses everything, by its table and line, and the text stays to be mended" {
+  set_time_limit(120s)
+  tab = open_blank()
+  preview_siblings(tab, first_tables())
+  refused: List<(Text, Text)> = [
+    ("21,37000000,48500000", "the end, 48,500,000, is past chromosome 21, which ends at 48 Mb."),
+    ("24,37000000,48000000", `there's no chromosome "24". Give 1 to 23, or X.`),
+    ("21,37,48", "the end, 48, is below 10,000. Give it in base pairs."),
+  ]
+  for (line, problem) in refused {
+    text = "{rows(21, [(14, 27)])}\n{line}"
+    tab.type(titles[4], text)
+    tab.click("Preview")
+    expect tab.texts(role(:alert)) == ["Ben and Cora's half-identical table, line 3: {problem}"]
+    expect tab.value(titles[4]) == text and tab.value(titles[0]) == first_tables()[0]
+    expect tab.count("Accept") == 0 and saved(tab) == blank_family()
+  }
+
+  tab.type(titles[4], first_tables()[4])
+  tab.click("Preview")
+  expect tab.count(role(:alert)) == 0
+  tab.click("Accept")
+  expect stretch_texts(saved(tab).chromosomes[20]) == first_stretches
+}
+
+test "a table that isn't given is refused, and so is a slack that's out of range" {
+  set_time_limit(120s)
+  tab = open_blank()
+  var texts = first_tables()
+  texts[3] = ""
+  preview_siblings(tab, texts, slack: 11)
+  expect tab.texts(role(:alert)) == [
+    "Ada and Cora's fully identical table: it's empty. Give its headings, even if it has no rows.",
+  ]
+  tab.type(titles[3], headings)
+  tab.click("Preview")
+  expect tab.texts(role(:alert)) == ["Give the slack as a whole number from 0 to 10."]
+  tab.click("Cancel")
+  expect saved(tab) == blank_family() and tab.is_disabled("Undo")
+}
+
+test "an edit takes the preview away, and a double click on Preview accepts nothing" {
+  set_time_limit(120s)
+  tab = open_blank()
+  preview_siblings(tab, first_tables())
+  for (field, text) in [(slack_field, "2"), (titles[5][..], "Chr,Start,End\n1,0,9000000")] {
+    expect tab.count("Accept") == 1
+    tab.type(field, text)
+    expect tab.count("Accept") == 0
+    tab.double_click("Preview")
+  }
+
+  expect previewed(tab) == ["6 rows used, and 1 skipped", "1", "none", "21", "1"]
+  expect saved(tab) == blank_family()
+  tab.click("Accept")
+  tab.click("Undo")
+  expect saved(tab) == blank_family() and tab.is_disabled("Undo")
+}
+
+test "a table is read from a file, even one that isn't UTF-8" {
+  set_time_limit(120s)
+  tab = open_blank()
+  tab.click("The siblings' tables")
+  for i, text in first_tables() {
+    bytes = concat(["\u{feff}", text.replace("\n", "\r\n").bytes.replace("Hale", [u8(0xe9)])])
+    tab.add_file("{i}.csv", "text/csv", bytes)
+    field = ".table-fields:nth-of-type({i / 2 + 1}) > :nth-child({i % 2 + 1})"
+    tab.type(css("{field} input[type=file]"), "{i}.csv")
+  }
+
+  wait(1s)
+  expect tab.value(titles[2]).lines() == first_tables()[2].lines()
+  tab.click("Preview")
+  tab.click("Accept")
+  expect stretch_texts(saved(tab).chromosomes[20]) == first_stretches
+}
+
+test "opening the file chooser doesn't send the form" {
+  set_time_limit(120s)
+  tab = open_blank()
+  tab.click("The siblings' tables")
+  tab.type(titles[1], headings)
+  tab.click("Open a file for {titles[0]}")
+  expect tab.value(titles[1]) == headings and tab.count(role(:alert)) == 0
+}
+
+test "the preview follows what another tab saves, and accepting keeps that" {
+  set_time_limit(120s)
+  (tab, other) = (open_blank(), open_tab("/"))
+  preview_siblings(tab, first_tables())
+  other.type("Chromosome", "Chromosome 21")
+  for (name, strand) in [("Walter", "first_paternal"), ("Edith", "second_paternal")] {
+    pick_tool(other, name)
+    other.click(cell(strand, 1))
+  }
+
+  expect previewed(tab)[1..] == ["21", "1"]
+  tab.click("Accept")
+  expect clashing(tab) == ["14–26 Mb"] and lane(other, "first_paternal").size == 4
+}
+
+test "tables that there's no room to save stay in their form" {
+  set_time_limit(120s)
+  tab = open_blank()
+  tab.store(:local, "study", "[1, 2")
+  bring_siblings(tab, first_tables(), slack: 0)
+  tab.store(:local, "study", "[3")
+  tab.set_storage_full(true)
+  bring_siblings(tab, first_tables())
+  expect tab.has_text(css(".toast"), "There's no room to save that")
+  expect tab.value(titles[0]) == first_tables()[0]
+}
