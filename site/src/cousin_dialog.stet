@@ -7,7 +7,7 @@ import ./positions { read_range }
 import ./wording { line_text }
 import ./work
 
-const lines: List<Line> = [
+pub const lines: List<Line> = [
   :side(:paternal), :grandparent(:fathers_father), :grandparent(:fathers_mother),
   :side(:maternal), :grandparent(:mothers_father), :grandparent(:mothers_mother),
 ]
@@ -47,14 +47,7 @@ pub view CousinDialog(original: Cousin?, on.close) {
   <dialog.AlertDialog role="dialog" class="roomy" aria-label={@title} on.close={on.close()}>
     <form on.submit={save()}>
       <h2>{@title}</h2>
-      <label>"Cousin's name" <input autofocus maxlength={longest_name} value={edit @name}/></label>
-      <label>
-        "Related"
-        <select value={edit @line_index}>
-          for i, line in lines key i { <option value="{i}">{line_text(line, work.names)}</option> }
-        </select>
-        <small>"A first cousin gives only a side. A second cousin gives a grandparent."</small>
-      </label>
+      <CousinFields name={edit @name} line_index={edit @line_index}/>
       <div class="side-by-side">
         <label>"Starts at (Mb)" <input inputmode="decimal" value={edit @from}/></label>
         <label>"Ends at (Mb)" <input inputmode="decimal" value={edit @to}/></label>
@@ -73,6 +66,18 @@ pub view CousinDialog(original: Cousin?, on.close) {
       </footer>
     </form>
   </dialog.AlertDialog>
+}
+
+// `line_index` says which of `lines` is chosen.
+pub view CousinFields(edit name: Text, edit line_index: Int) {
+  <label>"Cousin's name" <input autofocus maxlength={longest_name} value={edit @name}/></label>
+  <label>
+    "Related"
+    <select value={edit @line_index}>
+      for i, line in lines key i { <option value="{i}">{line_text(line, work.names)}</option> }
+    </select>
+    <small>"A first cousin gives only a side. A second cousin gives a grandparent."</small>
+  </label>
 }
 
 view ComparisonField(sibling: Sibling, edit comparison: Comparison) {

@@ -1,12 +1,17 @@
 // What has been typed or pasted into a form for bringing in tables, and reading it.
-import ./family { Pair }
+import unicode
+import ./cousin { Line, name_problem }
+import ./cousin_tables { CousinTables }
+import ./family { Pair, Sibling }
 import ./intake { Intake, Source }
 import ./positions { Slack, most_slack }
-import ./segment_table { Table, read_table }
+import ./segment_table { Table, is_given, read_table }
 import ./sibling_tables { SiblingTables }
 import ./study { Names }
 
-pub type Draft = siblings(half: [Text; 3], full: [Text; 3])
+pub type Draft =
+  | siblings(half: [Text; 3], full: [Text; 3])
+  | cousin(name: Text, line: Line, texts: [Text; 3])
 
 pub data DraftError { message: Text }
 
@@ -14,9 +19,12 @@ pub fn half_title(pair: Pair, names: Names) -> Text { "{names.pair(pair)}'s half
 
 pub fn full_title(pair: Pair, names: Names) -> Text { "{names.pair(pair)}'s fully identical table" }
 
+pub fn cousin_title(sibling: Sibling, names: Names) -> Text { "{names.sibling(sibling)}'s table" }
+
 pub fn Draft.read(self, slack_text: Str, names: Names) -> Intake {
   source = match self {
     :siblings(half, full) => read_siblings(half, full, names)
+    :cousin(name, line, texts) => read_cousin(unicode.trim(name), line, texts, names)
   }
 
   slack = read_slack(slack_text)
@@ -37,6 +45,20 @@ fn read_siblings(half_texts: [Text], full_texts: [Text], names: Names) -> Source
   }
 
   :siblings(SiblingTables { half, full })
+}
+
+fn read_cousin(name: Str, line: Line, texts: [Text], names: Names) -> Source {
+  if name_problem(name) is some(message) { fail DraftError { message } }
+  if not texts.any(text => is_given(text)) {
+    fail DraftError { message: "Give at least one sibling's table." }
+  }
+
+  tables = Sibling.all.map(sibling => {
+    text = texts[Int(sibling)]
+    if is_given(text) { some(read_titled(text, cousin_title(sibling, names))) } else { none }
+  })
+
+  :cousin(CousinTables { name, line, tables })
 }
 
 fn read_titled(text: Str, title: Str) -> Table {

@@ -1,10 +1,11 @@
 // The card from which a testing company's tables are brought in.
-import ./draft { full_title, half_title }
-import ./family { Pair }
+import ./cousin_dialog { CousinFields, lines }
+import ./draft { cousin_title, full_title, half_title }
+import ./family { Pair, Sibling }
 import ./tables_dialog { TableField, TablesDialog }
 import ./work
 
-type Form = closed | siblings
+type Form = closed | siblings | cousin
 
 var form = Form.closed
 
@@ -16,10 +17,12 @@ pub view TablesPanel() {
     </header>
     <div class="row">
       <button on.click={@form = :siblings}>"The siblings' tables"</button>
+      <button on.click={@form = :cousin}>"A cousin's tables"</button>
     </div>
     match @form {
       :closed => {}
       :siblings => <SiblingsForm on.close={@form = :closed}/>
+      :cousin => <CousinForm on.close={@form = :closed}/>
     }
   </section>
 }
@@ -49,5 +52,31 @@ view SiblingsForm(on.close) {
         <TableField title={full_title(pair, work.names)} text={edit @full[Int(pair)]}/>
       </div>
     }
+  </TablesDialog>
+}
+
+view CousinForm(on.close) {
+  var name = ""
+  var line_index = 0
+  var texts: [Text; 3] = ["", "", ""]
+
+  <TablesDialog
+    title="Bring in a cousin's tables"
+    draft={:cousin(@name, lines[@line_index], @texts)}
+    slack_hint="An end moves up to this far, to where the siblings' matches change. Pieces no longer than this are dropped."
+    on.close={on.close()}
+  >
+    <CousinFields name={edit @name} line_index={edit @line_index}/>
+    <p>
+      "Paste or open the table that compares each sibling with the cousin. Leave it empty if they "
+      "weren't compared, and give just the headings if they share nothing. On each chromosome that "
+      "has a row, this replaces the segments that have the same name."
+    </p>
+    <div class="table-fields">
+      for sibling in Sibling.all {
+        // allow(old-index): each sibling's table always has the same place.
+        <TableField title={cousin_title(sibling, work.names)} text={edit @texts[Int(sibling)]}/>
+      }
+    </div>
   </TablesDialog>
 }

@@ -1,5 +1,6 @@
 import json
 import test_tabs { BrowserTab, css, open_blank_tab, open_tab, role, wait }
+import ./draft { Draft }
 import ./helpers { cell, lane, pick_tool, spans, stretch_texts }
 import ./invented
 import ./study { Study }
@@ -31,8 +32,8 @@ fn saved(tab: BrowserTab) -> Study {
 
 // The segments are given in Mb, and written in base pairs.
 fn rows(number: Int, segments: [(Int, Int)]) -> Text {
-  lines = segments.map(((from, to)) => "\n{number},{from * 1_000_000},{to * 1_000_000}")
-  "{headings}{lines.join("")}"
+  written = segments.map(((from, to)) => "\n{number},{from * 1_000_000},{to * 1_000_000}")
+  "{headings}{written.join("")}"
 }
 
 // The tables of the ticket's first case, in the order of `titles`.
@@ -264,4 +265,147 @@ test "tables that there's no room to save stay in their form" {
   bring_siblings(tab, first_tables())
   expect tab.has_text(css(".toast"), "There's no room to save that")
   expect tab.value(titles[0]) == first_tables()[0]
+}
+
+fn after_first_tables() -> Study {
+  texts = first_tables()
+  pasted = Draft.siblings([texts[0], texts[2], texts[4]], [texts[1], texts[3], texts[5]])
+  pasted.read("3", blank_family().names).applied(blank_family())
+}
+
+fn preview_cousin(tab: BrowserTab, name: Str, related: Str, texts: [Text], slack: Int? = none) {
+  tab.click("A cousin's tables")
+  tab.type("Cousin's name", name)
+  tab.type(css("dialog select"), related)
+  for i, text in texts {
+    tab.paste("{blank_family().names.siblings[i]}'s table", text)
+  }
+
+  if slack is some(given) { tab.type(slack_field, "{given}") }
+  tab.click("Preview")
+}
+
+fn listed_cousins(tab: BrowserTab) -> List<Text> {
+  tab.texts(css(".cousin-list td")).filter(text => text != "").chunks(4).map(row => row.join(", "))
+}
+
+test "a cousin's segment is cut where who matches changes, and its pieces stay tied" {
+  set_time_limit(120s)
+  tab = open_with(after_first_tables())
+  preview_cousin(tab, " Kay ", "on the father's side", [rows(21, [(15, 37)]), rows(21, [(16, 25)])])
+  expect previewed(tab) == ["2 rows used, and 0 skipped", "21", "none"]
+  tab.click("Accept")
+  expect listed_cousins(tab) == [
+    "Kay, on the father's side, 14–26 Mb, Ada and Ben",
+    "Kay, on the father's side, 26–38 Mb, Ada but not Ben",
+  ]
+
+  pick_tool(tab, "Walter")
+  tab.click(cell("first_paternal", 2))
+  expect ["first", "second", "third"].map(sibling => lane(tab, "{sibling}_paternal")[2])
+    == ["Walter, forced", "Edith, forced", "Walter, forced"]
+  pick_tool(tab, "Edith")
+  tab.click(cell("first_paternal", 3))
+  expect clashing(tab) == ["14–26 Mb", "26–38 Mb"]
+
+  // The pieces are edited like any other segment, and another name unties them.
+  tab.click("Edit Kay, 26–38 Mb")
+  tab.type("Cousin's name", "Lee")
+  tab.click("Save")
+  expect clashing(tab).is_empty()
+}
+
+test "bringing a cousin in again, with no slack, replaces her segment with all its pieces" {
+  set_time_limit(120s)
+  tab = open_blank()
+  texts: List<Text> = [rows(20, [(10, 30)]), rows(20, [(11, 32)]), headings]
+  preview_cousin(tab, "Ruth", "through Edith", texts)
+  tab.click("Accept")
+  middle = "Ruth, through Edith, 11–30 Mb, Ada and Ben but not Cora"
+  expect listed_cousins(tab) == [middle]
+  preview_cousin(tab, "Ruth", "through Edith", texts, slack: 0)
+  tab.click("Accept")
+  expect listed_cousins(tab) == [
+    "Ruth, through Edith, 10–11 Mb, Ada but not Ben or Cora",
+    middle,
+    "Ruth, through Edith, 30–32 Mb, Ben but not Ada or Cora",
+  ]
+  tab.click("Undo")
+  expect listed_cousins(tab) == [middle]
+}
+
+test "a start that's as near to two changes takes the one that shortens the segment" {
+  set_time_limit(120s)
+  tab = open_with(after_first_tables())
+  preview_cousin(tab, "Lee", "through Walter", [rows(21, [(32, 46)])], slack: 6)
+  tab.click("Accept")
+  expect listed_cousins(tab) == ["Lee, through Walter, 38–46 Mb, Ada"]
+}
+
+test "a cousin needs a name and a readable table, and one with no rows changes nothing" {
+  set_time_limit(120s)
+  tab = open_blank()
+  preview_cousin(tab, " ", "through Walter", [" \n"])
+  expect tab.texts(role(:alert)) == ["Give the cousin a name."]
+  for (field, text, problem) in [
+    ("Cousin's name", "Lee", "Give at least one sibling's table."),
+    ("Cora's table", "\nChr,Start", `Cora's table, line 2: no heading has the word "end".`),
+  ] {
+    tab.type(field, text)
+    tab.click("Preview")
+    expect tab.texts(role(:alert)) == [problem]
+  }
+
+  tab.type("Cora's table", "{headings}\nX,1,9000000")
+  tab.click("Preview")
+  expect previewed(tab) == ["0 rows used, and 1 skipped"]
+  expect tab.is_visible("No chromosome has a row, so nothing would change.")
+  tab.click("Accept")
+  expect tab.count(css("dialog")) == 0 and tab.is_disabled("Undo")
+}
+
+test "tables that are accepted in the middle of a drag keep what it has painted" {
+  set_time_limit(120s)
+  tab = open_blank()
+  pick_tool(tab, "Walter")
+  tab.point_at(cell("first_paternal", 1), 20.0, 5.0)
+  tab.pointer_down()
+  tab.press_in("A cousin's tables", "enter")
+  tab.paste("Cousin's name", "Lee")
+  tab.paste("Ada's table", rows(1, [(10, 30)]))
+  tab.press_in("Preview", "enter")
+  tab.press_in("Accept", "enter")
+  tab.pointer_up()
+  expect lane(tab, "first_paternal") == List.filled(3, Text("Walter, painted"))
+}
+
+fn expect_fits_320(tab: BrowserTab) {
+  box = tab.bounding_box(css("dialog"))
+  expect 0.0 <= box.x and box.x + box.width <= 320.0
+  expect not tab.overflows_horizontally(css("dialog"))
+    and not tab.overflows_horizontally(css("html"))
+}
+
+test "both forms fit a screen 320 px wide, with the longest names, a refusal or a preview" {
+  set_time_limit(120s)
+  var study = blank_family()
+  study.names.siblings = ["W".repeat(20), "M".repeat(20), "O".repeat(20)]
+  study.names.grandparents[0] = "W".repeat(20)
+  tab = open_with(study)
+  tab.resize(320, 640)
+  for button in ["The siblings' tables", "A cousin's tables"] {
+    tab.click(button)
+    if tab.count("Cousin's name") == 1 { tab.type("Cousin's name", "Lee") }
+    field = css("dialog .table-fields:first-of-type > :first-child textarea")
+    tab.paste(field, "{headings}\n1,0,{"9".repeat(80)}")
+    tab.click("Preview")
+    expect tab.count(role(:alert)) == 1
+    expect_fits_320(tab)
+    tab.click("Cancel")
+  }
+
+  tab.store(:local, "study", json.encode(blank_family()))
+  preview_siblings(tab, first_tables())
+  expect tab.count("Accept") == 1
+  expect_fits_320(tab)
 }

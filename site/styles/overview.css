@@ -5,7 +5,7 @@
   padding-bottom: 1rem;
   border-bottom: 1px solid var(--border);
 
-  h3 { margin: 0; font-size: 1rem }
+  h3 { margin: 0; font-size: 1rem; overflow-wrap: anywhere }
   small { font-weight: 400 }
 
   ul {

@@ -15,14 +15,14 @@
   /* Each lane's name goes above it, which gives the chromosome the whole width. */
   .board { --names: 0rem }
   .lane { grid-template-columns: minmax(0, 1fr) }
-  .lane-name { font-size: 0.7rem; text-align: start }
+  .lane-name { max-width: 100%; font-size: 0.7rem; text-align: start }
   .ruler .lane-name, .sibling .lane-name { display: none }
   .tick { font-size: 0.6rem }
   .columns-layer { opacity: 0.6 }
 
   .sibling h3 {
     position: static;
-    max-width: none;
+    max-width: 100%;
     font-size: 0.95rem;
     translate: none;
 
