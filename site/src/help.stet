@@ -11,6 +11,8 @@ pub view Help() {
     <dialog.Dialog class="roomy help" aria-label="Guide" on.close={@is_open = false}>
       <h2 tabindex="-1" autofocus>"How it works"</h2>
       <Method/>
+      <h3>"Bringing in tables"</h3>
+      <Tables/>
       <h3>"Keys"</h3>
       <shortcuts.Sheet commands={keys.commands}/>
       <footer><button class="primary" on.click={@is_open = false}>"Close"</button></footer>
@@ -39,11 +41,44 @@ view Method() {
       <b>"Add a cousin. "</b>
       "A known cousin's segment settles which color is whose. The invented family's chromosome 2 "
       "starts out painted the wrong way round, so that you can see it happen. "
-      "A segment comes through just one grandparent, even if you only know the cousin's side."
+      "A segment comes through just one grandparent, even if you only know the cousin's side. "
+      "Two that meet, with the same name and side, come through the same one if a sibling matches in both."
     </li>
   </ol>
   <p>
     "A forced color is only as sure as the paint and the matches that force it, and a likely one "
     "can be wrong. Your work stays in this browser, and nothing is sent anywhere."
+  </p>
+}
+
+view Tables() {
+  <p>
+    "A table is one comparison from a testing company, pasted or opened from a file, with tabs or "
+    "commas between its fields. Its headings have to name the chromosome, the start and the end, "
+    "and its positions are in base pairs. Rows for X are skipped, and a bad row refuses everything."
+  </p>
+  <ul>
+    <li>
+      <b>"The slack "</b>
+      "is how many megabases two ends may be apart and still be taken for the same place."
+    </li>
+    <li>
+      <b>"The siblings "</b>
+      "need a half-identical and a fully identical table for each pair, which replace its matches. "
+      "Where no table lists anything, the matches are left blank. A run whose three matches can't "
+      "all be true is shared between its neighbors if it's no longer than the slack. A longer one "
+      "stays, and clashes."
+    </li>
+    <li>
+      <b>"A cousin "</b>
+      "needs a table for each sibling who was compared. Bring in the siblings first, since each end "
+      "moves to the nearest change in their matches within the slack. The segments are then cut "
+      "wherever who matches changes, and pieces no longer than the slack are dropped. The rest "
+      "replace the segments that have that name."
+    </li>
+  </ul>
+  <p>
+    "Only chromosomes that have a row change, and no paint does. The preview says which they are, "
+    "and what would clash. Nothing changes until you accept, and one Undo takes it all back."
   </p>
 }

@@ -409,3 +409,12 @@ test "both forms fit a screen 320 px wide, with the longest names, a refusal or 
   expect tab.count("Accept") == 1
   expect_fits_320(tab)
 }
+
+test "the Guide explains tables, and fits a screen 320 px wide" {
+  tab = open_blank()
+  tab.resize(320, 640)
+  tab.click("Guide")
+  expect tab.is_visible("Bringing in tables")
+    and tab.has_text(css(".help"), "no longer than the slack")
+  expect_fits_320(tab)
+}

@@ -85,7 +85,7 @@ dialog.tables {
 .help {
   h2 { outline: none }
   p { color: inherit }
-  ol { display: grid; gap: 0.4rem; margin-block: 0.75rem; padding-inline-start: 1.2rem }
+  ol, ul { display: grid; gap: 0.4rem; margin-block: 0.75rem; padding-inline-start: 1.2rem }
 }
 
 dialog h2 { font: 600 1.2rem var(--font-heading) }
