@@ -295,7 +295,13 @@ pub fn Chromosome.replace_segments(edit self, name: Str, segments: [Cousin]) {
   claim @has_paint_of(old self) and @has_matches_of(old self) and @is_tidy()
   claim @cousins == with_segments(old @cousins, name, segments)
 
-  for segment in segments {
+  for done, segment in segments {
+    invariant every earlier in segments[..done] {
+      every stretch in @stretches {
+        not stretch.is_cut_by(earlier.from) and not stretch.is_cut_by(earlier.to)
+      }
+    }
+
     @split(segment.from)
     @split(segment.to)
   }
@@ -306,6 +312,7 @@ pub fn Chromosome.replace_segments(edit self, name: Str, segments: [Cousin]) {
 
 pub fn with_segments(cousins: [Cousin], name: Str, segments: [Cousin]) -> List<Cousin> {
   require every segment in segments { segment.name == name }
+  claim every cousin in result { cousins.has(cousin) or segments.has(cousin) }
   claim result.filter(it => it.name == name) == segments
   claim result.filter(it => it.name != name) == cousins.filter(it => it.name != name)
 

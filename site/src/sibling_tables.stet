@@ -97,6 +97,10 @@ fn can_all_be_true(matches: Matches) -> Bool {
 }
 
 fn lined_up(reported: [Matches], slack: Slack) -> List<Matches> {
+  claim result.size == reported.size and every position, matches in reported {
+    if slack == 0 or can_all_be_true(matches) { result[position] == matches }
+  }
+
   is_possible = reported.map(can_all_be_true)
   List.filled_by(reported.size, position => reported[source_of(position, is_possible, slack)])
 }
@@ -104,7 +108,7 @@ fn lined_up(reported: [Matches], slack: Slack) -> List<Matches> {
 // The megabase whose matches this one takes.
 fn source_of(position: Int, is_possible: [Bool], slack: Slack) -> Int {
   require 0 <= position < is_possible.size
-  claim if is_possible[position] { result == position }
+  claim if is_possible[position] or slack == 0 { result == position }
   claim every from in 0..=position {
     every to in position + 1..=is_possible.size {
       if is_impossible_run(is_possible, from, to) {

@@ -14,7 +14,7 @@ pub type Matches = [Match?; 3]
 pub type Stretch {
   pub readonly from: Int,
   pub readonly to: Int,
-  pub readonly matches: Matches,
+  pub readonly matches: [Match?; 3],
   pub readonly paint: Colors,
 }
   claim 0 <= @from < @to

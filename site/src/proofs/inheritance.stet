@@ -45,6 +45,61 @@ proof fn explanation_is_inheritance(chromosome: Chromosome, picks: [Assignment])
   } by {
     has_one_source(chromosome, picks, cousin)
   }
+
+  prove every left in chromosome.cousins {
+    every right in chromosome.cousins {
+      if goes_on(left, right) { have_one_source(left, right, chromosome, picks) }
+    }
+  } by {
+    prove every one: Grandparent {
+      every other: Grandparent {
+        if comes_through(left, one, chromosome, picks)
+            and comes_through(right, other, chromosome, picks) {
+          have_one_source(left, right, chromosome, picks)
+        }
+      }
+    } by {
+      source_goes_on(chromosome, picks, left, right, one, other)
+    }
+  }
+}
+
+proof fn source_goes_on(
+  chromosome: Chromosome,
+  picks: [Assignment],
+  left: Cousin,
+  right: Cousin,
+  one: Grandparent,
+  other: Grandparent,
+) {
+  require all_fit(chromosome, picks) and goes_on(left, right)
+  require chromosome.cousins.has(left) and chromosome.cousins.has(right)
+  require comes_through(left, one, chromosome, picks)
+  require comes_through(right, other, chromosome, picks)
+  claim comes_through(right, one, chromosome, picks)
+
+  // A segment that starts past the end covers no stretch, and so comes through either.
+  if right.from < chromosome.length() {
+    i = chromosome.index_at(right.from)
+    prove chromosome.stretches[i].from == right.from and i > 0
+    prove chromosome.stretches[i - 1].is_within(left.from, left.to)
+    prove chromosome.stretches[i].is_within(right.from, right.to)
+    prove is_possible_alone(chromosome.stretches[i - 1], chromosome.cousins)
+    prove is_possible_alone(chromosome.stretches[i], chromosome.cousins)
+    prove every sibling: Sibling {
+      if left.comparison(sibling) == :matches and right.comparison(sibling) == :matches {
+        is_held(chromosome, i, sibling.strand(one.side))
+      }
+    }
+
+    prove one == other
+  } else {
+    prove every i, stretch in chromosome.stretches { stretch.to <= chromosome.length() } by {
+      if i + 1 < chromosome.stretches.size {
+        stretches_are_in_order(chromosome, i, chromosome.stretches.size - 1)
+      }
+    }
+  }
 }
 
 proof fn has_one_source(chromosome: Chromosome, picks: [Assignment], cousin: Cousin) {
