@@ -294,6 +294,9 @@ pub fn Chromosome.replace_segments(edit self, name: Str, segments: [Cousin]) {
   require every segment in segments { segment.name == name }
   claim @has_paint_of(old self) and @has_matches_of(old self) and @is_tidy()
   claim @cousins == with_segments(old @cousins, name, segments)
+  claim @cousins.filter(it => it.name != name) == (old @cousins).filter(it => it.name != name)
+  claim every cousin in @cousins { cousin.name != name or segments.has(cousin) }
+  claim every segment in segments { @cousins.has(segment) }
 
   for done, segment in segments {
     invariant every earlier in segments[..done] {
@@ -306,16 +309,13 @@ pub fn Chromosome.replace_segments(edit self, name: Str, segments: [Cousin]) {
     @split(segment.to)
   }
 
-  @cousins = with_segments(@cousins, name, segments)
+  place = @cousins.find_where(it => it.name == name) else @cousins.size
+  proof replacing_keeps_others(@cousins, name, segments)
+  @cousins = @cousins[..place] + segments + @cousins[place..].filter(it => it.name != name)
   @remove_idle_boundaries()
 }
 
-pub fn with_segments(cousins: [Cousin], name: Str, segments: [Cousin]) -> List<Cousin> {
-  require every segment in segments { segment.name == name }
-  claim every cousin in result { cousins.has(cousin) or segments.has(cousin) }
-  claim result.filter(it => it.name == name) == segments
-  claim result.filter(it => it.name != name) == cousins.filter(it => it.name != name)
-
+pub spec fn with_segments(cousins: [Cousin], name: Str, segments: [Cousin]) -> [Cousin] {
   place = cousins.find_where(it => it.name == name) else cousins.size
   cousins[..place] + segments + cousins[place..].filter(it => it.name != name)
 }

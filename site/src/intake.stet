@@ -1,12 +1,15 @@
 // Tables that have been read, and what bringing them in does to a study.
 import fields
 import ./analysis { analyze }
-import ./chromosome { Chromosome }
-import ./cousin_tables { CousinTables }
+import ./chromosome { Chromosome, each_position_has_one_stretch, tidy_ones_are_equal }
+import ./cousin_tables { CousinTables, same_segments_again }
+import ./family { Pair }
 import ./positions { Slack }
 import ./segment_table { Table }
 import ./sibling_tables { SiblingTables }
 import ./study { Study, lengths }
+
+part proofs/intake
 
 pub type Source = siblings(SiblingTables) | cousin(CousinTables)
 

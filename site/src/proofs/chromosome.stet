@@ -82,3 +82,97 @@ proof fn entering_sets_each_position(
   each_position_has_one_stretch(before)
   each_position_has_one_stretch(after)
 }
+
+// With no idle boundary, there's just one way to cut a chromosome into stretches.
+pub proof fn tidy_ones_are_equal(one: Chromosome, other: Chromosome) {
+  require are_tidy_twins(one, other)
+  claim one == other
+
+  shared = min(one.stretches.size, other.stretches.size)
+  prove every i in 0..shared { one.stretches[i] == other.stretches[i] } by {
+    same_stretch(one, other, i)
+  }
+
+  if shared < one.stretches.size {
+    stretches_are_in_order(one, shared - 1, one.stretches.size - 1)
+  }
+
+  if shared < other.stretches.size {
+    stretches_are_in_order(other, shared - 1, other.stretches.size - 1)
+  }
+}
+
+pub spec fn are_tidy_twins(one: Chromosome, other: Chromosome) -> Bool {
+  one.is_tidy()
+    and other.is_tidy()
+    and one.has_paint_of(other)
+    and one.has_matches_of(other)
+    and one.cousins == other.cousins
+}
+
+proof fn same_stretch(one: Chromosome, other: Chromosome, i: Int) {
+  require are_tidy_twins(one, other) and 0 <= i < min(one.stretches.size, other.stretches.size)
+  decreases i
+  claim one.stretches[i] == other.stretches[i]
+
+  if i > 0 { same_stretch(one, other, i - 1) }
+  same_at(one, other, i, i, one.stretches[i].from)
+  ends_no_sooner(one, other, i)
+  ends_no_sooner(other, one, i)
+}
+
+proof fn ends_no_sooner(one: Chromosome, other: Chromosome, i: Int) {
+  require are_tidy_twins(one, other) and 0 <= i < min(one.stretches.size, other.stretches.size)
+  require one.stretches[i].from == other.stretches[i].from
+  claim one.stretches[i].to >= other.stretches[i].to
+
+  end = one.stretches[i].to
+  if end < other.stretches[i].to {
+    if i + 1 < other.stretches.size { stretches_are_in_order(other, i, other.stretches.size - 1) }
+    same_at(one, other, i, i, end - 1)
+    same_at(one, other, i + 1, i, end)
+    prove one.is_idle(i + 1) and one.is_loose(i + 1)
+  }
+}
+
+proof fn same_at(one: Chromosome, other: Chromosome, i: Int, k: Int, position: Int) {
+  require one.has_paint_of(other) and one.has_matches_of(other)
+  require 0 <= i < one.stretches.size and one.stretches[i].has(position)
+  require 0 <= k < other.stretches.size and other.stretches[k].has(position)
+  claim one.stretches[i].paint == other.stretches[k].paint
+  claim one.stretches[i].matches == other.stretches[k].matches
+
+  each_position_has_one_stretch(one)
+  each_position_has_one_stretch(other)
+  prove every strand in Strand.all {
+    one.paint_at(position, strand) == other.paint_at(position, strand)
+  }
+
+  prove every pair in Pair.all {
+    one.match_at(position, pair) == other.match_at(position, pair)
+  }
+}
+
+pub proof fn replacing_again(cousins: [Cousin], name: Str, segments: [Cousin]) {
+  require every segment in segments { segment.name == name }
+  claim with_segments(with_segments(cousins, name, segments), name, segments)
+    == with_segments(cousins, name, segments)
+
+  once = with_segments(cousins, name, segments)
+  place = cousins.find_where(it => it.name == name) else cousins.size
+  rest = cousins[place..].filter(it => it.name != name)
+  if segments.is_empty() {
+    prove every cousin in once { cousin.name != name }
+  } else {
+    prove once[place] == segments[0]
+    prove once.find_where(it => it.name == name) == place
+    prove once[..place] == cousins[..place] and once[place..] == segments + rest
+    prove (segments + rest).filter(it => it.name != name) == rest
+  }
+}
+
+proof fn replacing_keeps_others(cousins: [Cousin], name: Str, segments: [Cousin]) {
+  require every segment in segments { segment.name == name }
+  claim with_segments(cousins, name, segments).filter(it => it.name != name)
+    == cousins.filter(it => it.name != name)
+}

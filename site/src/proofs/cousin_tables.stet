@@ -1,0 +1,67 @@
+// Why moving a segment's ends can only change what's said within the slack of them, and why
+// the same tables give the same segments.
+part of cousin_tables
+
+// `segments` are the `listed` runs, once their ends have moved.
+proof fn moving_is_borne_out(
+  compared: Table,
+  index: Int,
+  is_listed: [Bool],
+  listed: [Range],
+  segments: [(Int, Int)],
+  slack: Slack,
+  position: Int,
+  said: Comparison,
+) {
+  require lengths.get(index) == is_listed.size and 0 <= position < is_listed.size
+  require every at, is_in in is_listed { is_in == compared.lists(index, at) }
+  require segments.size == listed.size and every k, run in listed {
+    is_run(is_listed, run)
+      and is_listed[run.from]
+      and (segments[k].0 - run.from).abs() <= slack
+      and (segments[k].1 - run.to).abs() <= slack
+  }
+
+  require if is_listed[position] {
+    any run in listed { run.from <= position < run.to }
+  }
+
+  require said != :not_compared
+    and (said == :matches) == any segment in segments { segment.0 <= position < segment.1 }
+  claim is_borne_out(said, compared, index, position, slack)
+
+  if segments.find_where(segment => segment.0 <= position < segment.1) is some(k) {
+    nearest = position.clamp(listed[k].from, listed[k].to - 1)
+    prove is_listed[nearest] and compared.lists(index, nearest)
+  } else if listed.find_where(run => run.from <= position < run.to) is some(k) {
+    outside = if position < segments[k].0 { listed[k].from - 1 } else { listed[k].to }
+    prove not compared.lists(index, outside)
+  } else {
+    prove not compared.lists(index, position)
+  }
+}
+
+pub proof fn same_segments_again(
+  tables: CousinTables,
+  start: Chromosome,
+  once: Chromosome,
+  twice: Chromosome,
+  index: Int,
+  slack: Slack,
+) {
+  require lengths.get(index) == start.length()
+  require once == tables.applied(start, index, slack)
+    and twice == tables.applied(once, index, slack)
+  claim twice.cousins == once.cousins
+
+  (before, after) = (start.matches_by_megabase(), once.matches_by_megabase())
+  prove every position, matches in before { after[position] == matches } by {
+    prove every pair in Pair.all { after[position][Int(pair)] == matches[Int(pair)] }
+  }
+
+  prove after == before
+  pieces = tables.pieces(index, before, slack)
+  prove once.cousins == with_segments(start.cousins, tables.name, pieces)
+  prove twice.cousins == with_segments(once.cousins, tables.name, pieces)
+  replacing_again(start.cousins, tables.name, pieces)
+}
