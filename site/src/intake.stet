@@ -29,14 +29,28 @@ fn Intake.tables(self) -> List<Table> {
   }
 }
 
-fn Intake.has_row_on(self, index: Int) -> Bool { @tables().any(it => it.has_row_on(index)) }
+fn Intake.has_row_on(self, index: Int) -> Bool {
+  claim result == match @source {
+    :siblings(siblings) => any given in siblings.half + siblings.full {
+      any row in given.rows { row.chromosome == index }
+    }
+    :cousin(cousin) => any given in cousin.tables {
+      given is some(compared) and any row in compared.rows { row.chromosome == index }
+    }
+  }
+
+  @tables().any(it => it.has_row_on(index))
+}
 
 pub fn Intake.applied(self, study: Study) -> Study {
   claim result.names == study.names
   claim every index, chromosome in study.chromosomes {
     result.chromosomes[index].has_paint_of(chromosome)
       and if @has_row_on(index) {
-        result.chromosomes[index].is_tidy()
+        result.chromosomes[index] == match @source {
+          :siblings(tables) => tables.applied(chromosome, index, @slack)
+          :cousin(tables) => tables.applied(chromosome, index, @slack)
+        }
       } else {
         result.chromosomes[index] == chromosome
       }

@@ -29,6 +29,11 @@ pub spec fn Table.lists(self, chromosome: Int, position: Int) -> Bool {
   }
 }
 
+// Each has every row of the other, in whatever order and however many times.
+pub spec fn Table.has_rows_of(self, other: Table) -> Bool {
+  (every row in @rows { other.rows.has(row) }) and every row in other.rows { @rows.has(row) }
+}
+
 // Whether each megabase is in a segment. This is all that's used of the rows, so their order can't
 // matter, and those that overlap or meet make one segment.
 pub fn Table.coverage(self, chromosome: Int, length: Size) -> List<Bool> {

@@ -5,6 +5,9 @@ import ./family { Match, Pair }
 import ./positions { Slack }
 import ./segment_table { Table }
 import ./stretch { Matches }
+import ./study { lengths }
+
+part proofs/sibling_tables
 
 // Each pair has a table of its half-identical segments, and one of its fully identical ones.
 pub data SiblingTables { half: List<Table>, full: List<Table> }

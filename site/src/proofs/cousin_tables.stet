@@ -65,3 +65,35 @@ pub proof fn same_segments_again(
   prove twice.cousins == with_segments(once.cousins, tables.name, pieces)
   replacing_again(start.cousins, tables.name, pieces)
 }
+
+pub spec fn CousinTables.is_reordering_of(self, other: CousinTables) -> Bool {
+  @name == other.name and @line == other.line and every i in 0..3 {
+    match (@tables[i], other.tables[i]) {
+      (some(these), some(those)) => these.has_rows_of(those)
+      (none, none) => true
+      else => false
+    }
+  }
+}
+
+pub proof fn CousinTables.ignores_order(
+  self,
+  other: CousinTables,
+  chromosome: Chromosome,
+  index: Int,
+  slack: Slack,
+) {
+  require @is_reordering_of(other) and lengths.get(index) == chromosome.length()
+  claim if @applied(chromosome, index, slack) returns first {
+    if other.applied(chromosome, index, slack) returns second { second == first }
+  }
+
+  matches = chromosome.matches_by_megabase()
+  prove every i in 0..3 {
+    if @tables[i] is some(these) and other.tables[i] is some(those) {
+      these.coverage(index, matches.size) == those.coverage(index, matches.size)
+    }
+  }
+
+  prove @pieces(index, matches, slack) == other.pieces(index, matches, slack)
+}

@@ -45,3 +45,32 @@ proof fn again_on_one(
     tidy_ones_are_equal(twice, once)
   }
 }
+
+pub proof fn order_does_not_matter(one: Source, other: Source, slack: Slack, study: Study) {
+  require match (one, other) {
+    (:siblings(these), :siblings(those)) => these.is_reordering_of(those)
+    (:cousin(these), :cousin(those)) => these.is_reordering_of(those)
+    else => false
+  }
+
+  claim if Intake { source: one, slack }.applied(study) returns first {
+    if Intake { source: other, slack }.applied(study) returns second { second == first }
+  }
+
+  if Intake { source: one, slack }.applied(study) returns first {
+    if Intake { source: other, slack }.applied(study) returns second {
+      prove every index, chromosome in study.chromosomes {
+        second.chromosomes[index] == first.chromosomes[index]
+      } by {
+        prove Intake { source: one, slack }.has_row_on(index)
+          == Intake { source: other, slack }.has_row_on(index)
+        match (one, other) {
+          (:siblings(these), :siblings(those)) =>
+            these.ignores_order(those, chromosome, index, slack)
+          (:cousin(these), :cousin(those)) => these.ignores_order(those, chromosome, index, slack)
+          else => {}
+        }
+      }
+    }
+  }
+}
