@@ -31,12 +31,10 @@ fn Intake.tables(self) -> List<Table> {
 
 fn Intake.has_row_on(self, index: Int) -> Bool {
   claim result == match @source {
-    :siblings(siblings) => any given in siblings.half + siblings.full {
-      any row in given.rows { row.chromosome == index }
+    :siblings(siblings) => any i in 0..3 {
+      siblings.half[i].has_row_on(index) or siblings.full[i].has_row_on(index)
     }
-    :cousin(cousin) => any given in cousin.tables {
-      given is some(compared) and any row in compared.rows { row.chromosome == index }
-    }
+    :cousin(cousin) => any i in 0..3 { cousin.tables[i]?.has_row_on(index) == true }
   }
 
   @tables().any(it => it.has_row_on(index))

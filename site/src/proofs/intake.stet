@@ -46,31 +46,51 @@ proof fn again_on_one(
   }
 }
 
-pub proof fn order_does_not_matter(one: Source, other: Source, slack: Slack, study: Study) {
-  require match (one, other) {
+pub spec fn Intake.is_reordering_of(self, other: Intake) -> Bool {
+  @slack == other.slack and match (@source, other.source) {
     (:siblings(these), :siblings(those)) => these.is_reordering_of(those)
     (:cousin(these), :cousin(those)) => these.is_reordering_of(those)
     else => false
   }
+}
 
-  claim if Intake { source: one, slack }.applied(study) returns first {
-    if Intake { source: other, slack }.applied(study) returns second { second == first }
+pub proof fn order_does_not_matter(one: Intake, other: Intake, study: Study) {
+  require one.is_reordering_of(other)
+  claim if one.applied(study) returns first {
+    if other.applied(study) returns second { second == first }
   }
 
-  if Intake { source: one, slack }.applied(study) returns first {
-    if Intake { source: other, slack }.applied(study) returns second {
+  if one.applied(study) returns first {
+    if other.applied(study) returns second {
       prove every index, chromosome in study.chromosomes {
         second.chromosomes[index] == first.chromosomes[index]
       } by {
-        prove Intake { source: one, slack }.has_row_on(index)
-          == Intake { source: other, slack }.has_row_on(index)
-        match (one, other) {
+        has_the_same_rows(one, other, index)
+        has_the_same_rows(other, one, index)
+        match (one.source, other.source) {
           (:siblings(these), :siblings(those)) =>
-            these.ignores_order(those, chromosome, index, slack)
-          (:cousin(these), :cousin(those)) => these.ignores_order(those, chromosome, index, slack)
+            these.ignores_order(those, chromosome, index, one.slack)
+          (:cousin(these), :cousin(those)) =>
+            these.ignores_order(those, chromosome, index, one.slack)
           else => {}
         }
       }
     }
+  }
+}
+
+proof fn has_the_same_rows(one: Intake, other: Intake, index: Int) {
+  require one.is_reordering_of(other)
+  claim if one.has_row_on(index) { other.has_row_on(index) }
+
+  match (one.source, other.source) {
+    (:siblings(these), :siblings(those)) => prove every i in 0..3 {
+      these.half[i].has_row_on(index) == those.half[i].has_row_on(index)
+        and these.full[i].has_row_on(index) == those.full[i].has_row_on(index)
+    }
+    (:cousin(these), :cousin(those)) => prove every i in 0..3 {
+      these.tables[i]?.has_row_on(index) == those.tables[i]?.has_row_on(index)
+    }
+    else => {}
   }
 }
