@@ -131,6 +131,8 @@ proof fn ends_no_sooner(one: Chromosome, other: Chromosome, i: Int) {
     if i + 1 < other.stretches.size { stretches_are_in_order(other, i, other.stretches.size - 1) }
     same_at(one, other, i, i, end - 1)
     same_at(one, other, i + 1, i, end)
+
+    // The other has no boundary here, so this one marks nothing, and `one` wouldn't be tidy.
     prove one.is_idle(i + 1) and one.is_loose(i + 1)
   }
 }
@@ -144,10 +146,6 @@ proof fn same_at(one: Chromosome, other: Chromosome, i: Int, k: Int, position: I
 
   each_position_has_one_stretch(one)
   each_position_has_one_stretch(other)
-  prove every strand in Strand.all {
-    one.paint_at(position, strand) == other.paint_at(position, strand)
-  }
-
   prove every pair in Pair.all {
     one.match_at(position, pair) == other.match_at(position, pair)
   }
@@ -161,13 +159,9 @@ pub proof fn replacing_again(cousins: [Cousin], name: Str, segments: [Cousin]) {
   once = with_segments(cousins, name, segments)
   place = cousins.find_where(it => it.name == name) else cousins.size
   rest = cousins[place..].filter(it => it.name != name)
-  if segments.is_empty() {
-    prove every cousin in once { cousin.name != name }
-  } else {
+  if not segments.is_empty() {
     prove once[place] == segments[0]
-    prove once.find_where(it => it.name == name) == place
     prove once[..place] == cousins[..place] and once[place..] == segments + rest
-    prove (segments + rest).filter(it => it.name != name) == rest
   }
 }
 

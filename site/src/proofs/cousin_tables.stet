@@ -31,13 +31,13 @@ proof fn moving_is_borne_out(
   claim is_borne_out(said, compared, index, position, slack)
 
   if segments.find_where(segment => segment.0 <= position < segment.1) is some(k) {
+    // The segment has grown by no more than the slack.
     nearest = position.clamp(listed[k].from, listed[k].to - 1)
     prove is_listed[nearest] and compared.lists(index, nearest)
   } else if listed.find_where(run => run.from <= position < run.to) is some(k) {
+    // It has shrunk by no more than that, and nothing is listed just outside it.
     outside = if position < segments[k].0 { listed[k].from - 1 } else { listed[k].to }
     prove not compared.lists(index, outside)
-  } else {
-    prove not compared.lists(index, position)
   }
 }
 
@@ -55,14 +55,8 @@ pub proof fn same_segments_again(
   claim twice.cousins == once.cousins
 
   (before, after) = (start.matches_by_megabase(), once.matches_by_megabase())
-  prove every position, matches in before { after[position] == matches } by {
-    prove every pair in Pair.all { after[position][Int(pair)] == matches[Int(pair)] }
-  }
-
-  prove after == before
+  prove every position, matches in before { after[position] == matches }
   pieces = tables.pieces(index, before, slack)
-  prove once.cousins == with_segments(start.cousins, tables.name, pieces)
-  prove twice.cousins == with_segments(once.cousins, tables.name, pieces)
   replacing_again(start.cousins, tables.name, pieces)
 }
 
