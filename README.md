@@ -9,6 +9,11 @@ written in Stet, whose pages are experimental and have been tried mostly in Chro
     stet prove          # proves the claims
     stet release        # writes the site to site/dist
 
+## A question for the owner
+- A dropped piece leaves a gap, and only segments that meet are tied. With a slack of 3, if Ada matches
+  Kay at 10–40 Mb and Ben at 24–26, Kay gets 10–24 and 26–40, and Ada may then switch between them.
+  That follows your rules, but loses some of what her long segment tells. Should such a gap be bridged?
+
 ## Using it
 It opens on an invented family with all 22 chromosomes. **Family** renames it or starts a blank one.
 
@@ -52,6 +57,25 @@ nearest place within the slack where the siblings' matches change. Of two as nea
 that shortens it. The segments are cut into pieces wherever who matches changes, and pieces no longer
 than the slack are dropped. The rest replace that name's segments on those chromosomes.
 
+### Limits
+- Positions are taken to be in GRCh37. Another build is only noticed if a row ends past its chromosome.
+- Every row counts as part of one comparison, so cut a download of many relatives down to one first.
+- On a chromosome that has a row, what a table doesn't list counts as no match. That includes a segment
+  too short for the company to report, and a gap in its testing that another table spans.
+- The slack only mends matches that can't all be true. Ends that disagree in a way that could be true
+  stay as they are. A wide slack can also hide a real mistake, or drop a cousin's real, short segment.
+- A cousin's ends move to where the matches change at the time, so bring in the siblings first. A
+  chromosome's tip isn't such a place, but the edge of a blank is. Two segments whose ends move to the
+  same place become one.
+- A cousin is known by her exact name, capitals too. Her old segments go from each chromosome that has a
+  row, whatever their relation, even if all her new pieces there are dropped.
+- A row that covers nothing once it's rounded is still used, so its chromosome is replaced.
+- A chromosome is written as 1 to 23 or X, and not as "chr1". The rest of a row for X isn't checked. A
+  word in a heading is a run of letters, and a line whose fields are all empty counts as blank.
+- A file may be in UTF-8 or a Western code page, but not in UTF-16. Its size has no limit, and 120,000
+  rows take a few seconds.
+- Closing a form forgets its text and its slack.
+
 ## The rules
 An *assignment* gives a grandparent to each of the six copies in a stretch, and a *switch* is a copy
 changing grandparent from one stretch to the next. A cousin's segment comes through one grandparent,
@@ -72,8 +96,8 @@ assignment for each stretch, with no switch that a cousin rules out.
 - An unpainted cell is forced exactly when the stretch allows some assignment and all that it allows
   agree on that cell.
 - If all that you entered is true, nothing clashes, and each forced color is the one that was
-  inherited. If nothing clashes, the best guess could all be true, with each cousin's whole segment
-  coming through one grandparent.
+  inherited. If nothing clashes, the best guess could all be true. In both, each cousin's whole segment
+  comes through one grandparent, and two that are tied where they meet come through the same one.
 - The number of switches is the fewest that any explanation has, and the best guess is an explanation
   with that few. A cell that isn't painted, forced or in a clash is likely exactly when all such
   explanations agree on it.
@@ -100,6 +124,17 @@ assignment for each stretch, with no switch that a cousin rules out.
   clashing by themselves.
 - Splitting a stretch never changes whether a swap is offered, which one it is, or its figures.
 
+**Tables, once their rows have been read**
+- Bringing them in changes no paint at any position, and no chromosome that has no row. On the others,
+  it leaves no boundary that marks nothing.
+- Wherever the siblings' tables list something and could all be true, just what they say is entered,
+  whatever the slack. Where they list nothing, the matches are blank. No cousin changes.
+- A cousin's tables change no match and no other cousin. On a chromosome that has a row, each of her
+  segments is longer than the slack. It says "Not compared" of just the siblings who have no table, and
+  of the others what their table says there or within the slack. With a slack of 0, her segments cover
+  all that's listed.
+- The order of the rows doesn't matter, and bringing in the same tables again changes nothing more.
+
 **Files**
 - A file opens exactly when it can be read as a study, each cousin's segment is on its chromosome,
   and the names, once trimmed, meet the forms' rules. None is blank or too long, and no two siblings
@@ -119,7 +154,10 @@ those against real inheritance.
 
 ### Only tested
 model.tests compares the edits, the deductions and the offer of a swap with a plain model, a megabase
-at a time.
+at a time, and intake.tests does the same for bringing in tables.
+- Reading a table's text, what's refused, and the preview's figures.
+- Which matches a short run takes, where a cousin's ends move to, and that every piece that's longer
+  than the slack is kept whole.
 - The facts that explain a color or a clash which takes several tied stretches.
 - How many assignments a stretch is said to allow.
 - Which color a swap turns into which, that the best swap is offered when there is one, and that
@@ -166,6 +204,7 @@ It's all in site/src, with the styles in site/styles.
 | Part | Files |
 |-|-|
 | What the user enters | family, stretch, cousin, chromosome, study, study_file, gesture, positions, invented |
+| Bringing in tables | draft, segment_table, sibling_tables, cousin_tables, intake |
 | What follows from it | assignment, facts, ties, simplest, analysis, clues, coloring, standing, swap, shares, wording |
 | Only for proofs | definitions, inheritance, proofs/ |
 | State | work, unreadable, pointer, keys |
@@ -177,4 +216,5 @@ and undo. It leaves out these parts:
 - **zoomable,** since a drag on the board paints and so can't also pan. The inspector's arrows and
   buttons reach a stretch that's too narrow to hit.
 - **panes and range_slider,** for the boundaries, since one boundary cuts across all the lanes, and there may be dozens.
+- **uploads' drop zone and queue,** since a table's file isn't sent anywhere, and its text goes in a field to be mended.
 - **tabs,** since there's room to show each panel at once.
