@@ -188,7 +188,7 @@ at a time, and intake.tests does the same for bringing in tables.
   killed may lose the last minute's work.
 - Joining two stretches keeps only the matches and paint that they share.
 - Positions are rounded to whole megabases of GRCh37. The X chromosome is left out.
-- A position of 10,000 or more is in base pairs. If a segment ends with one, so is a start of 1, or a
+- A typed position of 10,000 or more is in base pairs. If a segment ends with one, so is a start of 1, or a
   start that's too large to be in megabases.
 - Work that's saved in the browser is read even if it breaks a form's rule, so that it can be mended.
   Until then, Download warns that its file won't open.

@@ -30,7 +30,7 @@ pub view TablesDialog(title: Str, draft: Draft, slack_hint: Str, children: view(
     (@reading, @problem) = (none, "")
     intake = draft.read(@slack, work.names) catch error {
       @problem = error.message
-      return
+      return Window.scroll_into_view("refusal")
     }
 
     @reading = Reading { draft, slack: @slack, intake }
@@ -55,7 +55,7 @@ pub view TablesDialog(title: Str, draft: Draft, slack_hint: Str, children: view(
         <input inputmode="numeric" aria-describedby="slack-hint" value={edit @slack}/>
       </label>
       <small id="slack-hint" class="muted">{slack_hint}</small>
-      if not @problem.is_empty() { <p class="danger" role="alert">{@problem}</p> }
+      if not @problem.is_empty() { <p id="refusal" class="danger" role="alert">{@problem}</p> }
       <footer>
         <button type="button" on.click={on.close()}>"Cancel"</button>
         <button class.primary={@previewed is none}>"Preview"</button>

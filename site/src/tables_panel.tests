@@ -410,6 +410,15 @@ test "both forms fit a screen 320 px wide, with the longest names, a refusal or 
   expect_fits_320(tab)
 }
 
+test "a refusal comes into view, even if the form was sent from its top" {
+  tab = open_blank()
+  tab.resize(320, 640)
+  tab.click("A cousin's tables")
+  tab.press_in("Cousin's name", "enter")
+  (box, refusal) = (tab.bounding_box(css("dialog")), tab.bounding_box(role(:alert)))
+  expect box.y <= refusal.y and refusal.y + refusal.height <= box.y + box.height
+}
+
 test "the Guide explains tables, and fits a screen 320 px wide" {
   tab = open_blank()
   tab.resize(320, 640)

@@ -30,6 +30,7 @@ dialog.tables {
 
   form { grid-template-columns: minmax(0, 1fr); max-width: none }
   label, [role="alert"] { overflow-wrap: anywhere }
+  #refusal { scroll-margin: 5rem }
   .slack input { width: 5rem }
   #slack-hint { margin-top: -0.6rem }
 }
