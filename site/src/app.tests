@@ -22,13 +22,17 @@ test "the page fits a phone, where a narrow cell has initials and a tap paints i
 
 test "on a screen 320 px wide, the Fill in buttons stay in their card, with their words whole" {
   tab = open_tab("/")
-  tab.resize(320, 640)
-  expect not tab.overflows_horizontally(css("html"))
-  card = tab.bounding_box(css("#painter > header"))
-  for label in ["Nothing", "Forced", "Likely", "Best guess"] {
-    button = tab.bounding_box(role(:button, label))
-    expect card.x <= button.x and button.x + button.width <= card.x + card.width
-    expect not tab.overflows_horizontally(role(:button, label))
+
+  // A scroll bar may take some of the width.
+  for width in [320, 303] {
+    tab.resize(width, 640)
+    expect not tab.overflows_horizontally(css("html"))
+    card = tab.bounding_box(css("#painter > header"))
+    for label in ["Nothing", "Forced", "Likely", "Best guess"] {
+      button = tab.bounding_box(role(:button, label))
+      expect card.x <= button.x and button.x + button.width <= card.x + card.width
+      expect not tab.overflows_horizontally(role(:button, label))
+    }
   }
 }
 

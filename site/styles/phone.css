@@ -2,6 +2,7 @@
   .page { padding-inline: 0.5rem }
   .panel { padding-inline: 0.75rem }
   .fill-choice { margin-inline-start: 0 }
+  .fill-choice button { padding-inline: 0.45rem }
   .hint { flex-wrap: wrap }
   .hint p { flex-basis: 70% }
 
