@@ -9,11 +9,6 @@ written in Stet, whose pages are experimental and have been tried mostly in Chro
     stet prove          # proves the claims
     stet release        # writes the site to site/dist
 
-## A question for the owner
-- A dropped piece leaves a gap, and only segments that meet are tied. With a slack of 3, if Ada matches
-  Kay at 10–40 Mb and Ben at 24–26, Kay gets 10–24 and 26–40, and Ada may then switch between them.
-  That follows your rules, but loses some of what her long segment tells. Should such a gap be bridged?
-
 ## Using it
 It opens on an invented family with all 22 chromosomes. **Family** renames it or starts a blank one.
 
@@ -27,6 +22,21 @@ It opens on an invented family with all 22 chromosomes. **Family** renames it or
    colors are the wrong way round, the page offers to swap them. Try it on chromosome 2.
 
 Your work is kept in the browser, and can be downloaded and opened again. **Guide** lists the keys.
+
+The hint "Some matches aren't entered yet" overlooks an untested tip: a whole unbroken run that's blank
+for all three pairs, reaches either end of the chromosome, and is at most 25 Mb long.
+
+## Painting across short clashes
+A *short clash* is a whole unbroken run of clashing stretches, at most 10 Mb long in all, with a stretch
+that fits on each side. **Paint across short clashes**, in the **Whole chromosome** menu, does every one
+on the open chromosome. Wherever a copy shows the same color just before and just after one, it paints
+that color across it. If the two differ, or either isn't shown, it leaves that copy alone there.
+
+It goes by what the board shows when you choose it, as far as that's filled in, so at Best guess a guess
+counts too. One Undo takes it all back, and the item is disabled when it would change nothing.
+
+A cell that you've painted keeps its color, even inside a short clash, since deductions never overwrite
+paint. The copy's other cells there are still painted. To have that cell painted too, erase it first.
 
 ## Bringing in tables
 A *table* is one comparison, pasted or read from a file. Its first line that isn't blank has the
@@ -67,6 +77,9 @@ than the slack are dropped. The rest replace that name's segments on those chrom
 - A cousin's ends move to where the matches change at the time, so bring in the siblings first. A
   chromosome's tip isn't such a place, but the edge of a blank is. Two segments whose ends move to the
   same place become one.
+- A cousin's segments stay untied where a dropped piece parts them, so that nothing is tied through a
+  doubtful piece. With a slack of 3, if Ada matches Kay at 10–40 Mb and Ben at 24–26, Kay gets 10–24 and
+  26–40, and Ada may switch between them. That can lose a deduction.
 - A cousin is known by her exact name, capitals too. Her old segments go from each chromosome that has a
   row, whatever their relation, even if all her new pieces there are dropped.
 - A row that covers nothing once it's rounded is still used, so its chromosome is replaced.
