@@ -1,7 +1,7 @@
 // Says how the open chromosome stands, and what could be done next.
 import icons { Icon }
-import ./family { Pair }
 import ./swap { Improvement, best_swap }
+import ./untested_tips { lacks_matches }
 import ./wording { savings_text, swap_text }
 import ./work
 
@@ -50,7 +50,7 @@ fn take_offer(shown: Improvement) {
 fn next_step() -> Text {
   chromosome = work.chromosome
   ties = work.analysis.cell_count(:guessed)
-  if chromosome.stretches.any(stretch => Pair.all.any(pair => stretch.match_for(pair) is none)) {
+  if lacks_matches(chromosome) {
     "Some matches aren't entered yet. Type them in below, or split and brush them on."
   } else if not chromosome.has_paint() and chromosome.cousins.is_empty() {
     "Pick a grandparent and paint a cell. Until a cousin is known, any start will do."

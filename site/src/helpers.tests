@@ -1,11 +1,13 @@
 // Helpers with which page tests set up the board, read it and point at it.
 import json
-import test_tabs { BrowserTab, css, open_blank_tab }
+import test_tabs { BrowserTab, css, open_blank_tab, role }
 import ./chromosome { Chromosome }
 import ./cousin { Comparison, Cousin }
-import ./family { Grandparent }
+import ./family { Grandparent, Pair }
 import ./invented
 import ./segment_table { Row, Table }
+import ./stretch { Matches }
+import ./study { Study }
 
 // A cousin's name, the grandparent whom she's through, and where she matches Ada.
 pub type Relative = (Text, Grandparent, Int, Int)
@@ -26,10 +28,33 @@ pub fn with_cousins(relatives: [Relative]) -> Chromosome {
 pub fn open_with_cousins(relatives: [Relative]) -> BrowserTab {
   var study = invented.study()
   study.chromosomes[0] = with_cousins(relatives)
+  open_with(study)
+}
+
+pub fn blank_family() -> Study { Study.blank().renamed(invented.study().names) }
+
+pub fn open_with(study: Study) -> BrowserTab {
   tab = open_blank_tab()
   tab.store(:local, "study", json.encode(study))
   tab.visit("/")
   tab
+}
+
+// Opens a family that has nothing but this chromosome, whose number is counted from 1.
+pub fn open_at(number: Int, chromosome: Chromosome) -> BrowserTab {
+  var study = blank_family()
+  study.chromosomes[number - 1] = chromosome
+  tab = open_with(study)
+  tab.type(role(:field, "Chromosome"), "Chromosome {number}")
+  tab
+}
+
+pub fn saved(tab: BrowserTab) -> Study {
+  json.try_decode<Study>(tab.stored(:local, "study") else "") else panic("no study is saved")
+}
+
+pub fn enter_matches(edit chromosome: Chromosome, from: Int, to: Int, matches: Matches) {
+  for pair in Pair.all { chromosome.enter_match(pair, matches[Int(pair)], from, to) }
 }
 
 // A table with these segments, in Mb, on one chromosome. Those are counted from 1 here.

@@ -1,7 +1,7 @@
 import json
 import test_tabs { BrowserTab, css, open_blank_tab, open_tab, role, wait }
 import ./draft { Draft }
-import ./helpers { cell, lane, pick_tool, spans, stretch_texts }
+import ./helpers { blank_family, cell, lane, open_with, pick_tool, saved, spans, stretch_texts }
 import ./invented
 import ./study { Study }
 
@@ -15,20 +15,7 @@ const titles: List<Text> = [
 
 const headings = "Chr,Start,End"
 
-fn blank_family() -> Study { Study.blank().renamed(invented.study().names) }
-
-fn open_with(study: Study) -> BrowserTab {
-  tab = open_blank_tab()
-  tab.store(:local, "study", json.encode(study))
-  tab.visit("/")
-  tab
-}
-
 fn open_blank() -> BrowserTab { open_with(blank_family()) }
-
-fn saved(tab: BrowserTab) -> Study {
-  json.try_decode<Study>(tab.stored(:local, "study") else "") else panic("no study is saved")
-}
 
 // The segments are given in Mb, and written in base pairs.
 fn rows(number: Int, segments: [(Int, Int)]) -> Text {
