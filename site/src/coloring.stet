@@ -43,7 +43,7 @@ pub fn switches_at(marks: [Mark?], index: Int) -> Bool {
     and before.color != after.color
 }
 
-// Turns the colors that are shown into paint. It's the only way that a deduction becomes paint.
+// Turns the colors that are shown into paint.
 pub fn painted_in(chromosome: Chromosome, weakest: Basis) -> Chromosome {
   claim result.is_like(chromosome)
 

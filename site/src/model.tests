@@ -7,6 +7,7 @@ import ./clues { Clue, clues_to_clash, clues_to_color }
 import ./cousin { Comparison, Cousin, Line }
 import ./family { Grandparent, Match, Pair, Sibling, Strand }
 import ./gesture { Gesture, Lane, Tool }
+import ./short_clashes { painted_across }
 import ./swap { Improvement, Swap, best_swap }
 
 const length = 6
@@ -661,6 +662,48 @@ test "no split changes the offer" (seed: u32, cuts: [Position; 3]) {
     for position in cuts {
       chromosome.split(position)
       expect best_swap(chromosome) == offer
+    }
+  }
+}
+
+// The color that a copy shows where the colorings in `verdict` are allowed, short of a guess.
+fn shown_color(spot: Spot, verdict: Verdict, place: Int, weakest: Basis) -> Grandparent? {
+  if spot.paint[place] is not none or weakest == :painted { return spot.paint[place] }
+  fewest = verdict.values().min()
+  counted = verdict.keys().filter(colors => weakest == :forced or verdict.get(colors) == fewest)
+  color = counted[0][place]
+  if counted.all(colors => colors[place] == color) { color } else { none }
+}
+
+// The model's chromosome is too short for any clash to be too long.
+fn Model.painted_across(self, verdicts: [Verdict], weakest: Basis) -> Model {
+  var painted = self
+  fitting = positions.filter(at => not verdicts[at].is_empty())
+  for next in 1..fitting.size {
+    (before, after) = (fitting[next - 1], fitting[next])
+    for place in 0..6 {
+      color = shown_color(@spots[before], verdicts[before], place, weakest) else continue
+      if shown_color(@spots[after], verdicts[after], place, weakest) != color { continue }
+      for at in before + 1..after {
+        if @spots[at].paint[place] is none { painted.spots[at].paint[place] = color }
+      }
+    }
+  }
+
+  painted
+}
+
+test "painting across short clashes is the model's, and what fitted still fits" (seed: u32) {
+  set_time_limit(120s)
+  for steps in [disputed_steps(seed), first_steps(seed)] {
+    (chromosome, model) = after_steps(steps)
+    verdicts = model.verdicts()
+    for weakest in [Basis.painted, :forced, :likely] {
+      painted = painted_across(chromosome, weakest)
+      expect_same_entries(painted, model.painted_across(verdicts, weakest))
+      for i, finding in analyze(painted).findings {
+        expect verdicts[model.starts[i]].is_empty() or not finding.is_clash()
+      }
     }
   }
 }
