@@ -4,6 +4,7 @@ import widgets/menus { Menu, MenuItem }
 import ./chromosome { Chromosome }
 import ./coloring { painted_in }
 import ./family { Side }
+import ./short_clashes { painted_across }
 import ./swap { Swap }
 import ./wording { swap_text }
 import ./work
@@ -12,6 +13,7 @@ const simple_swaps = [Swap.within(Side.paternal), Swap.within(Side.maternal), Sw
 
 pub view PaintMenu() {
   live is_unpainted = not work.chromosome.has_paint()
+  live can_paint_across = painted_across(work.chromosome, work.fill) != work.chromosome
 
   <Menu class="small">
     view label() { "Whole chromosome" <Icon name={icons.chevron_down}/> }
@@ -20,6 +22,12 @@ pub view PaintMenu() {
       on.click={work.change_chromosome(it => it = painted_in(it, work.fill))}
     >
       "Keep the filled-in colors as paint"
+    </MenuItem>
+    <MenuItem
+      disabled={not @can_paint_across}
+      on.click={work.change_chromosome(it => it = painted_across(it, work.fill))}
+    >
+      "Paint across short clashes"
     </MenuItem>
     <hr/>
     for i, swap in simple_swaps key i {
