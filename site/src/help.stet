@@ -13,6 +13,8 @@ pub view Help() {
       <Method/>
       <h3>"Bringing in tables"</h3>
       <Tables/>
+      <h3>"Short clashes"</h3>
+      <ShortClashes/>
       <h3>"Keys"</h3>
       <shortcuts.Sheet commands={keys.commands}/>
       <footer><button class="primary" on.click={@is_open = false}>"Close"</button></footer>
@@ -80,5 +82,15 @@ view Tables() {
   <p>
     "Only chromosomes that have a row change, and no paint does. The preview says which they are, "
     "and what would clash. Nothing changes until you accept, and one Undo takes it all back."
+  </p>
+}
+
+view ShortClashes() {
+  <p>
+    "A short clash is a run of clashing stretches, at most 10 Mb long in all, with a stretch that "
+    "fits on each side. " <b>"Paint across short clashes"</b> ", in the Whole chromosome menu, does "
+    "every one on the open chromosome. Wherever a copy shows the same color just before and just "
+    "after one, as far as the board is filled in, that color is painted across it. Cells that you've "
+    "painted keep their colors, and one Undo takes it all back."
   </p>
 }

@@ -1,4 +1,4 @@
-import test_tabs { BrowserTab, role }
+import test_tabs { BrowserTab, css, open_tab, role }
 import ./family { Grandparent, Strand }
 import ./helpers {
   blank_family, cell, choose_for_chromosome, enter_matches, lane, open_at, open_with, pick_tool,
@@ -174,4 +174,10 @@ test "a stroke that's still being made counts as shown" {
   tab.pointer_up()
   expect painted_cells(tab)[4..]
     == ["24–27 Mb first_paternal Walter", "27–38 Mb first_paternal Walter"]
+}
+
+test "the Guide explains the item" {
+  tab = open_tab("/")
+  tab.click("Guide")
+  expect tab.has_text(css(".help"), "{item}, in the Whole chromosome menu")
 }
