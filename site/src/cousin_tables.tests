@@ -1,3 +1,4 @@
+import ./analysis { analyze }
 import ./helpers { table_on }
 
 // The matches change at 14, 26 and 38 Mb.
@@ -39,6 +40,14 @@ test "pieces no longer than the slack are dropped, with their boundaries" {
   expect listed(tables.applied(fine, 20, 1)) == listed(fine)[1..]
   expect listed(tables.applied(fine, 20, 2)) == listed(fine)[1..2]
   expect tables.applied(fine, 20, 2).stretches.map(it => it.from) == [0, 11, 30]
+}
+
+test "segments that a dropped piece parts stay untied" {
+  var parted = kay([[(10, 40)], [(24, 26)], none]).applied(Chromosome(48), 20, 3)
+  expect parted.cousins.map(it => (it.from, it.to)) == [(10, 24), (26, 40)]
+  parted.set_paint(parted.index_at(10), :first_paternal, :fathers_father)
+  parted.set_paint(parted.index_at(26), :first_paternal, :fathers_mother)
+  expect analyze(parted).clash_count() == 0
 }
 
 test "of two places as near, an end takes the one that shortens the segment" {
