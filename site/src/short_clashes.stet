@@ -1,10 +1,15 @@
 // Patches the holes that short clashes leave in copies which are one color on both sides.
 import ./analysis { Basis, Finding, analyze }
+import ./assignment { Assignment }
 import ./chromosome { Chromosome }
 import ./coloring { shown_mark }
-import ./definitions { is_possible }
+import ./definitions {
+  explains, fits_alone, is_possible, is_possible_alone, only_narrows, stays_allowed,
+}
 import ./family { Strand }
 import ./stretch { Colors, in_common }
+
+part proofs/short_clashes
 
 const longest_clash = 10
 
@@ -21,6 +26,29 @@ spec fn is_short_clash(chromosome: Chromosome, before: Int, after: Int) -> Bool 
 spec fn is_in_short_clash(chromosome: Chromosome, i: Int) -> Bool {
   any before in 0..i {
     any after in i + 1..chromosome.stretches.size { is_short_clash(chromosome, before, after) }
+  }
+}
+
+// If stretch `i` is in a short clash, each cell of it that wasn't painted has the color that's
+// shown just before and just after the clash. If those differ, or either isn't shown, it has none.
+spec fn is_filled_from_sides(
+  colors: Colors,
+  chromosome: Chromosome,
+  findings: [Finding],
+  i: Int,
+  weakest: Basis,
+) -> Bool {
+  0 <= i < findings.size == chromosome.stretches.size and every before in 0..i {
+    every after in i + 1..findings.size {
+      every strand: Strand {
+        left = shown_mark(findings[before], strand, weakest)?.color
+        right = shown_mark(findings[after], strand, weakest)?.color
+        if is_short_clash(chromosome, before, after)
+            and chromosome.stretches[i].paint_on(strand) is none {
+          colors[Int(strand)] == in_common(left, right)
+        }
+      }
+    }
   }
 }
 
@@ -42,22 +70,9 @@ pub fn painted_across(chromosome: Chromosome, weakest: Basis) -> Chromosome {
     }
   }
 
-  // Any other cell in a short clash gets the color that's shown on both sides, if there is one.
-  claim every before, left in analyze(chromosome).findings {
-    every after, right in analyze(chromosome).findings {
-      if is_short_clash(chromosome, before, after) {
-        every i in before + 1..after {
-          every strand: Strand {
-            if chromosome.stretches[i].paint_on(strand) is none {
-              result.stretches[i].paint_on(strand) == in_common(
-                shown_mark(left, strand, weakest)?.color,
-                shown_mark(right, strand, weakest)?.color,
-              )
-            }
-          }
-        }
-      }
-    }
+  // The holes are filled by what the board showed beforehand.
+  claim every i, stretch in result.stretches {
+    is_filled_from_sides(stretch.paint, chromosome, analyze(chromosome).findings, i, weakest)
   }
 
   // A stretch that fitted still fits.
@@ -66,13 +81,18 @@ pub fn painted_across(chromosome: Chromosome, weakest: Basis) -> Chromosome {
   }
 
   findings = analyze(chromosome).findings
-  chromosome.repainted(
-    List.filled_by(findings.size, i => patched(chromosome, findings, i, weakest))
-  )
+  paint = List.filled_by(findings.size, i => patched(chromosome, findings, i, weakest))
+  proof repainting_is_exact(chromosome, paint)
+  proof patching_adds_no_clash(chromosome, chromosome.repainted(paint))
+  chromosome.repainted(paint)
 }
 
 // The paint that one stretch ends up with.
 fn patched(chromosome: Chromosome, findings: [Finding], i: Int, weakest: Basis) -> Colors {
+  proved require tell_clashes(findings, chromosome) and 0 <= i < findings.size
+  claim is_patch(result, chromosome, i)
+  claim is_filled_from_sides(result, chromosome, findings, i, weakest)
+
   var colors = chromosome.stretches[i].paint
   (before, after) = short_clash_around(chromosome, findings, i) else return colors
   for strand in Strand.all {
@@ -86,6 +106,17 @@ fn patched(chromosome: Chromosome, findings: [Finding], i: Int, weakest: Basis) 
 
 // If this stretch is in a short clash, the indexes of the stretches that fit on each side of it.
 fn short_clash_around(chromosome: Chromosome, findings: [Finding], i: Int) -> (Int, Int)? {
+  proved require tell_clashes(findings, chromosome) and 0 <= i < findings.size
+  claim if result is some((before, after)) {
+    before < i < after and is_short_clash(chromosome, before, after)
+  }
+
+  claim every before in 0..i {
+    every after in i + 1..findings.size {
+      if is_short_clash(chromosome, before, after) { result == some((before, after)) }
+    }
+  }
+
   if not findings[i].is_clash() { return none }
   before = try findings[..i].find_last_where(finding => not finding.is_clash())
   after = i + try findings[i..].find_where(finding => not finding.is_clash())

@@ -2,7 +2,6 @@ import json
 import test_tabs { BrowserTab, css, open_blank_tab, open_tab, role, wait }
 import ./draft { Draft }
 import ./helpers { blank_family, cell, lane, open_with, pick_tool, saved, spans, stretch_texts }
-import ./invented
 import ./study { Study }
 
 with test_tabs

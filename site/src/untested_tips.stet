@@ -1,7 +1,9 @@
 // Companies leave some chromosomes' tips untested, so a short blank there needn't be filled.
 import ./chromosome { Chromosome }
 import ./family { Pair }
-import ./stretch { Stretch }
+import ./stretch { Matches }
+
+part proofs/untested_tips
 
 const longest_tip = 25
 
@@ -12,17 +14,20 @@ pub fn lacks_matches(chromosome: Chromosome) -> Bool {
       and any pair: Pair { chromosome.match_at(position, pair) is none }
   }
 
-  stretches = chromosome.stretches
-  first = stretches.find_where(has_any_match) else return chromosome.length() > longest_tip
-  last = stretches.find_last_where(has_any_match) else panic("the first has a match")
-  stretches[first].from > longest_tip
-    or chromosome.length() - stretches[last].to > longest_tip
-    or stretches[first..=last].any(stretch => Pair.all.any(pair => stretch.match_for(pair) is none))
+  megabases = chromosome.matches_by_megabase()
+  first = megabases.find_where(has_any_match) else {
+    proof blank_is_one_run(chromosome)
+    return megabases.size > longest_tip
+  }
+
+  last = megabases.find_last_where(has_any_match) else panic("the first has a match")
+  proof tips_are_outside(chromosome, first, last)
+  first > longest_tip
+    or megabases.size - 1 - last > longest_tip
+    or megabases[first..=last].any(matches => matches.has(none))
 }
 
-fn has_any_match(stretch: Stretch) -> Bool {
-  Pair.all.any(pair => stretch.match_for(pair) is not none)
-}
+fn has_any_match(matches: Matches) -> Bool { matches.any(level => level is not none) }
 
 // The position is in a whole unbroken blank run that reaches an end, and is at most 25 Mb long.
 spec fn is_in_untested_tip(chromosome: Chromosome, position: Int) -> Bool {
