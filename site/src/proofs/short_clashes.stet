@@ -68,14 +68,6 @@ proof fn patching_only_narrows(before: Chromosome, after: Chromosome, picks: [As
   claim only_narrows(before, after, picks)
 
   prove every i, stretch in after.stretches {
-    every way: Assignment {
-      if fits_alone(stretch, after.cousins, way) {
-        fits_alone(before.stretches[i], before.cousins, way)
-      }
-    }
-  }
-
-  prove every i, stretch in after.stretches {
     if is_possible_alone(stretch, after.cousins) {
       is_possible_alone(before.stretches[i], before.cousins)
     }
