@@ -176,6 +176,19 @@ test "a stroke that's still being made counts as shown" {
     == ["24–27 Mb first_paternal Walter", "27–38 Mb first_paternal Walter"]
 }
 
+test "the longest chromosome can clash at every other megabase" {
+  set_time_limit(120s)
+  var chromosome = Chromosome(249)
+  for at in 1..249 by 2 {
+    enter_matches(edit chromosome, at, at + 1, [:one, :one, :one])
+  }
+
+  paint_ada(edit chromosome, 0)
+  tab = open_at(1, chromosome)
+  choose_for_chromosome(tab, item)
+  expect tab.count(css(".copies .painted")) == 2 + 2 * 124
+}
+
 test "the Guide explains the item" {
   tab = open_tab("/")
   tab.click("Guide")
