@@ -37,6 +37,7 @@ counts too. One Undo takes it all back, and the item is disabled when it would c
 
 A cell that you've painted keeps its color, even inside a short clash, since deductions never overwrite
 paint. The copy's other cells there are still painted. To have that cell painted too, erase it first.
+What the item paints is then paint like any other, so it's taken as given if you later mend the clash.
 
 ## Bringing in tables
 A *table* is one comparison, pasted or read from a file. Its first line that isn't blank has the
@@ -137,6 +138,13 @@ assignment for each stretch, with no switch that a cousin rules out.
   clashing by themselves.
 - Splitting a stretch never changes whether a swap is offered, which one it is, or its figures.
 
+**Short clashes and untested tips**
+- Painting across short clashes paints nothing outside one, and changes no match, cousin, boundary or
+  painted cell. A stretch that fitted still fits.
+- In every short clash, an unpainted cell gets a color exactly when its copy showed that color just
+  before and just after the clash, as far as the board was filled in.
+- The hint's rule finds matches missing exactly when some pair is blank outside an untested tip.
+
 **Tables, once their rows have been read**
 - Bringing them in changes no paint at any position, and no chromosome that has no row. On the others,
   it leaves no boundary that marks nothing.
@@ -175,6 +183,7 @@ at a time, and intake.tests does the same for bringing in tables.
 - How many assignments a stretch is said to allow.
 - Which color a swap turns into which, that the best swap is offered when there is one, and that
   **Swap them** makes the one that's described.
+- That **Paint across short clashes** changes just the open chromosome, and when it's disabled.
 - Reading typed positions, and trimming names.
 - Each sibling's share of each grandparent.
 - All that's drawn and worded, the pointer and the keys, Undo, saving and downloading.
@@ -218,7 +227,7 @@ It's all in site/src, with the styles in site/styles.
 |-|-|
 | What the user enters | family, stretch, cousin, chromosome, study, study_file, gesture, positions, invented |
 | Bringing in tables | draft, segment_table, sibling_tables, cousin_tables, intake |
-| What follows from it | assignment, facts, ties, simplest, analysis, clues, coloring, standing, swap, shares, wording |
+| What follows from it | assignment, facts, ties, simplest, analysis, clues, coloring, standing, swap, short_clashes, untested_tips, shares, wording |
 | Only for proofs | definitions, inheritance, proofs/ |
 | State | work, unreadable, pointer, keys |
 | Views | app, and the rest |

@@ -90,9 +90,8 @@ view ShortClashes() {
     "A short clash is a run of clashing stretches, at most 10 Mb long in all, with a stretch that "
     "fits on each side. "
     <b>"Paint across short clashes"</b>
-    ", in the Whole chromosome menu, does "
-    "every one on the open chromosome. Wherever a copy shows the same color just before and just "
-    "after one, as far as the board is filled in, that color is painted across it. Cells that you've "
-    "painted keep their colors, and one Undo takes it all back."
+    ", in the Whole chromosome menu, does every one on the open chromosome. Wherever a copy shows "
+    "the same color just before and just after one, as far as the board is filled in, that color is "
+    "painted across it. Cells that you've painted keep their colors, and one Undo takes it all back."
   </p>
 }
