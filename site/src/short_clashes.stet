@@ -81,9 +81,21 @@ pub fn painted_across(chromosome: Chromosome, weakest: Basis) -> Chromosome {
   }
 
   findings = analyze(chromosome).findings
+  painted = with_patches(chromosome, findings, weakest)
+  proof patching_adds_no_clash(chromosome, painted)
+  painted
+}
+
+fn with_patches(chromosome: Chromosome, findings: [Finding], weakest: Basis) -> Chromosome {
+  proved require tell_clashes(findings, chromosome)
+  claim is_patched(chromosome, result)
+  claim every i, stretch in result.stretches {
+    is_patch(stretch.paint, chromosome, i)
+      and is_filled_from_sides(stretch.paint, chromosome, findings, i, weakest)
+  }
+
   paint = List.filled_by(findings.size, i => patched(chromosome, findings, i, weakest))
   proof repainting_is_exact(chromosome, paint)
-  proof patching_adds_no_clash(chromosome, chromosome.repainted(paint))
   chromosome.repainted(paint)
 }
 
