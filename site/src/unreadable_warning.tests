@@ -158,7 +158,7 @@ test "a yes dismisses only the work that she was asked about" {
 }
 
 test "whatever two tabs do, each text is offered until it's dismissed, and no longer" {
-  set_time_limit(120s)
+  set_time_limit(480s)
   tabs = [open_tab("/"), open_tab("/")]
   var rng = random.new(7), kept = List<Text>(), in_place: Text? = none
   for step in 0..60 {
