@@ -100,26 +100,32 @@ they were typed or brought in.
 
 An assignment is *allowed* if it agrees with its stretch's matches, cousins and paint, and can be
 carried on through all the stretches that are tied to it. An *explanation* picks an allowed
-assignment for each stretch, with no switch that a cousin rules out.
+assignment for each stretch, with no switch that a cousin rules out. For a stretch that allows none,
+it may pick any.
 
 ### Proved, for every chromosome
+All but the last of these are about the code that works out an answer, whenever it gives one. No proof
+says that a button calls the right rule, or that the answer is drawn rightly.
+
 **Deductions**
 - A maternal copy carries only the mother's parents, and a paternal copy only the father's. That
   holds for paint and for every color that's filled in.
 - A stretch clashes exactly when it allows no assignment, and then nothing in it is filled in.
 - An unpainted cell is forced exactly when the stretch allows some assignment and all that it allows
   agree on that cell.
-- If all that you entered is true, nothing clashes, and each forced color is the one that was
-  inherited. If nothing clashes, the best guess could all be true. In both, each cousin's whole segment
-  comes through one grandparent, and two that are tied where they meet come through the same one.
+- If all the matches, cousins and paint on the board are true, nothing clashes, and each forced color
+  is the one that was inherited. This assumes that a cousin's segment comes through one grandparent, and
+  that tied segments come through the same one. Rounding and the slack move ends, so true tables can
+  still put something untrue on the board, and force a wrong color near an end.
+- If nothing clashes, the best guess could all be true, on the same assumption.
 - The number of switches is the fewest that any explanation has, and the best guess is an explanation
   with that few. A cell that isn't painted, forced or in a clash is likely exactly when all such
   explanations agree on it.
 - Deductions never overwrite paint. A painted cell is always marked as painted, in its own color,
   even in a clash. Keeping the filled-in colors as paint paints just those that are shown, changes no
   painted cell, match or cousin, and never makes a stretch clash.
-- Where a stretch's own facts force a color or clash, those that are picked to explain it were
-  entered for that stretch, and are enough by themselves.
+- Where a stretch's own matches, cousins and paint force a color or a clash, the reasons that are
+  given were all entered for that stretch, and are enough to force it.
 
 **Edits**
 - Stretches never overlap or leave a gap, and a cousin's segment never ends inside one.
@@ -132,10 +138,10 @@ assignment for each stretch, with no switch that a cousin rules out.
   stretches keeps just what they share, and leaves the others alone.
 - A swap loses no painted cell and adds none, and changes no match or cousin. Siblings would match in
   the swapped colors just as they did before.
-- A swap that's offered mends and breaks just the megabases that it says, and mends more than it
-  breaks. Or else it saves just the switches that it says, and the same megabases clash as before. It
-  never hides a clash of several stretches behind a new one inside it, or leaves more megabases
-  clashing by themselves.
+- The figures in the offer of a swap are right. It either mends more megabases than it makes clash, or
+  saves switches and leaves the same megabases clashing.
+- A swap that's offered never hides a clash between tied stretches by making one of them clash by
+  itself. Nor does it raise the number of megabases that clash by themselves.
 - Splitting a stretch never changes whether a swap is offered, which one it is, or its figures.
 
 **Short clashes and untested tips**
@@ -143,30 +149,32 @@ assignment for each stretch, with no switch that a cousin rules out.
   painted cell. A stretch that fitted still fits.
 - In every short clash, an unpainted cell gets a color exactly when its copy showed that color just
   before and just after the clash, as far as the board was filled in.
-- The hint's rule finds matches missing exactly when some pair is blank outside an untested tip.
+- For the hint "Some matches aren't entered yet", matches count as missing exactly when some pair is
+  blank outside an untested tip.
 
 **Tables, once their rows have been read**
-- Bringing them in changes no paint at any position, and no chromosome that has no row. On the others,
-  it leaves no boundary that marks nothing.
+- Bringing them in changes no paint, and no chromosome that has no row. The rules below are about the
+  chromosomes that have one.
+- No boundary is left that marks nothing.
 - Wherever the siblings' tables list something and could all be true, just what they say is entered,
   whatever the slack. Where they list nothing, the matches are blank. No cousin changes.
-- A cousin's tables change no match and no other cousin. On a chromosome that has a row, each of her
-  segments is longer than the slack. It says "Not compared" of just the siblings who have no table, and
-  of the others what their table says there or within the slack. With a slack of 0, her segments cover
-  all that's listed.
+- A cousin's tables change no match and no other cousin. Each of her segments is longer than the slack,
+  and a sibling is "Not compared" in it exactly when they have no table.
+- With a slack of 0, her segments cover all that's listed, and say just what the tables do.
+- With more slack, less is proved: at each position in her segments, "Matches" or "Doesn't match" is what
+  that sibling's table says somewhere within the slack, counting beyond the chromosome's ends as no
+  match. That her segments are kept at all is then only tested.
 - The order of the rows doesn't matter, and bringing in the same tables again changes nothing more.
 
 **Files**
-- A file opens exactly when it can be read as a study, each cousin's segment is on its chromosome,
+- A file opens exactly when it's in the page's format, each cousin's segment is on its chromosome,
   and the names, once trimmed, meet the forms' rules. None is blank or too long, and no two siblings
   or grandparents have exactly the same one. Capitals count, and so does the way an accent is encoded.
 - The code that discards unreadable saved work only runs after you've said yes to a question. That
   nothing else loses such work, and that its download is exact, is only tested.
 
-Apart from that last one, these are claims about the rules' code, for calls that return.
-They stop short of the page, so no proof says that a button calls the right rule, or that its answer
-is drawn. The deductions' claims are in the words of definitions.stet, and inheritance.stet checks
-those against real inheritance.
+definitions.stet says what "allowed", "forced" and "explanation" mean in the claims, and
+inheritance.stet checks the clashes and forced colors against real inheritance.
 
 ### Checked as the page runs
 - A study has 22 chromosomes, each of the right length, and a cousin matches at least one sibling.
