@@ -1,5 +1,64 @@
 # Reviews
 
+## 2027-01-09, at 869bfdd
+Two bugs, both in aiming at a board that has short stretches. One Undo takes back either. The ditto-mark
+bug in the review below isn't fixed yet.
+
+### What I tried
+I looked where the review below didn't, all in the built page in Chromium. I didn't check the deductions
+against a model again, and tried no other browser and no real phone.
+- Emulated touch: taps, drags, scrolling and pinching with a brush in hand, and dragging a handle.
+- Windows from 320 to 1,400 px wide, high-contrast colors, and a browser that blocks storage.
+- Odd numbers in a stretch's ends, and leaving one for a tool, another stretch or another chromosome.
+- Editing and removing cousins in a sorted list, with twins and odd names. The keys, as the focus moves.
+- 500 random strokes, keys and menu items. Their 193 changes were each undone and redone exactly.
+- Tables with empty, shifted or extra fields, and files with a byte-order mark or a misspelled key.
+- 11,552 cousins' segments, mostly known only by side. The page loads in 2.4 s, and a stroke takes under 1 s.
+
+### Bug 1: on a phone, a tap paints the stretch beside the one that's tapped
+**Input.** On a screen 390 or 320 px wide, start a blank family, and enter these one-copy matches by
+position on chromosome 1. Their ends disagree by 1 Mb, as a company's do.
+
+| Pair | Mb |
+|-|-|
+| Sib A and Sib B | 10–30, 50–70, 90–110, 130–150, 170–190 |
+| Sib A and Sib C | 11–31, 51–71, 91–111, 131–151, 171–191 |
+| Sib B and Sib C | 220–226 |
+
+Pick Dad's dad, and tap the middle of the 220–226 cell of Sib A's paternal copy, which is the last but one.
+
+**Right answer.** 220–226 is painted, as it is in a window 1,400 px wide. It's the cell that was tapped.
+
+**What it did.** It painted and selected 226–249, and left 220–226 unpainted. At 390 px, that cell is drawn
+about 4 Mb to the right of its place on the ruler, and the selection's outline doesn't line up with the
+cells. With twenty stretches of 1 Mb before it, a cell is nearly 9 Mb out. Those stretches show no color at all.
+
+### Bug 2: dragging a boundary's handle moves the next boundary
+**Input.** In a window 1,280 or 1,400 px wide, start a blank family, and enter a match at 100–103 Mb on
+chromosome 1. With the mouse, drag the handle at 100 from its middle, 30 or 40 px to the left.
+
+**Right answer.** The boundary at 100 moves left, and the one at 103 stays. That's what happens with a
+match at 100–104. Ends that are up to 3 Mb apart are just the ones that a user would drag together.
+
+**What it did.** The boundary at 100 stayed, and the one at 103 moved to 101, so the match shrank to 1 Mb
+where it should have grown. The only sign beforehand is that the handle's label reads "103 Mb".
+
+### For the owner to decide
+1. **A row with more fields than headings is read from the wrong columns.** Take the headings
+   `Name,cM,Chr,Start,End` and the row `Kay,12,5,21,20000000,40000000`, which has a decimal comma. Kay gets
+   0–20 on chromosome 5, and not 20–40 on 21. Rows that are numbered in a first column with no heading
+   go wrong in the same way. Only the preview's list of chromosomes shows it.
+2. **"Traced" counts DNA that nothing was entered for.** In a blank family, Kay, through Walter, matches Ada
+   at 100–110 on chromosome 1. At Likely, which the page opens on, all 249 Mb count, and Ada is "4.3%
+   traced". At Forced it's 0.2%.
+3. **The match form forgets its pair on each chromosome.** Choose Ben and Cora and both copies, and open the
+   next chromosome. It's back at Ada and Ben and one copy, so someone who's typing down one pair's report
+   replaces another pair's matches unless she notices.
+4. **A cousin who's only in a clash is still said to settle the colors.** Make the matches one, one, one
+   under Kay in gap 2. Nothing is filled in, but the list still says "Kay tells Walter from Edith."
+5. **In high-contrast colors, a likely cell looks just like a painted one.** The handles vanish too, and the
+   chosen tool's name is white on near white.
+
 ## 2027-01-09, at ed3f9c1
 One bug, in reading tables. None in the deductions or the edits.
 
