@@ -1,5 +1,5 @@
 import ./analysis { analyze }
-import ./helpers { table_on }
+import ./helpers { changing_at, table_on }
 
 // The matches change at 14, 26 and 38 Mb.
 fn measured() -> Chromosome {
@@ -83,4 +83,25 @@ test "only that name's segments are replaced, whatever their relation, and keep 
   expect after.cousins.map(it => "{it.name} {it.from}") == ["Ruth 1", "Kay 14", "kay 1"]
   emptied = kay([[(4, 5)], none, none]).applied(after, 20, 3)
   expect emptied.cousins.map(it => it.name) == ["Ruth", "kay"]
+}
+
+test "a piece is dropped if moved ends are all that make it longer than the slack" {
+  both = "Kay 23–48 matches matches not_compared"
+  for bens_start in [19, 17] {
+    expect listed(kay([[(20, 48)], [(bens_start, 48)], none]).applied(changing_at(23), 20, 3))
+      == [both]
+  }
+
+  expect listed(kay([[(20, 48)], [(21, 48)], none]).applied(changing_at(17), 20, 3))
+    == ["Kay 21–48 matches matches not_compared"]
+  expect listed(kay([[(26, 29)], none, none]).applied(changing_at(23), 20, 3)).is_empty()
+}
+
+test "a piece that the tables bear out for more than the slack is kept whole" {
+  expect listed(kay([[(20, 48)], [(16, 48)], none]).applied(changing_at(23), 20, 3))
+    == ["Kay 16–23 differs matches not_compared", "Kay 23–48 matches matches not_compared"]
+  expect listed(kay([[(20, 48)], [(19, 48)], none]).applied(changing_at(23), 20, 0))
+    == ["Kay 19–20 differs matches not_compared", "Kay 20–48 matches matches not_compared"]
+  expect listed(kay([[(26, 30)], none, none]).applied(changing_at(23), 20, 3))
+    == ["Kay 23–30 matches not_compared not_compared"]
 }

@@ -57,6 +57,14 @@ pub fn enter_matches(edit chromosome: Chromosome, from: Int, to: Int, matches: M
   for pair in Pair.all { chromosome.enter_match(pair, matches[Int(pair)], from, to) }
 }
 
+// Chromosome 21, with matches that fit and that change at just this position.
+pub fn changing_at(position: Int) -> Chromosome {
+  var chromosome = Chromosome(48)
+  enter_matches(edit chromosome, 0, position, [:one, :one, :neither])
+  enter_matches(edit chromosome, position, 48, [:both, :one, :one])
+  chromosome
+}
+
 // A table with these segments, in Mb, on one chromosome. Those are counted from 1 here.
 pub fn table_on(number: Int, segments: [(Int, Int)]) -> Table {
   Table { rows: segments.map(((from, to)) => Row { chromosome: number - 1, from, to }) }

@@ -1,7 +1,9 @@
 import json
 import test_tabs { BrowserTab, css, open_blank_tab, open_tab, role, wait }
 import ./draft { Draft }
-import ./helpers { blank_family, cell, lane, open_with, pick_tool, saved, spans, stretch_texts }
+import ./helpers {
+  blank_family, cell, changing_at, lane, open_at, open_with, pick_tool, saved, spans, stretch_texts,
+}
 import ./study { Study }
 
 with test_tabs
@@ -326,6 +328,25 @@ test "a start that's as near to two changes takes the one that shortens the segm
   preview_cousin(tab, "Lee", "through Walter", [rows(21, [(32, 46)])], slack: 6)
   tab.click("Accept")
   expect listed_cousins(tab) == ["Lee, through Walter, 38–46 Mb, Ada"]
+}
+
+test "starts that differ by 1 Mb force no color against a table, if just one of them moves" {
+  set_time_limit(120s)
+  tab = open_at(21, changing_at(23))
+  preview_cousin(tab, "Kay", "through Walter", [rows(21, [(20, 48)]), rows(21, [(19, 48)])])
+  tab.click("Accept")
+  expect listed_cousins(tab) == ["Kay, through Walter, 23–48 Mb, Ada and Ben"]
+  expect spans(tab) == ["0–23 Mb", "23–48 Mb"]
+  expect lane(tab, "first_paternal") == ["Walter, likely", "Walter, forced"]
+}
+
+test "starts that differ by 1 Mb make no clash, if just one of them moves" {
+  set_time_limit(120s)
+  tab = open_at(21, changing_at(17))
+  preview_cousin(tab, "Kay", "through Walter", [rows(21, [(20, 48)]), rows(21, [(21, 48)])])
+  expect previewed(tab) == ["2 rows used, and 0 skipped", "21", "none"]
+  tab.click("Accept")
+  expect listed_cousins(tab) == ["Kay, through Walter, 21–48 Mb, Ada and Ben"]
 }
 
 test "a cousin needs a name and a readable table, and one with no rows changes nothing" {
