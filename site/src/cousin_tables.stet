@@ -26,10 +26,17 @@ pub spec fn is_borne_out(
   }
 }
 
+// Every table, with no end moved, says just what the piece does at this position.
+pub spec fn CousinTables.agree_with(self, piece: Cousin, index: Int, position: Int) -> Bool {
+  every sibling: Sibling {
+    is_borne_out(piece.comparison(sibling), @tables[Int(sibling)], index, position, 0)
+  }
+}
+
 pub spec fn CousinTables.bear_out(self, piece: Cousin, index: Int, slack: Slack) -> Bool {
   piece.name == @name
     and piece.line == @line
-    and piece.to - piece.from > slack
+    and range_list(piece.from, piece.to).count(at => @agree_with(piece, index, at)) > slack
     and piece.to <= lengths[index]
     and every position in piece.from..piece.to {
       every sibling: Sibling {

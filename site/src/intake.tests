@@ -100,7 +100,22 @@ fn model_pieces(kay: CousinTables, matches: [Triple], slack: Int) -> List<Cousin
     pieces.push(Cousin { name: kay.name, line: kay.line, from, to: position + 1, comparisons })
   }
 
-  pieces.filter(piece => piece.to - piece.from > slack)
+  pieces.filter(piece => model_support(kay, piece) > slack)
+}
+
+// The piece's megabases at which no table, as it was given, goes against it.
+fn model_support(kay: CousinTables, piece: Cousin) -> Int {
+  var megabases = 0
+  for position in piece.from..piece.to {
+    is_against = [0, 1, 2].any(sibling => {
+      kay.tables[sibling] is some(given)
+        and has(given, position) != (piece.comparisons[sibling] == :matches)
+    })
+
+    if not is_against { megabases += 1 }
+  }
+
+  megabases
 }
 
 // The rows' ends are near a few places, so that they often disagree by just a little.
