@@ -65,8 +65,10 @@ chromosome's end, its one neighbor takes it all. A longer run stays, and clashes
 **A cousin** needs a name, a relation and at least one sibling's table. A sibling with no table is "Not
 compared", and one with a table matches just inside its segments. Each segment's ends move to the
 nearest place within the slack where the siblings' matches change. Of two as near, they take the one
-that shortens it. The segments are cut into pieces wherever who matches changes, and pieces no longer
-than the slack are dropped. The rest replace that name's segments on those chromosomes.
+that shortens it. The segments are cut into pieces wherever who matches changes. A piece is *borne out*
+at each megabase where every given table, rounded but with no end moved, says just what it says. If it's
+borne out for more megabases than the slack, it's kept whole, and otherwise it's dropped. Those that are
+kept replace that name's segments on those chromosomes.
 
 ### Limits
 - Positions are taken to be in GRCh37. Another build is only noticed if a row ends past its chromosome.
@@ -75,6 +77,8 @@ than the slack are dropped. The rest replace that name's segments on those chrom
   too short for the company to report, and a gap in its testing that another table spans.
 - The slack only mends matches that can't all be true. Ends that disagree in a way that could be true
   stay as they are. A wide slack can also hide a real mistake, or drop a cousin's real, short segment.
+- Tables can't settle where a cousin's segment really ends. So counting the megabases that they bear out
+  can drop a real piece, and a piece that's kept can still be wrong near an end.
 - A cousin's ends move to where the matches change at the time, so bring in the siblings first. A
   chromosome's tip isn't such a place, but the edge of a blank is. Two segments whose ends move to the
   same place become one.
@@ -158,8 +162,8 @@ says that a button calls the right rule, or that the answer is drawn rightly.
 - No boundary is left that marks nothing.
 - Wherever the siblings' tables list something and could all be true, just what they say is entered,
   whatever the slack. Where they list nothing, the matches are blank. No cousin changes.
-- A cousin's tables change no match and no other cousin. Each of her segments is longer than the slack,
-  and a sibling is "Not compared" in it exactly when they have no table.
+- A cousin's tables change no match and no other cousin. They bear out each of her segments for more
+  megabases than the slack, and a sibling is "Not compared" in it exactly when they have no table.
 - With a slack of 0, her segments cover all that's listed, and say just what the tables do.
 - With more slack, less is proved: at each position in her segments, "Matches" or "Doesn't match" is what
   that sibling's table says somewhere within the slack, counting beyond the chromosome's ends as no
@@ -185,8 +189,8 @@ inheritance.stet checks the clashes and forced colors against real inheritance.
 model.tests compares the edits, the deductions and the offer of a swap with a plain model, a megabase
 at a time, and intake.tests does the same for bringing in tables.
 - Reading a table's text, what's refused, and the preview's figures.
-- Which matches a short run takes, where a cousin's ends move to, and that every piece that's longer
-  than the slack is kept whole.
+- Which matches a short run takes, where a cousin's ends move to, and that every piece that's borne out
+  for more megabases than the slack is kept whole.
 - The facts that explain a color or a clash which takes several tied stretches.
 - How many assignments a stretch is said to allow.
 - Which color a swap turns into which, that the best swap is offered when there is one, and that

@@ -82,11 +82,52 @@ fn CousinTables.pieces(self, index: Int, matches: [Matches], slack: Slack) -> Li
   }
 
   changes = runs(matches).map(run => run.from).filter(place => place > 0)
-  columns = @tables.map(given => comparisons_from(given, index, matches.size, changes, slack))
-  said = List.filled_by(matches.size, at => [columns[0][at], columns[1][at], columns[2][at]])
-  runs(said).filter(run => run.to - run.from > slack and said[run.from].has(:matches)).map(run => {
+  said = @comparisons(index, matches.size, changes, slack)
+  cut = runs(said).filter(run => said[run.from].has(:matches)).map(run => {
     Cousin { name: @name, line: @line, from: run.from, to: run.to, comparisons: said[run.from] }
   })
+
+  prove every position in 0..matches.size {
+    if said[position].has(:matches) {
+      any piece in cut { piece.from <= position < piece.to }
+    }
+  }
+
+  // Moving an end can lengthen a piece, so it's measured by what the tables said before any moved.
+  unmoved = @comparisons(index, matches.size, [], 0)
+  prove every piece in cut {
+    unmoved[piece.from..piece.to].count(it => it == piece.comparisons)
+      == range_list(piece.from, piece.to).count(at => @agree_with(piece, index, at))
+  } by {
+    @unmoved_ends_agree(unmoved, piece, index, piece.to)
+  }
+
+  // With no slack, no end moves, so no piece is dropped.
+  prove every piece in cut {
+    if slack == 0 {
+      unmoved[piece.from..piece.to].count(it => it == piece.comparisons) > 0
+    }
+  }
+
+  cut.filter(piece => unmoved[piece.from..piece.to].count(it => it == piece.comparisons) > slack)
+}
+
+// How all three siblings compare with the cousin at each megabase.
+fn CousinTables.comparisons(
+  self,
+  index: Int,
+  length: Size,
+  changes: [Int],
+  slack: Slack,
+) -> List<[Comparison; 3]> {
+  require lengths.get(index) == length
+  claim result.size == length
+  claim every position, said in result {
+    every i in 0..3 { is_borne_out(said[i], @tables[i], index, position, slack) }
+  }
+
+  columns = @tables.map(given => comparisons_from(given, index, length, changes, slack))
+  List.filled_by(length, at => [columns[0][at], columns[1][at], columns[2][at]])
 }
 
 // How one sibling compares with the cousin at each megabase, once the segments' ends have moved.

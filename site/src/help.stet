@@ -75,8 +75,9 @@ view Tables() {
       <b>"A cousin "</b>
       "needs a table for each sibling who was compared. Bring in the siblings first, since each end "
       "moves to the nearest change in their matches within the slack. The segments are then cut "
-      "wherever who matches changes, and pieces no longer than the slack are dropped. The rest "
-      "replace the segments that have that name."
+      "wherever who matches changes. A piece is kept whole if the tables, with no end moved, say "
+      "just what it does for more megabases than the slack, and is otherwise dropped. Those that "
+      "are kept replace the segments that have that name."
     </li>
   </ul>
   <p>

@@ -63,7 +63,7 @@ view CousinForm(on.close) {
   <TablesDialog
     title="Bring in a cousin's tables"
     draft={:cousin(@name, lines[@line_index], @texts)}
-    slack_hint="An end moves up to this far, to where the siblings' matches change. Pieces no longer than this are dropped."
+    slack_hint="An end moves up to this far, to where the siblings' matches change. A piece is dropped unless the tables bear out more of it than this."
     on.close={on.close()}
   >
     <CousinFields name={edit @name} line_index={edit @line_index}/>

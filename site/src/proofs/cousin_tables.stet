@@ -41,6 +41,28 @@ proof fn moving_is_borne_out(
   }
 }
 
+// With no end moved, the comparisons are a piece's just where the tables agree with it.
+proof fn CousinTables.unmoved_ends_agree(
+  self,
+  unmoved: [[Comparison; 3]],
+  piece: Cousin,
+  index: Int,
+  to: Int,
+) {
+  require piece.from <= to <= unmoved.size
+  require every position, said in unmoved {
+    every i in 0..3 { is_borne_out(said[i], @tables[i], index, position, 0) }
+  }
+
+  claim unmoved[piece.from..to].count(it => it == piece.comparisons)
+    == range_list(piece.from, to).count(at => @agree_with(piece, index, at))
+
+  if to > piece.from {
+    @unmoved_ends_agree(unmoved, piece, index, to - 1)
+    prove (unmoved[to - 1] == piece.comparisons) == @agree_with(piece, index, to - 1)
+  }
+}
+
 pub proof fn same_segments_again(
   tables: CousinTables,
   start: Chromosome,
