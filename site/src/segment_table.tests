@@ -45,6 +45,33 @@ test "spaces, and quotes or line breaks in a name, don't stop a row from being r
   }
 }
 
+// Kay's rows on chromosomes 20, 21 and 22, with her name written in these ways.
+fn named_rows(names: [Text; 3], separator: Str, is_name_last: Bool) -> Text {
+  rests = [
+    "Chr|Start|End"[..],
+    "20|20000000|40000000",
+    "21|20000000|40000000",
+    "22|20000000|40000000",
+  ]
+  lines = List.filled_by(4, i => {
+    name = if i == 0 { "Name" } else { names[i - 1][..] }
+    if is_name_last { "{rests[i]}|{name}" } else { "{name}|{rests[i]}" }
+  })
+
+  lines.join("\n").replace("|", separator)
+}
+
+test "ditto marks are refused, by the first line that has one" {
+  for separator in ["\t", ","] {
+    for is_name_last in [false, true] {
+      expect refusal(named_rows(["Kay", `"`, `"`], separator, is_name_last))
+        == (3, "a quote isn't closed.")
+      closed = named_rows(["Kay", `"Hale, Kay"`, `Kay "Kit" Hale`], separator, is_name_last)
+      expect read_table(closed) == Table { rows: [20, 21, 22].map(number => row(number, 20, 40)) }
+    }
+  }
+}
+
 test "blank lines are ignored, but still counted, however lines end" {
   for ending in ["\n", "\r\n", "\r"] {
     lines: List<Text> = ["\u{feff}", " \t ", "Chr,Start,End", "", "1,0,5000000", "\t", ",,", ""]

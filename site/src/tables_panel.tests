@@ -371,6 +371,30 @@ test "a cousin needs a name and a readable table, and one with no rows changes n
   expect tab.count(css("dialog")) == 0 and tab.is_disabled("Undo")
 }
 
+test "ditto marks refuse everything, in a cousin's table or the siblings', and the text stays" {
+  set_time_limit(120s)
+  dittoed = """
+    Name|Chr|Start|End
+    Kay|20|20000000|40000000
+    "|21|20000000|40000000
+    "|22|20000000|40000000
+    """
+  text = dittoed.replace("|", "\t")
+  tab = open_blank()
+  preview_cousin(tab, "Kay", "through Walter", [text, rows(21, [(20, 40)])])
+  expect tab.texts(role(:alert)) == ["Ada's table, line 3: a quote isn't closed."]
+  expect tab.value("Ada's table") == text and tab.count("Accept") == 0
+  tab.click("Cancel")
+
+  var texts = first_tables()
+  texts[2] = text
+  preview_siblings(tab, texts)
+  expect tab.texts(role(:alert))
+    == ["Ada and Cora's half-identical table, line 3: a quote isn't closed."]
+  expect tab.value(titles[2]) == text and tab.count("Accept") == 0
+  expect saved(tab) == blank_family()
+}
+
 test "tables that are accepted in the middle of a drag keep what it has painted" {
   set_time_limit(120s)
   tab = open_blank()
