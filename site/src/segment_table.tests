@@ -132,3 +132,65 @@ test "any text is read or refused, and a refusal names one of its lines" (
   text = "{headings}\n{pieces.map(piece => parts[Int(piece) % parts.size]).join("")}"
   if refusal(text) is some((line, _)) { expect line is some(at) and 2 <= at <= text.lines().size }
 }
+
+// Ways to write a name, and whether each opens a quote that it doesn't close.
+table Spelling | written: Str     | is_open: Bool {
+  plain        | `Kay`            | false
+  quoted       | ` "Hale, Kay" `  | false
+  nickname     | `Kay "Kit" Hale` | false
+  leading      | `"Kit" Hale`     | false
+  doubled      | `"Kay ""Kit"""`  | false
+  trailing     | `Hale"`          | false
+  empty        | `""`             | false
+  ditto        | `"`              | true
+  spaced       | ` " `            | true
+  unclosed     | `"Kay`           | true
+  escaped      | `"Kay ""Kit""`   | true
+}
+
+type Entry = autosome(Spelling) | x(Spelling) | blank
+type Entries = List<Entry> where it.size <= 8
+
+table Ending | written: Str {
+  unix       | "\n"
+  windows    | "\r\n"
+  old_mac    | "\r"
+}
+
+type Place = Int where 0 <= it <= 3
+
+test "each filled line is used or counted as skipped, unless one leaves a quote open" (
+  entries: Entries,
+  name_place: Place,
+  has_tabs: Bool,
+  ending: Ending,
+) {
+  var headings: List<Text> = ["Chr", "Start", "End"]
+  headings.insert(name_place, "Name")
+  var lines: List<List<Text>> = [headings]
+  var rows = List<Row>(), skipped = 0, first_open: Int? = none
+  for i, entry in entries {
+    (chromosome, name) = match entry {
+      :autosome(name) => ("{i + 1}", name)
+      :x(name) => (Text("X"), name)
+      :blank => {
+        lines.push([])
+        continue
+      }
+    }
+
+    var fields: List<Text> = [chromosome, "20000000", "40000000"]
+    fields.insert(name_place, name.written)
+    lines.push(fields)
+    if entry is :x(_) { skipped += 1 } else { rows.push(row(i + 1, 20, 40)) }
+    if name.is_open and first_open is none { first_open = lines.size }
+  }
+
+  separator = if has_tabs { "\t" } else { "," }
+  text = lines.map(it => it.join(separator)).join(ending.written)
+  if first_open is some(line) {
+    expect refusal(text) == (line, "a quote isn't closed.")
+  } else {
+    expect read_table(text) == Table { rows, skipped }
+  }
+}
