@@ -41,14 +41,18 @@ What the item paints is then paint like any other, so it's taken as given if you
 
 ## Bringing in tables
 A *table* is one comparison, pasted or read from a file. Its first line that isn't blank has the
-headings. Fields may be quoted, and are separated by tabs if the headings are, or else by commas.
+headings, and each row is one line. Fields may be quoted, and are separated by tabs if the headings are,
+or else by commas. Unless the table is refused, each filled line below the headings is used or counted
+as skipped.
+
 Ignoring capitals, the page uses the first column whose heading begins with "chr", the first with the
 word "start" and the first with the word "end". Positions are whole base pairs, perhaps with commas,
 and are rounded to megabases. Rows that then overlap or meet make one segment, and rows for X or 23
 are skipped.
 
 Everything is refused for a missing table or column, an unreadable row, an unknown chromosome, or an
-end that's before its start, below 10,000, or past the chromosome once rounded. The message names the
+end that's before its start, below 10,000, or past the chromosome once rounded. So it is for a field
+that opens with a quote that isn't closed on the same line, as a ditto mark does. The message names the
 table and line, and your text stays to be mended.
 
 Only chromosomes that have a row change, and there, boundaries that mark nothing go. No paint changes.
@@ -90,6 +94,7 @@ kept replace that name's segments on those chromosomes.
 - A row that covers nothing once it's rounded is still used, so its chromosome is replaced.
 - A chromosome is written as 1 to 23 or X, and not as "chr1". The rest of a row for X isn't checked. A
   word in a heading is a run of letters, and a line whose fields are all empty counts as blank.
+- A name can't have a line break in it, even in quotes.
 - A file may be in UTF-8 or a Western code page, but not in UTF-16. Its size has no limit, and 120,000
   rows take a few seconds.
 - Closing a form forgets its text and its slack.

@@ -16,7 +16,7 @@ pub data TableError { line: Int?, problem: Text }
 
 data Columns { chromosome: Int, start: Int, end: Int }
 
-// Names aren't read, so a quote in one, or a space beside it, is no reason to refuse its row.
+// Names aren't read, so a quote inside one, or a space beside it, is no reason to refuse its row.
 const leniency = csv.Leniency { quotes: :allow_stray, trim_around_quotes: true }
 
 pub fn Table.has_row_on(self, chromosome: Int) -> Bool {
@@ -64,21 +64,24 @@ data Line { number: Int, fields: List<Text> }
 
 fn Line.error(self, problem: Str) -> TableError { TableError { line: @number, problem } }
 
+// Each line is read by itself, so that a quote that's left open can't take in the rows below it.
 fn filled_lines(text: Str) -> List<Line> {
   unified = text.replace("\r\n", "\n").replace("\r", "\n")
-  separator = separator_of(unified.lines().first_where(line => is_given(line)) else "")
-  repaired = csv.repair(unified, separator, leniency)
-  var reader = csv.reader(repaired, separator), lines = List<Line>()
-  loop {
-    has_more = reader.next() catch error {
-      fail TableError { line: error.line, problem: "{error.kind.message()}." }
+  written = unified.lines()
+  separator = separator_of(written.first_where(line => is_given(line)) else "")
+  var lines = List<Line>()
+  for index, line in written {
+    rows = csv.rows(csv.repair(line, separator, leniency), separator) catch error {
+      fail TableError { line: index + 1, problem: "{error.kind.message()}." }
     }
 
-    if not has_more { return lines }
-    if reader.row.any(field => is_given(field)) {
-      lines.push(Line { number: reader.line, fields: reader.row.map(it => Text(unicode.trim(it))) })
+    fields = rows.first() else continue
+    if fields.any(field => is_given(field)) {
+      lines.push(Line { number: index + 1, fields: fields.map(it => Text(unicode.trim(it))) })
     }
   }
+
+  lines
 }
 
 // A tab that's in quotes, or at either end, doesn't separate two headings.

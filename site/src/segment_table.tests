@@ -38,11 +38,16 @@ test "only a tab between headings makes tabs the separator" {
   }
 }
 
-test "spaces, and quotes or line breaks in a name, don't stop a row from being read" {
-  for name in [` "Hale, Ben" `, `Ben "Bud" Hale`, `"Bud" Hale`, `"Ben ""Bud"""`, "\"Ben\nHale\""] {
+test "spaces, and quotes in a name, don't stop a row from being read" {
+  for name in [` "Hale, Ben" `, `Ben "Bud" Hale`, `"Bud" Hale`, `"Ben ""Bud"""`] {
     text = "Name, Chr, Start, End\n{name}, 1\u{a0}, \"1,000,000\" , 5000000 "
     expect read_table(text).rows == [row(1, 1, 5)]
   }
+}
+
+test "a line break in a name or a heading is refused, even in quotes" {
+  expect refusal("Name,Chr,Start,End\n\"Ben\nHale\",1,0,5000000") == (2, "a quote isn't closed.")
+  expect refusal("\"Full\nname\",Chr,Start,End\nBen,1,0,5000000") == (1, "a quote isn't closed.")
 }
 
 // Kay's rows on chromosomes 20, 21 and 22, with her name written in these ways.
