@@ -128,6 +128,28 @@ test "a row that can't be right is refused, by its line" {
   }
 }
 
+fn overflowing(field: Int, headings: Int) -> Text {
+  "there's something in field {field}, but the headings stop at field {headings}."
+}
+
+test "a row with anything beyond the headings is refused, even if it seems to be for X" {
+  for line in ["Kay,12,5,21,20000000,40000000", "Kay,12,23,21,20000000,40000000"] {
+    expect refusal("Name,cM,Chr,Start,End\n{line}") == (2, overflowing(6, 5))
+  }
+
+  expect refusal("Chr,Start,End\n1,21,20000000,40000000") == (2, overflowing(4, 3))
+}
+
+test "a blank heading counts as a field, and empty fields at a row's end do no harm" {
+  for text in [
+    "Name,cM,Chr,Start,End\nKay,\"12,5\",21,20000000,40000000,,",
+    ",Chr,Start,End\n1,21,20000000,40000000",
+    "Chr\tStart\tEnd\t\n21\t20000000\t40000000\tnew\t \t\"\"",
+  ] {
+    expect read_table(text) == Table { rows: [row(21, 20, 40)] }
+  }
+}
+
 test "any text is read or refused, and a refusal names one of its lines" (
   pieces: List<u8>,
   has_tabs: Bool,

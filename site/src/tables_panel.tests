@@ -395,6 +395,20 @@ test "ditto marks refuse everything, in a cousin's table or the siblings', and t
   expect saved(tab) == blank_family()
 }
 
+test "a decimal comma that shifts a row is refused, until it's put in quotes" {
+  set_time_limit(120s)
+  tab = open_blank()
+  top = "Name,cM,Chr,Start,End"
+  preview_cousin(tab, "Kay", "through Walter", ["{top}\nKay,12,5,21,20000000,40000000"])
+  expect tab.texts(role(:alert))
+    == ["Ada's table, line 2: there's something in field 6, but the headings stop at field 5."]
+  tab.type("Ada's table", "{top}\nKay,\"12,5\",21,20000000,40000000,,")
+  tab.click("Preview")
+  tab.click("Accept")
+  expect saved(tab).changed_chromosomes(blank_family()) == [20]
+  expect listed_cousins(tab) == ["Kay, through Walter, 20–40 Mb, Ada"]
+}
+
 test "tables that are accepted in the middle of a drag keep what it has painted" {
   set_time_limit(120s)
   tab = open_blank()
