@@ -1,3 +1,5 @@
+import random
+
 fn row(number: Int, from: Int, to: Int) -> Row { Row { chromosome: number - 1, from, to } }
 
 fn refusal(text: Str) -> (Int?, Text)? {
@@ -219,5 +221,43 @@ test "each filled line is used or counted as skipped, unless one leaves a quote 
     expect refusal(text) == (line, "a quote isn't closed.")
   } else {
     expect read_table(text) == Table { rows, skipped }
+  }
+}
+
+// A column, and what a row for 20–40 on chromosome 21 has in it.
+table Column | heading: Str | field: Str {
+  chromosome | "Chr"        | "21"
+  start      | "Start"      | "20000000"
+  end        | "End"        | "40000000"
+  size       | "cM"         | "12"
+  unnamed    | ""           | "7"
+}
+
+// A field that has no column, as when a comma parts a number. Each could pass for something else.
+table Stray | written: Str {
+  small     | "5"
+  x         | "23"
+  position  | "30000000"
+  empty     | ""
+}
+
+test "a row that fills its columns is read as it's meant, and refused if strays have shifted it" (
+  seed: u32,
+  strays: List<Stray>,
+  empties: Place,
+  has_tabs: Bool,
+) {
+  var rng = random.new(seed), columns = Column.all.map(it => it)
+  rng.shuffle(edit columns)
+  var fields = columns.map(it => Text(it.field))
+  for stray in strays { fields.insert(rng.below(fields.size), stray.written) }
+
+  separator = if has_tabs { "\t" } else { "," }
+  headings = columns.map(it => Text(it.heading)).join(separator)
+  text = "{headings}\n\n{fields.join(separator)}{separator.repeat(empties)}"
+  if strays.is_empty() {
+    expect read_table(text) == Table { rows: [row(21, 20, 40)] }
+  } else {
+    expect refusal(text) == (3, overflowing(fields.size, columns.size))
   }
 }
