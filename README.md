@@ -52,8 +52,10 @@ are skipped.
 
 Everything is refused for a missing table or column, an unreadable row, an unknown chromosome, or an
 end that's before its start, below 10,000, or past the chromosome once rounded. So it is for a field
-that opens with a quote that isn't closed on the same line, as a ditto mark does. The message names the
-table and line, and your text stays to be mended.
+that opens with a quote that isn't closed on the same line, as a ditto mark does, and for a row that has
+anything in a field beyond those of the headings' line, even if it seems to be for X. A blank heading
+counts as a field, and empty fields at a row's end do no harm. The message names the table and line, and
+your text stays to be mended.
 
 Only chromosomes that have a row change, and there, boundaries that mark nothing go. No paint changes.
 A preview counts the rows, and the stretches that would clash. Nothing changes until you accept, and
@@ -92,9 +94,10 @@ kept replace that name's segments on those chromosomes.
 - A cousin is known by her exact name, capitals too. Her old segments go from each chromosome that has a
   row, whatever their relation, even if all her new pieces there are dropped.
 - A row that covers nothing once it's rounded is still used, so its chromosome is replaced.
-- A chromosome is written as 1 to 23 or X, and not as "chr1". The rest of a row for X isn't checked. A
+- A chromosome is written as 1 to 23 or X, and not as "chr1". Positions in a row for X aren't checked. A
   word in a heading is a run of letters, and a line whose fields are all empty counts as blank.
 - A name can't have a line break in it, even in quotes.
+- A row that's shifted, as by a decimal comma, may go unnoticed if it leaves nothing beyond the headings.
 - A file may be in UTF-8 or a Western code page, but not in UTF-16. Its size has no limit, and 120,000
   rows take a few seconds.
 - Closing a form forgets its text and its slack.

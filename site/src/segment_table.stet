@@ -14,7 +14,8 @@ pub data Table { rows: List<Row>, skipped: Int = 0 }
 // Lines are counted from 1, blank ones too. A table that has nothing in it has no line to blame.
 pub data TableError { line: Int?, problem: Text }
 
-data Columns { chromosome: Int, start: Int, end: Int }
+// The count takes in blank headings too.
+data Columns { chromosome: Int, start: Int, end: Int, count: Int }
 
 // Names aren't read, so a quote inside one, or a space beside it, is no reason to refuse its row.
 const leniency = csv.Leniency { quotes: :allow_stray, trim_around_quotes: true }
@@ -103,7 +104,7 @@ fn columns_in(line: Line) -> Columns {
     else fail line.error(`no heading has the word "start".`)
   end = headings.find_where(heading => has_word(heading, "end"))
     else fail line.error(`no heading has the word "end".`)
-  Columns { chromosome, start, end }
+  Columns { chromosome, start, end, count: headings.size }
 }
 
 // A word is a run of letters, so "end_bp" has "end", and "gender" doesn't.
@@ -118,6 +119,14 @@ fn has_word(heading: Str, wanted: Str) -> Bool {
 
 // It's none for the X chromosome, which the page leaves out.
 fn row_in(line: Line, columns: Columns) -> Row? {
+  // A row that's too long may have been shifted, so not even its chromosome can be trusted.
+  if line.fields.find_last_where(field => not field.is_empty()) is some(last)
+      and last >= columns.count {
+    fail line.error(
+      "there's something in field {last + 1}, but the headings stop at field {columns.count}."
+    )
+  }
+
   name = line.field(columns.chromosome, "chromosome")
   if name is "X" | "x" | "23" { return none }
   number = name.parse_digits(10) else fail line.error(unknown_chromosome(name))

@@ -109,7 +109,7 @@ test "a row that can't be right is refused, by its line" {
     ("21,37000000,48500000", "the end, 48,500,000, is past chromosome 21, which ends at 48 Mb."),
     ("21,37,48", "the end, 48, is below 10,000. Give it in base pairs."),
     ("21,0,9999", "the end, 9,999, is below 10,000. Give it in base pairs."),
-    ("21,14,410,000,48,090,000", "the end, 410, is below 10,000. Give it in base pairs."),
+    ("21,14,410,000,48,090,000", overflowing(7, 3)),
     ("21,37000001,37000000", "the end, 37,000,000, is before the start."),
     ("24,37000000,48000000", `there's no chromosome "24". Give 1 to 23, or X.`),
     ("0,37000000,48000000", `there's no chromosome "0". Give 1 to 23, or X.`),
