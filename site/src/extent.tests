@@ -1,5 +1,6 @@
 import test_tabs { BrowserTab, css, open_tab }
-import ./helpers { cell, lane, pick_tool, spans }
+import ./chromosome { Chromosome }
+import ./helpers { cell, lane, open_at, pick_tool, spans }
 
 with test_tabs
 
@@ -103,6 +104,32 @@ test "a boundary moves as far as the pointer does, wherever its handle is held" 
       expect tab.texts(css(".is-held .readout")) == ["{expected} Mb"]
       tab.press("escape")
       tab.pointer_up()
+    }
+  }
+}
+
+// Points at the row of handles on chromosome 1.
+fn point_at_ruler(tab: BrowserTab, megabases: F64) {
+  ruler = css(".ruler .track")
+  tab.point_at(ruler, tab.bounding_box(ruler).width * megabases / 249.0, 28.0)
+}
+
+fn labels(tab: BrowserTab) -> List<Text> { tab.texts(css(".readout")) }
+
+test "each of two handles that overlap is dragged from its own middle" {
+  set_time_limit(120s)
+  for end in [103, 101] {
+    var chromosome = Chromosome(249)
+    chromosome.enter_match(:first_second, :one, 100, end)
+    tab = open_at(1, chromosome)
+    for (held, distance, grown) in [(100, -14.2, "86–{end} Mb"), (end, 14.2, "100–{end + 14} Mb")] {
+      point_at_ruler(tab, F64(held))
+      expect labels(tab) == ["{held} Mb"]
+      tab.pointer_down()
+      point_at_ruler(tab, F64(held) + distance)
+      tab.pointer_up()
+      expect spans(tab)[1] == grown and lane(tab, "first_second")[1] == "one copy"
+      tab.click("Undo")
     }
   }
 }
