@@ -1,6 +1,9 @@
-import test_tabs { BrowserTab, css, open_tab }
+import json
+import random
+import test_tabs { BrowserTab, css, open_blank_tab, open_tab }
 import ./chromosome { Chromosome }
-import ./helpers { cell, lane, open_at, pick_tool, spans }
+import ./cousin { Cousin }
+import ./helpers { blank_family, cell, lane, open_at, pick_tool, saved, spans }
 
 with test_tabs
 
@@ -131,5 +134,55 @@ test "each of two handles that overlap is dragged from its own middle" {
       expect spans(tab)[1] == grown and lane(tab, "first_second")[1] == "one copy"
       tab.click("Undo")
     }
+  }
+}
+
+test "however handles crowd, the nearest boundary is the one that's named, and the one that moves" {
+  set_time_limit(120s)
+  tab = open_blank_tab()
+  tab.add_touch_screen()
+  tab.visit("/")
+  ruler = css(".ruler .track")
+  for seed in 0..24 {
+    // Five boundaries are 1 to 4 Mb apart, and Kay's segment ends at one of them.
+    var rng = random.new(seed), study = blank_family(), places: List<Int> = [30 + rng.below(170)]
+    for i in 0..4 { places.push(places[i] + 1 + rng.below(4)) }
+    for place in places { study.chromosomes[0].split(place) }
+    pinned = places[rng.below(5)]
+    study.chromosomes[0].add_cousin(Cousin {
+      name: "Kay",
+      line: :side(:paternal),
+      from: 0,
+      to: pinned,
+      comparisons: [:matches; 3],
+    })
+
+    tab.store(:local, "study", json.encode(study))
+    tab.reload()
+    tab.resize([320, 390, 800, 1280][seed % 4], 900)
+
+    // The pointer is never halfway between two.
+    aim = F64(places[rng.below(5)]) + [-1.6, -0.6, -0.4, 0.0, 0.4, 0.6, 1.6][rng.below(7)]
+    nearest = places.min_by(place => (F64(place) - aim).abs()) else panic("there are five")
+    target = aim + if rng.chance(0.5) { 8.5 } else { -8.5 }
+    if rng.chance(0.5) {
+      point_at_ruler(tab, aim)
+      expect labels(tab) == ["{nearest} Mb"]
+      tab.pointer_down()
+      point_at_ruler(tab, target)
+      if nearest != pinned { expect labels(tab) == tab.texts(css(".is-held .readout")) }
+      tab.pointer_up()
+    } else {
+      scale = tab.bounding_box(ruler).width / 249.0
+      tab.finger_down(ruler, aim * scale, 28.0)
+      tab.finger_move(ruler, target * scale, 28.0)
+      tab.finger_up()
+    }
+
+    var expected = copy study.chromosomes[0]
+    expected.move_boundary(expected.index_at(nearest), nearest + if target > aim { 8 } else { -8 })
+    expect saved(tab).chromosomes[0] == expected
+    expect tab.is_visible("Kay's segment ends here, so edit that to move it.")
+      == (nearest == pinned)
   }
 }
