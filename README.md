@@ -21,6 +21,9 @@ It opens on an invented family with all 22 chromosomes. **Family** renames it or
 3. **Add a known cousin's segment,** or bring in her tables. That settles which color is whose. If your
    colors are the wrong way round, the page offers to swap them. Try it on chromosome 2.
 
+Drag a boundary by its handle on the ruler. Where handles overlap, a press takes the boundary that's
+nearest to the pointer, which is the one that the label names.
+
 Your work is kept in the browser, and can be downloaded and opened again. **Guide** lists the keys.
 
 The hint "Some matches aren't entered yet" overlooks an untested tip: a whole unbroken run that's blank

@@ -137,6 +137,18 @@ test "each of two handles that overlap is dragged from its own middle" {
   }
 }
 
+test "away from the handles, no boundary is named or moved" {
+  tab = open_tab("/")
+  point_at_ruler(tab, 83.0)
+  expect labels(tab) == ["83 Mb"]
+  point_at_ruler(tab, 90.0)
+  expect labels(tab).is_empty()
+  tab.pointer_down()
+  point_at_ruler(tab, 100.0)
+  tab.pointer_up()
+  expect tab.is_disabled("Undo")
+}
+
 test "however handles crowd, the nearest boundary is the one that's named, and the one that moves" {
   set_time_limit(120s)
   tab = open_blank_tab()

@@ -12,21 +12,50 @@ pub view Ruler() {
 
   <div class="lane ruler" aria-hidden="true">
     <span class="lane-name">"Mb"</span>
-    <div
-      class="track"
-      on.pointermove={pointer.move(event)}
-      on.pointerup={pointer.release(event)}
-      on.pointercancel={pointer.cancel()}
-    >
+    <div class="track">
       for tick in 0..=@length / @step {
         <span class="tick" style.left="{percent(tick * @step)}%">"{tick * @step}"</span>
       }
-      for boundary in 1..work.chromosome.stretches.size { <Handle boundary={boundary}/> }
+      <Handles/>
     </div>
   </div>
 }
 
-view Handle(boundary: Int) {
+// Handles may overlap, so the one that's meant is the nearest to the pointer, and not the one on top.
+view Handles() {
+  // How far along the ruler the pointer was last seen, from 0 to 1.
+  var aim = 0.0
+  live nearest = nearest_boundary(@aim)
+
+  fn follow(event: PointerEvent) { @aim = event.x / event.width }
+
+  <div
+    class="handles"
+    on.pointerenter={follow(event)}
+    on.pointerdown={
+      follow(event)
+      if @nearest is some(boundary) { pointer.grab(boundary, event) }
+    }
+    on.pointermove={
+      follow(event)
+      pointer.move(event)
+    }
+    on.pointerup={pointer.release(event)}
+    on.pointercancel={pointer.cancel()}
+  >
+    for boundary in 1..work.chromosome.stretches.size {
+      <Handle boundary={boundary} is_aimed_at={work.gesture is none and @nearest == boundary}/>
+    }
+  </div>
+}
+
+fn nearest_boundary(aim: F64) -> Int? {
+  position = aim * F64(work.chromosome.length())
+  nearest = try work.chromosome.stretches[1..].min_by(it => (F64(it.from) - position).abs())
+  work.chromosome.index_at(nearest.from)
+}
+
+view Handle(boundary: Int, is_aimed_at: Bool) {
   live position = work.chromosome.stretches[boundary].from
   live is_held = match work.gesture {
     some(:slide(held, _)) => held == boundary
@@ -34,15 +63,13 @@ view Handle(boundary: Int) {
     else => false
   }
 
-  // The empty handler makes the handle follow the pointer, whose moves then bubble to the track.
   <span
     class="handle"
     id="boundary-{boundary}"
+    class.is-aimed-at={is_aimed_at}
     class.is-held={@is_held}
     class.is-pinned={not work.chromosome.is_loose(boundary)}
     style.left="{percent(@position)}%"
-    on.pointerdown={pointer.grab(boundary, event)}
-    on.pointermove={}
   >
     <span class="readout">"{@position} Mb"</span>
   </span>

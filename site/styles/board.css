@@ -142,13 +142,23 @@
   }
 }
 
+/* It's as wide as the chromosome, but only hears the pointer over a handle. */
+.handles {
+  position: absolute;
+  inset: 0;
+  cursor: ew-resize;
+  pointer-events: none;
+
+  &:has(.is-aimed-at.is-pinned) { cursor: not-allowed }
+}
+
 .handle {
   position: absolute;
   z-index: 2;
   bottom: -0.15rem;
   width: 1.25rem;
   height: 1.25rem;
-  cursor: ew-resize;
+  pointer-events: auto;
   touch-action: none;
   translate: -50%;
 
@@ -160,7 +170,6 @@
     clip-path: polygon(0 0, 100% 0, 100% 50%, 50% 100%, 0 50%);
   }
 
-  &.is-pinned { cursor: not-allowed }
   &.is-pinned::before { opacity: 0.3 }
 
   .readout {
@@ -177,7 +186,7 @@
     translate: -50%;
   }
 
-  &:hover .readout, &.is-held .readout { display: block }
+  .handles:hover &.is-aimed-at .readout, &.is-held .readout { display: block }
 }
 
 .columns-layer {
