@@ -1,9 +1,9 @@
 import json
 import random
-import test_tabs { css, open_tab }
+import test_tabs { BoundingBox, css, open_blank_tab, open_tab }
 import ./cousin { Comparison, Cousin, Line }
 import ./family { Grandparent, Sibling }
-import ./helpers { cell, lane, open_with_cousins, pick_tool, spans }
+import ./helpers { blank_family, cell, lane, open_with_cousins, pick_tool, saved, spans }
 import ./study { Study }
 
 with test_tabs
@@ -54,6 +54,43 @@ test "a cell is drawn where its stretch is" {
   cell = tab.bounding_box(css("#lane-second_paternal .switch"))
   expect ((cell.x - track.x) / track.width * 249.0).round() == 112.0
   expect (cell.width / track.width * 249.0).round() == 34.0
+}
+
+// Chromosome 1 has ten stretches of 1 Mb, where two pairs' ends disagree, and then one at 220–226.
+fn with_thin_stretches() -> Study {
+  var study = blank_family()
+  edit chromosome = study.chromosomes[0]
+  for from in [10, 50, 90, 130, 170] {
+    chromosome.enter_match(:first_second, :one, from, from + 20)
+    chromosome.enter_match(:first_third, :one, from + 1, from + 21)
+  }
+
+  chromosome.enter_match(:second_third, :one, 220, 226)
+  study
+}
+
+fn lines_up(one: BoundingBox, other: BoundingBox) -> Bool {
+  (one.x - other.x).abs() < 0.1 and (one.width - other.width).abs() < 0.1
+}
+
+test "on a phone, a tap paints the cell that's under it, even after ten thin ones" {
+  set_time_limit(120s)
+  tab = open_blank_tab()
+  tab.add_touch_screen()
+  tab.visit("/")
+  for width in [390, 320] {
+    tab.store(:local, "study", json.encode(with_thin_stretches()))
+    tab.resize(width, 800)
+    pick_tool(tab, "Walter")
+    tapped = css(`#lane-first_paternal [aria-label^="220–226 Mb"]`)
+    tab.tap(tapped)
+    painted =
+      saved(tab).chromosomes[0].stretches.filter(it => it.paint.any(color => color is not none))
+    expect painted.map(it => (it.from, it.to)) == [(220, 226)]
+    expect tab.name_of(tapped) == "220–226 Mb: Walter, painted"
+    expect lines_up(tab.bounding_box(css(".columns-layer .is-selected")), tab.bounding_box(tapped))
+    expect tab.name_of(cell("first_paternal", 2)) == "10–11 Mb: Walter, likely"
+  }
 }
 
 test "the ruler's numbers and handles stand at their positions" {
