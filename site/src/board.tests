@@ -93,6 +93,39 @@ test "on a phone, a tap paints the cell that's under it, even after ten thin one
   }
 }
 
+test "at any width, each cell and outline is at its place on the ruler, and no wider" {
+  set_time_limit(120s)
+  tab = open_tab("/")
+  var rng = random.new(1)
+  for longest in [1, 2, 5, 60] {
+    var study = scribbled(longest), position = 0
+    while position < 249 {
+      position += 1 + rng.below(longest)
+      study.chromosomes[0].split(position)
+    }
+
+    tab.store(:local, "study", json.encode(study))
+    stretches = study.chromosomes[0].stretches
+    for width in [320, 321 + rng.below(320), 641, 642 + rng.below(1400)] {
+      tab.resize(width, 800)
+      ruler = tab.bounding_box(css(".ruler .track"))
+      scale = ruler.width / 249.0
+      boxes = tab.bounding_boxes(css(".board .cell, .columns-layer span"))
+      expect boxes.size == 12 * stretches.size
+      for i, box in boxes {
+        stretch = stretches[i % stretches.size]
+        place = BoundingBox {
+          ..box,
+          x: ruler.x + F64(stretch.from) * scale,
+          width: F64(stretch.length()) * scale,
+        }
+
+        expect lines_up(box, place) and box.width >= 1.0
+      }
+    }
+  }
+}
+
 test "the ruler's numbers and handles stand at their positions" {
   tab = open_tab("/")
   track = tab.bounding_box(css("#lane-checks"))
