@@ -22,7 +22,8 @@ It opens on an invented family with all 22 chromosomes. **Family** renames it or
    colors are the wrong way round, the page offers to swap them. Try it on chromosome 2.
 
 Drag a boundary by its handle on the ruler. Where handles overlap, a press takes the boundary that's
-nearest to the pointer, which is the one that the label names.
+nearest to the pointer, which is the one that the label names. In a window of any width from 320 px, each
+cell lies within a pixel of its place on the ruler, and shows its color, however thinly.
 
 Your work is kept in the browser, and can be downloaded and opened again. **Guide** lists the keys.
 
@@ -209,7 +210,8 @@ at a time, and intake.tests does the same for bringing in tables.
 - That **Paint across short clashes** changes just the open chromosome, and when it's disabled.
 - Reading typed positions, and trimming names.
 - Each sibling's share of each grandparent.
-- All that's drawn and worded, the pointer and the keys, Undo, saving and downloading.
+- All that's drawn and worded, the pointer and the keys, Undo, saving and downloading. The tests
+  measure each cell's place and width, but can't see pixels, so a thin cell's color was checked in pictures.
 
 ### What the brief left open
 - Forced colors follow from one stretch and those that are tied to it, and take your paint as given.

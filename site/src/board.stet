@@ -44,6 +44,7 @@ view Columns() {
       <span
         class.is-selected={i == work.selected}
         class.is-clash={work.analysis.findings[i].is_clash()}
+        style.left="{percent(stretch.from)}%"
         style.width="{percent(stretch.length())}%"
       ></span>
     }
@@ -181,7 +182,8 @@ view Cell(stretch: Stretch, label: Str, children: view(), ...span) {
     class="cell"
     role="img"
     aria-label="{span(stretch.from, stretch.to)}: {label}"
-    style.width="{percent(stretch.length())}%"
+    style.left="{percent(stretch.from)}%"
+    style.--width="{percent(stretch.length())}cqw"
     ...
   >
     children()

@@ -90,6 +90,9 @@ test "on a phone, a tap paints the cell that's under it, even after ten thin one
     expect tab.name_of(tapped) == "220–226 Mb: Walter, painted"
     expect lines_up(tab.bounding_box(css(".columns-layer .is-selected")), tab.bounding_box(tapped))
     expect tab.name_of(cell("first_paternal", 2)) == "10–11 Mb: Walter, likely"
+    tab.tap(cell("first_paternal", 2))
+    expect lane(tab, "first_paternal")[..3]
+      == ["Walter, likely", "Walter, painted", "Walter, likely"]
   }
 }
 

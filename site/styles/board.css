@@ -3,6 +3,7 @@
   position: relative;
   display: grid;
   gap: 0.7rem;
+  isolation: isolate;
   grid-template-columns: minmax(0, 1fr);
   user-select: none;
 }
@@ -45,7 +46,7 @@
 
 .track {
   position: relative;
-  display: flex;
+  container-type: inline-size;
   height: 1.4rem;
   cursor: pointer;
   /* A finger paints along a lane, and still scrolls the page up and down. */
@@ -55,16 +56,22 @@
 .takes-tool { cursor: crosshair }
 .has-brush .lane:has(.takes-tool) .lane-name { color: var(--foreground); font-weight: 700 }
 
+/* It's a length, so that a cell's switch inherits it as the cell worked it out. */
+@property --parting { syntax: "<length>"; inherits: true; initial-value: 1px }
+
+/* Each cell is placed by itself, so that neither a thin one nor rounding can push the next along. */
 .cell {
-  position: relative;
+  /* A clear border parts the cells, but one that's 4px or thinner keeps all its width for its color. */
+  --parting: clamp(0px, var(--width) - 4px, 1px);
+  position: absolute;
+  inset-block: 0;
   display: flex;
-  flex: none;
+  width: var(--width);
   align-items: center;
   justify-content: center;
   gap: 0.2rem;
   container-type: inline-size;
-  /* A clear border, and not a gap, parts the cells, so that each stays at its true position. */
-  border-inline: 1px solid transparent;
+  border-inline: var(--parting) solid transparent;
   background-clip: padding-box;
   font-size: 0.75rem;
 
@@ -93,7 +100,7 @@
   position: absolute;
   z-index: 2;
   top: calc(50% - 5px);
-  left: -6px;
+  left: calc(-5px - var(--parting));
   box-sizing: border-box;
   width: 10px;
   height: 10px;
@@ -105,7 +112,7 @@
 .cousin {
   overflow: hidden;
   border-radius: 1rem;
-  background: var(--well);
+  background-color: var(--well);
   font-size: 0.7rem;
 
   .dot { width: 0.6rem; height: 0.6rem }
@@ -116,7 +123,7 @@
   color: light-dark(#2d7a46, #74c98f);
 
   svg { width: 0.95rem; height: 0.95rem }
-  &.clash { background: var(--destructive); color: var(--card) }
+  &.clash { background-color: var(--destructive); color: var(--card) }
 }
 
 .ruler {
@@ -189,13 +196,14 @@
   .handles:hover &.is-aimed-at .readout, &.is-held .readout { display: block }
 }
 
+/* It's behind the cells, since an outline is wide enough to hide a thin one. */
 .columns-layer {
   position: absolute;
+  z-index: -1;
   inset: 2.15rem 0 -0.25rem var(--names);
-  display: flex;
   pointer-events: none;
 
-  span { flex: none; border-radius: 6px }
+  span { position: absolute; inset-block: 0; border-radius: 6px }
   .is-clash { outline: 2px dashed var(--destructive); outline-offset: -1px }
   .is-selected { z-index: 1; outline: 2px solid var(--foreground); outline-offset: -1px }
 }

@@ -29,7 +29,7 @@
 
 .guessed {
   background: radial-gradient(color-mix(in srgb, var(--tone) 65%, var(--card)) 1px, transparent 1.6px)
-    0 0 / 6px 6px color-mix(in srgb, var(--tone) 7%, var(--card));
+    50% 0 / 6px 6px color-mix(in srgb, var(--tone) 7%, var(--card));
   font-style: italic;
 }
 

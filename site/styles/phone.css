@@ -34,5 +34,5 @@
     }
   }
 
-  .lane-name, .sibling h3 { z-index: 2; justify-self: start; background: var(--card) }
+  .lane-name, .sibling h3 { justify-self: start; background: var(--card) }
 }
