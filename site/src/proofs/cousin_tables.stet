@@ -57,10 +57,7 @@ proof fn CousinTables.unmoved_ends_agree(
   claim unmoved[piece.from..to].count(it => it == piece.comparisons)
     == range_list(piece.from, to).count(at => @agree_with(piece, index, at))
 
-  if to > piece.from {
-    @unmoved_ends_agree(unmoved, piece, index, to - 1)
-    prove (unmoved[to - 1] == piece.comparisons) == @agree_with(piece, index, to - 1)
-  }
+  if to > piece.from { @unmoved_ends_agree(unmoved, piece, index, to - 1) }
 }
 
 pub proof fn same_segments_again(
