@@ -79,6 +79,15 @@ test "ditto marks are refused, by the first line that has one" {
   }
 }
 
+test "a line of nothing but ditto marks isn't blank, though they close one another" {
+  for separator in ["\t", ","] {
+    text = "Name|Chr|Start|End\nKay|20|20000000|40000000\n\"|\"|\"|\"".replace("|", separator)
+    expect refusal(text) is some((some(3), _))
+  }
+
+  expect read_table("Chr\tStart\tEnd\n\"\"\t\" \"\t") == Table { rows: [] }
+}
+
 test "blank lines are ignored, but still counted, however lines end" {
   for ending in ["\n", "\r\n", "\r"] {
     lines: List<Text> = ["\u{feff}", " \t ", "Chr,Start,End", "", "1,0,5000000", "\t", ",,", ""]
