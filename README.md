@@ -101,7 +101,8 @@ kept replace that name's segments on those chromosomes.
 - A chromosome is written as 1 to 23 or X, and not as "chr1". Positions in a row for X aren't checked. A
   word in a heading is a run of letters, and a line whose fields are all empty counts as blank.
 - A name can't have a line break in it, even in quotes.
-- A row that's shifted, as by a decimal comma, may go unnoticed if it leaves nothing beyond the headings.
+- A shifted row that leaves nothing beyond the headings may go unnoticed. A decimal comma shifts a row,
+  and so do two ditto marks on one line, which close one another.
 - A file may be in UTF-8 or a Western code page, but not in UTF-16. Its size has no limit, and 120,000
   rows take a few seconds.
 - Closing a form forgets its text and its slack.

@@ -77,7 +77,9 @@ fn filled_lines(text: Str) -> List<Line> {
     }
 
     fields = rows.first() else continue
-    if fields.any(field => is_given(field)) {
+
+    // Two ditto marks on one line are read as the quotes around a separator, which isn't blank.
+    if fields.any(field => is_given(field) or field.has(separator)) {
       lines.push(Line { number: index + 1, fields: fields.map(it => Text(unicode.trim(it))) })
     }
   }
