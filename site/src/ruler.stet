@@ -21,7 +21,7 @@ pub view Ruler() {
   </div>
 }
 
-// Handles may overlap, so the one that's meant is the nearest to the pointer, and not the one on top.
+// Where handles overlap, the one that's meant is the nearest to the pointer, whichever is on top.
 view Handles() {
   // How far along the ruler the pointer was last seen, from 0 to 1.
   var aim = 0.0
