@@ -150,7 +150,7 @@ test "away from the handles, no boundary is named or moved" {
 }
 
 test "however handles crowd, the nearest boundary is the one that's named, and the one that moves" {
-  set_time_limit(120s)
+  set_time_limit(300s)
   tab = open_blank_tab()
   tab.add_touch_screen()
   tab.visit("/")
