@@ -1,5 +1,7 @@
 import test_tabs { css, open_tab, role }
-import ./helpers { cell, lane, spans }
+import ./chromosome { Chromosome }
+import ./cousin { Comparison }
+import ./helpers { cell, enter_matches, lane, open_at, spans }
 
 with test_tabs
 
@@ -12,6 +14,24 @@ test "each cousin is listed, and drawn over the segment" {
   expect lane(tab, "cousins")[4..7] == ["no cousin", "Ruth Hale", "no cousin"]
   expect tab.count(css("#lane-cousins .cell:nth-child(1) .dot.maternal")) == 1
   expect tab.count(css("#lane-cousins .cell:nth-child(6) .dot.fathers_father")) == 1
+}
+
+test "a cousin who's only in a clash is still said to tell two grandparents apart" {
+  var chromosome = Chromosome(249)
+  comparisons = [Comparison.matches, :not_compared, :not_compared]
+  chromosome.add_cousin(Cousin {
+    name: "Kay",
+    line: :grandparent(:fathers_father),
+    from: 100,
+    to: 110,
+    comparisons,
+  })
+
+  enter_matches(edit chromosome, 100, 110, [:one, :one, :one])
+  tab = open_at(1, chromosome)
+  expect lane(tab, "checks") == ["fits", "clashes", "fits"]
+  expect tab.count(css(".copies .open")) == 3 * 6
+  expect tab.texts(css(".anchors li"))[0] == "Kay tells Walter from Edith."
 }
 
 test "a new cousin settles the cells that were open" {

@@ -48,3 +48,13 @@ test "a segment in base pairs can start at the very tip of a chromosome" {
     expect spans(tab) == ["0–60 Mb", "60–249 Mb"]
   }
 }
+
+test "the form goes back to the first pair, and one copy, on each chromosome" {
+  tab = open_tab("/")
+  chosen = css(".match-form option:checked")
+  tab.type("Siblings", "Ben and Cora")
+  tab.type("Match on", "both copies")
+  expect tab.texts(chosen) == ["Ben and Cora", "both copies"]
+  tab.type("Chromosome", "Chromosome 2")
+  expect tab.texts(chosen) == ["Ada and Ben", "one copy"]
+}

@@ -1,5 +1,7 @@
-import test_tabs { css, open_tab }
-import ./helpers { cell, pick_tool }
+import test_tabs { css, open_tab, role }
+import ./chromosome { Chromosome }
+import ./cousin { Comparison, Cousin }
+import ./helpers { cell, open_at, pick_tool }
 
 with test_tabs
 
@@ -26,6 +28,23 @@ test "a sibling's shares add up what's shown on every chromosome" {
   expect (100.0 * part.width / bar.width).to_fixed(1) == "4.3"
   tab.click("Nothing")
   expect tab.texts(css(".shares small")) == ["0.0% traced", "5.2% traced", "0.0% traced"]
+}
+
+test "at Likely, one short segment traces all of its copy" {
+  var chromosome = Chromosome(249)
+  comparisons = [Comparison.matches, :not_compared, :not_compared]
+  chromosome.add_cousin(Cousin {
+    name: "Kay",
+    line: :grandparent(:fathers_father),
+    from: 100,
+    to: 110,
+    comparisons,
+  })
+
+  tab = open_at(1, chromosome)
+  expect tab.texts(css("#shares-first small")) == ["4.3% traced"]
+  tab.click(role(:button, "Forced"))
+  expect tab.texts(css("#shares-first small")) == ["0.2% traced"]
 }
 
 test "a guess is drawn, but doesn't count as traced" {

@@ -183,6 +183,23 @@ test "a table that isn't given is refused, and so is a slack that's out of range
   expect saved(tab) == blank_family() and tab.is_disabled("Undo")
 }
 
+test "a click outside leaves the text and the refusal, and Escape forgets them and the slack" {
+  set_time_limit(120s)
+  tab = open_blank()
+  preview_siblings(tab, ["Chr,Start"], slack: 5)
+  refusal = "{titles[0]}, line 1: no heading has the word \"end\"."
+  expect tab.texts(role(:alert)) == [refusal]
+  tab.point_at(css("dialog"), -50.0, 20.0)
+  tab.pointer_down()
+  tab.pointer_up()
+  expect tab.value(titles[0]) == "Chr,Start" and tab.texts(role(:alert)) == [refusal]
+  tab.press("escape")
+  expect tab.count(css("dialog")) == 0
+  tab.click("The siblings' tables")
+  expect tab.value(titles[0]) == "" and tab.value(slack_field) == "3"
+  expect tab.count(role(:alert)) == 0
+}
+
 test "an edit takes the preview away, and a double click on Preview accepts nothing" {
   set_time_limit(120s)
   tab = open_blank()
@@ -349,6 +366,54 @@ test "starts that differ by 1 Mb make no clash, if just one of them moves" {
   expect listed_cousins(tab) == ["Kay, through Walter, 21–48 Mb, Ada and Ben"]
 }
 
+test "the megabases that bear a piece out needn't be next to one another" {
+  set_time_limit(120s)
+  tab = open_at(21, changing_at(30))
+  preview_cousin(tab, "Kay", "through Walter", [rows(21, [(26, 28), (32, 34)])])
+  tab.click("Accept")
+  expect listed_cousins(tab) == ["Kay, through Walter, 26–34 Mb, Ada"]
+  tab.click("Undo")
+  preview_cousin(tab, "Kay", "through Walter", [rows(21, [(26, 28), (33, 34)])])
+  tab.click("Accept")
+  expect tab.count(css("dialog")) == 0 and listed_cousins(tab).is_empty()
+}
+
+test "a cousin's new tables replace her segments, even with a row that covers nothing" {
+  set_time_limit(120s)
+  tab = open_blank()
+  preview_cousin(tab, "Kay", "through Walter", [rows(21, [(15, 30)])])
+  tab.click("Accept")
+  expect listed_cousins(tab) == ["Kay, through Walter, 15–30 Mb, Ada"]
+  preview_cousin(tab, "Kay", "through Walter", ["", rows(21, [(35, 48)])])
+  tab.click("Accept")
+  expect listed_cousins(tab) == ["Kay, through Walter, 35–48 Mb, Ben"]
+  expect saved(tab).chromosomes[20].cousins[0].comparison(:first) == :not_compared
+
+  // This row is in kilobases.
+  preview_cousin(tab, "Kay", "through Walter", ["{headings}\n21,14410,30000"])
+  expect previewed(tab) == ["1 row used, and 0 skipped", "21", "none"]
+  tab.click("Accept")
+  expect saved(tab) == blank_family()
+}
+
+test "a cousin's relation is kept through her Edit form, and isn't passed on to a new form" {
+  set_time_limit(120s)
+  tab = open_blank()
+  chosen = css("dialog > form > label option:checked")
+  preview_cousin(tab, "Kay", "through Inés", [rows(21, [(20, 40)])])
+  tab.click("Accept")
+  tab.click("Edit Kay, 20–40 Mb")
+  expect tab.texts(chosen) == ["through Inés"]
+  tab.type("Ends at (Mb)", "45")
+  tab.click("Save")
+  expect listed_cousins(tab) == ["Kay, through Inés, 20–45 Mb, Ada"]
+  for button in ["Add a cousin", "A cousin's tables"] {
+    tab.click(button)
+    expect tab.texts(chosen) == ["on the father's side"]
+    tab.click("Cancel")
+  }
+}
+
 test "a cousin needs a name and a readable table, and one with no rows changes nothing" {
   set_time_limit(120s)
   tab = open_blank()
@@ -393,6 +458,22 @@ test "ditto marks refuse everything, in a cousin's table or the siblings', and t
     == ["Ada and Cora's half-identical table, line 3: a quote isn't closed."]
   expect tab.value(titles[2]) == text and tab.count("Accept") == 0
   expect saved(tab) == blank_family()
+}
+
+test "an open quote is refused before any row is, and a row's length before its chromosome" {
+  set_time_limit(120s)
+  tab = open_blank()
+  (unknown, known) = ("24,20000000,40000000", "21,20000000,40000000")
+  preview_cousin(tab, "Kay", "through Walter", ["{headings}\n{unknown}\n\"{known}"])
+  expect tab.texts(role(:alert)) == ["Ada's table, line 3: a quote isn't closed."]
+  tab.type("Ada's table", "{headings}\n{unknown}\n{known}")
+  tab.click("Preview")
+  expect tab.texts(role(:alert))
+    == [`Ada's table, line 2: there's no chromosome "24". Give 1 to 23, or X.`]
+  tab.type("Ada's table", "{headings}\n{unknown},x\n{known}")
+  tab.click("Preview")
+  expect tab.texts(role(:alert))
+    == ["Ada's table, line 2: there's something in field 4, but the headings stop at field 3."]
 }
 
 test "a decimal comma that shifts a row is refused, until it's put in quotes" {
