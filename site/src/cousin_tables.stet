@@ -12,8 +12,13 @@ part proofs/cousin_tables
 // There's a place for each sibling, which is empty if they weren't compared with the cousin.
 pub data CousinTables { name: Text, line: Line, tables: List<Table?> } where tables.size == 3
 
+// Somewhere within the slack of a position, the table agrees on whether there's a segment.
+pub spec fn agrees_nearby(compared: Table, is_in: Bool, index: Int, at: Int, slack: Slack) -> Bool {
+  any near in at - slack..=at + slack { compared.lists(index, near) == is_in }
+}
+
 // What's said of a sibling at a position is what their table says there, or within the slack of it.
-pub spec fn is_borne_out(
+pub spec fn is_said_nearby(
   said: Comparison,
   given: Table?,
   index: Int,
@@ -21,26 +26,29 @@ pub spec fn is_borne_out(
   slack: Slack,
 ) -> Bool {
   compared = given else return said == :not_compared
-  said != :not_compared and any near in position - slack..=position + slack {
-    compared.lists(index, near) == (said == :matches)
-  }
+  said != :not_compared and agrees_nearby(compared, said == :matches, index, position, slack)
 }
 
-// Every table, with no end moved, says just what the piece does at this position.
-pub spec fn CousinTables.agree_with(self, piece: Cousin, index: Int, position: Int) -> Bool {
+// A piece is borne out at a position if every table, with no end moved, says just what it does.
+pub spec fn CousinTables.bear_out(self, piece: Cousin, index: Int, position: Int) -> Bool {
   every sibling: Sibling {
-    is_borne_out(piece.comparison(sibling), @tables[Int(sibling)], index, position, 0)
+    is_said_nearby(piece.comparison(sibling), @tables[Int(sibling)], index, position, 0)
   }
 }
 
-pub spec fn CousinTables.bear_out(self, piece: Cousin, index: Int, slack: Slack) -> Bool {
+pub spec fn CousinTables.megabases_borne_out(self, piece: Cousin, index: Int) -> Int {
+  range_list(piece.from, piece.to).count(at => @bear_out(piece, index, at))
+}
+
+// The piece is hers, enough of it is borne out, and the rest is near to what the tables say.
+pub spec fn CousinTables.justify(self, piece: Cousin, index: Int, slack: Slack) -> Bool {
   piece.name == @name
     and piece.line == @line
-    and range_list(piece.from, piece.to).count(at => @agree_with(piece, index, at)) > slack
+    and @megabases_borne_out(piece, index) > slack
     and piece.to <= lengths[index]
     and every position in piece.from..piece.to {
       every sibling: Sibling {
-        is_borne_out(piece.comparison(sibling), @tables[Int(sibling)], index, position, slack)
+        is_said_nearby(piece.comparison(sibling), @tables[Int(sibling)], index, position, slack)
       }
     }
 }
@@ -58,7 +66,7 @@ pub fn CousinTables.applied(self, chromosome: Chromosome, index: Int, slack: Sla
 
   // No segment of hers is made up or left over, and with no slack, nothing that's listed is lost.
   claim every piece in result.cousins {
-    if piece.name == @name { @bear_out(piece, index, slack) }
+    if piece.name == @name { @justify(piece, index, slack) }
   }
 
   claim every position in 0..chromosome.length() {
@@ -68,98 +76,116 @@ pub fn CousinTables.applied(self, chromosome: Chromosome, index: Int, slack: Sla
   }
 
   var changed = chromosome
-  changed.replace_segments(@name, @pieces(index, chromosome.matches_by_megabase(), slack))
+  changed.replace_segments(@name, @kept_pieces(index, chromosome.matches_by_megabase(), slack))
   changed
 }
 
-fn CousinTables.pieces(self, index: Int, matches: [Matches], slack: Slack) -> List<Cousin> {
+// A piece is kept, whole, if it's borne out for more megabases than the slack.
+fn CousinTables.kept_pieces(self, index: Int, matches: [Matches], slack: Slack) -> List<Cousin> {
   require lengths.get(index) == matches.size
-  claim every piece in result { @bear_out(piece, index, slack) }
+  claim every piece in result { @justify(piece, index, slack) }
   claim every position in 0..matches.size {
     if slack == 0 and @list_anything(index, position) {
       any piece in result { piece.from <= position < piece.to }
     }
   }
 
-  changes = runs(matches).map(run => run.from).filter(place => place > 0)
-  said = @comparisons(index, matches.size, changes, slack)
-  cut = runs(said).filter(run => said[run.from].has(:matches)).map(run => {
+  pieces = @cut_into_pieces(@said_once_moved(index, matches, slack))
+  as_given = @said_as_given(index, matches.size)
+  proof @lengths_are_right(pieces, as_given, index, slack)
+  pieces.filter(piece => length_borne_out(piece, as_given) > slack)
+}
+
+// How the three siblings compare with the cousin at each megabase.
+type Said = List<[Comparison; 3]>
+
+// Moving an end can lengthen a piece, so it's measured by what the tables said before any moved.
+fn length_borne_out(piece: Cousin, as_given: Said) -> Int {
+  as_given[piece.from..piece.to].count(it => it == piece.comparisons)
+}
+
+// A piece runs for as long as the same siblings match, and there's none where nobody does.
+fn CousinTables.cut_into_pieces(self, said: Said) -> List<Cousin> {
+  claim every piece in result {
+    piece.name == @name
+      and piece.line == @line
+      and piece.to <= said.size
+      and every position in piece.from..piece.to { said[position] == piece.comparisons }
+  }
+
+  claim every position, comparisons in said {
+    if comparisons.has(:matches) {
+      any piece in result { piece.from <= position < piece.to }
+    }
+  }
+
+  runs(said).filter(run => said[run.from].has(:matches)).map(run => {
     Cousin { name: @name, line: @line, from: run.from, to: run.to, comparisons: said[run.from] }
   })
-
-  prove every position in 0..matches.size {
-    if said[position].has(:matches) {
-      any piece in cut { piece.from <= position < piece.to }
-    }
-  }
-
-  // Moving an end can lengthen a piece, so it's measured by what the tables said before any moved.
-  unmoved = @comparisons(index, matches.size, [], 0)
-  prove every piece in cut {
-    unmoved[piece.from..piece.to].count(it => it == piece.comparisons)
-      == range_list(piece.from, piece.to).count(at => @agree_with(piece, index, at))
-  } by {
-    @unmoved_ends_agree(unmoved, piece, index, piece.to)
-  }
-
-  // With no slack, no end moves, so no piece is dropped.
-  prove every piece in cut {
-    if slack == 0 {
-      unmoved[piece.from..piece.to].count(it => it == piece.comparisons) > 0
-    }
-  }
-
-  cut.filter(piece => unmoved[piece.from..piece.to].count(it => it == piece.comparisons) > slack)
 }
 
-// How all three siblings compare with the cousin at each megabase.
-fn CousinTables.comparisons(
-  self,
-  index: Int,
-  length: Size,
-  changes: [Int],
-  slack: Slack,
-) -> List<[Comparison; 3]> {
-  require lengths.get(index) == length
-  claim result.size == length
-  claim every position, said in result {
-    every i in 0..3 { is_borne_out(said[i], @tables[i], index, position, slack) }
+// At each position, it's what the tables say somewhere within the slack.
+spec fn CousinTables.say_nearby(self, said: Said, index: Int, slack: Slack) -> Bool {
+  every position, comparisons in said {
+    every i in 0..3 {
+      is_said_nearby(comparisons[i], @tables[i], index, position, slack)
+    }
   }
-
-  columns = @tables.map(given => comparisons_from(given, index, length, changes, slack))
-  List.filled_by(length, at => [columns[0][at], columns[1][at], columns[2][at]])
 }
 
-// How one sibling compares with the cousin at each megabase, once the segments' ends have moved.
-fn comparisons_from(
-  given: Table?,
-  index: Int,
-  length: Size,
-  changes: [Int],
-  slack: Slack,
-) -> List<Comparison> {
-  require lengths.get(index) == length
-  claim result.size == length
-  claim every position, said in result { is_borne_out(said, given, index, position, slack) }
+fn CousinTables.said_as_given(self, index: Int, length: Size) -> Said {
+  claim result.size == length and @say_nearby(result, index, 0)
 
-  compared = given else return List.filled(length, Comparison.not_compared)
-  is_listed = compared.coverage(index, length)
+  said_by(@tables.map(given => given.map(it => it.coverage(index, length))), length)
+}
+
+fn CousinTables.said_once_moved(self, index: Int, matches: [Matches], slack: Slack) -> Said {
+  require lengths.get(index) == matches.size
+  claim result.size == matches.size and @say_nearby(result, index, slack)
+
+  changes = runs(matches).map(run => run.from).filter(place => place > 0)
+  coverages = @tables.map(given => given.map(it => moved_coverage(it, index, changes, slack)))
+  said_by(coverages, matches.size)
+}
+
+// There's a coverage for each sibling, which is none if they weren't compared with the cousin.
+fn said_by(coverages: [List<Bool>?], length: Size) -> Said {
+  List.filled_by(length, at => {
+    [
+      comparison_at(coverages[0], at),
+      comparison_at(coverages[1], at),
+      comparison_at(coverages[2], at),
+    ]
+  })
+}
+
+fn comparison_at(coverage: List<Bool>?, position: Int) -> Comparison {
+  is_listed = coverage else return :not_compared
+  if is_listed[position] { :matches } else { :differs }
+}
+
+// Whether each megabase is in one of a table's segments, once their ends have moved.
+fn moved_coverage(compared: Table, index: Int, changes: [Int], slack: Slack) -> List<Bool> {
+  require 0 <= index < lengths.size
+  claim result.size == lengths[index]
+  claim every position, is_covered in result {
+    agrees_nearby(compared, is_covered, index, position, slack)
+  }
+
+  is_listed = compared.coverage(index, lengths[index])
   listed = runs(is_listed).filter(run => is_listed[run.from])
   segments = listed.map(run => {
     (moved(run.from, :start, changes, slack), moved(run.to, :end, changes, slack))
   })
 
-  comparisons = List.filled_by(length, position => {
-    if segments.any(((from, to)) => from <= position < to) { Comparison.matches } else { :differs }
-  })
-
-  prove every position, said in comparisons {
-    is_borne_out(said, given, index, position, slack)
+  covered = List.filled_by(is_listed.size, at => segments.any(((from, to)) => from <= at < to))
+  prove every position, is_covered in covered {
+    agrees_nearby(compared, is_covered, index, position, slack)
   } by {
-    moving_is_borne_out(compared, index, is_listed, listed, segments, slack, position, said)
+    moving_stays_nearby(compared, index, is_listed, listed, segments, slack, position, is_covered)
   }
 
-  comparisons
+  covered
 }
 
 type End = start | end

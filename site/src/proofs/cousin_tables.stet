@@ -1,9 +1,9 @@
-// Why moving a segment's ends can only change what's said within the slack of them, and why
-// the same tables give the same segments.
+// Why moving a segment's ends can only change what's said within the slack of them, why a piece is
+// measured rightly, and why the same tables give the same segments.
 part of cousin_tables
 
 // `segments` are the `listed` runs, once their ends have moved.
-proof fn moving_is_borne_out(
+proof fn moving_stays_nearby(
   compared: Table,
   index: Int,
   is_listed: [Bool],
@@ -11,7 +11,7 @@ proof fn moving_is_borne_out(
   segments: [(Int, Int)],
   slack: Slack,
   position: Int,
-  said: Comparison,
+  is_covered: Bool,
 ) {
   require lengths.get(index) == is_listed.size and 0 <= position < is_listed.size
   require every at, is_in in is_listed { is_in == compared.lists(index, at) }
@@ -26,9 +26,8 @@ proof fn moving_is_borne_out(
     any run in listed { run.from <= position < run.to }
   }
 
-  require said != :not_compared
-    and (said == :matches) == any segment in segments { segment.0 <= position < segment.1 }
-  claim is_borne_out(said, compared, index, position, slack)
+  require is_covered == any segment in segments { segment.0 <= position < segment.1 }
+  claim agrees_nearby(compared, is_covered, index, position, slack)
 
   if segments.find_where(segment => segment.0 <= position < segment.1) is some(k) {
     // The segment has grown by no more than the slack.
@@ -41,23 +40,39 @@ proof fn moving_is_borne_out(
   }
 }
 
-// With no end moved, the comparisons are a piece's just where the tables agree with it.
-proof fn CousinTables.unmoved_ends_agree(
+// Each piece's length is that of its megabases which are borne out. With no slack, no end has
+// moved, so no piece is dropped.
+proof fn CousinTables.lengths_are_right(
   self,
-  unmoved: [[Comparison; 3]],
-  piece: Cousin,
+  pieces: [Cousin],
+  as_given: Said,
   index: Int,
-  to: Int,
+  slack: Slack,
 ) {
-  require piece.from <= to <= unmoved.size
-  require every position, said in unmoved {
-    every i in 0..3 { is_borne_out(said[i], @tables[i], index, position, 0) }
+  require @say_nearby(as_given, index, 0)
+  require every piece in pieces {
+    piece.to <= as_given.size and if slack == 0 { @bear_out(piece, index, piece.from) }
   }
 
-  claim unmoved[piece.from..to].count(it => it == piece.comparisons)
-    == range_list(piece.from, to).count(at => @agree_with(piece, index, at))
+  claim every piece in pieces {
+    length = length_borne_out(piece, as_given)
+    length == @megabases_borne_out(piece, index) and if slack == 0 { length > 0 }
+  }
 
-  if to > piece.from { @unmoved_ends_agree(unmoved, piece, index, to - 1) }
+  prove every piece in pieces {
+    length_borne_out(piece, as_given) == @megabases_borne_out(piece, index)
+  } by {
+    @counts_agree_up_to(piece.to, piece, as_given, index)
+  }
+}
+
+// What was given is a piece's comparisons just where the tables bear it out.
+proof fn CousinTables.counts_agree_up_to(self, to: Int, piece: Cousin, as_given: Said, index: Int) {
+  require piece.from <= to <= as_given.size and @say_nearby(as_given, index, 0)
+  claim as_given[piece.from..to].count(it => it == piece.comparisons)
+    == range_list(piece.from, to).count(at => @bear_out(piece, index, at))
+
+  if to > piece.from { @counts_agree_up_to(to - 1, piece, as_given, index) }
 }
 
 pub proof fn same_segments_again(
@@ -75,7 +90,7 @@ pub proof fn same_segments_again(
 
   (before, after) = (start.matches_by_megabase(), once.matches_by_megabase())
   prove every position, matches in before { after[position] == matches }
-  pieces = tables.pieces(index, before, slack)
+  pieces = tables.kept_pieces(index, before, slack)
   replacing_again(start.cousins, tables.name, pieces)
 }
 
@@ -108,5 +123,5 @@ pub proof fn CousinTables.ignores_order(
     }
   }
 
-  prove @pieces(index, matches, slack) == other.pieces(index, matches, slack)
+  prove @kept_pieces(index, matches, slack) == other.kept_pieces(index, matches, slack)
 }
