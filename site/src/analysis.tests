@@ -1,5 +1,5 @@
-import ./cousin { Comparison }
-import ./family { Match, Side }
+import ./family { Match }
+import ./helpers { clashes, just, make_cousin }
 
 // Each stretch is 10 Mb long, and has the matches of the three pairs.
 fn with_matches(stretches: [[Match; 3]]) -> Chromosome {
@@ -33,7 +33,7 @@ test "a stretch that clashes keeps its paint, forces nothing and doesn't sway it
   chromosome.set_paint(0, :first_paternal, :fathers_mother)
   chromosome.set_paint(0, :second_paternal, :fathers_father)
   analysis = analyze(chromosome)
-  expect analysis.findings.map(it => it.is_clash()) == [true, false]
+  expect clashes(chromosome) == [true, false]
   expect bases(analysis.findings[0]) == [:painted, none, :painted, none, none, none]
   expect bases(analysis.findings[1]).all(basis => basis == :guessed)
   expect analysis.switches == 0
@@ -41,34 +41,18 @@ test "a stretch that clashes keeps its paint, forces nothing and doesn't sway it
 
 test "a cousin forces colors only within the segment" {
   var chromosome = Chromosome(30)
-  ruth = Cousin {
-    name: "Ruth",
-    line: :grandparent(:fathers_father),
-    from: 10,
-    to: 20,
-    comparisons: [:matches, :not_compared, :not_compared],
-  }
-
-  chromosome.add_cousin(ruth)
+  chromosome.add_cousin(make_cousin("Ruth", :grandparent(:fathers_father), 10, 20, just(:first)))
   expect analyze(chromosome).findings.map(it => it.mark(:first_paternal)?.basis)
     == [:likely, :forced, :likely]
-}
-
-fn first_cousin(side: Side, from: Int, to: Int, comparisons: [Comparison; 3]) -> Cousin {
-  Cousin { name: "Kay", line: :side(side), from, to, comparisons }
 }
 
 // Kay matches only the first sibling, over all but the last of four stretches.
 fn with_kay() -> Chromosome {
   var chromosome = Chromosome(40)
   for position in [10, 20] { chromosome.split(position) }
-  chromosome.add_cousin(first_cousin(:paternal, 0, 30, [:matches, :differs, :differs]))
+  chromosome.add_cousin(make_cousin("Kay", :side(:paternal), 0, 30, [:matches, :differs, :differs]))
   chromosome.set_paint(0, :first_paternal, :fathers_father)
   chromosome
-}
-
-fn clashes(chromosome: Chromosome) -> List<Bool> {
-  analyze(chromosome).findings.map(it => it.is_clash())
 }
 
 test "a cousin who's known only by side forces a color all along her segment, and no further" {
@@ -87,9 +71,9 @@ test "a cousin's segment can't come through both of a side's grandparents" {
 
 test "matches alone can clash with a cousin's segment" {
   var chromosome = with_matches([[:both, :both, :both], [:neither, :neither, :both]])
-  chromosome.add_cousin(first_cousin(:paternal, 0, 20, [:matches, :not_compared, :not_compared]))
+  chromosome.add_cousin(make_cousin("Kay", :side(:paternal), 0, 20, just(:first)))
   expect clashes(chromosome) == [false, false]
-  chromosome.add_cousin(first_cousin(:paternal, 0, 20, [:not_compared, :matches, :not_compared]))
+  chromosome.add_cousin(make_cousin("Kay", :side(:paternal), 0, 20, just(:second)))
   expect clashes(chromosome) == [true, true]
 }
 
@@ -103,8 +87,8 @@ test "a stretch that clashes by itself doesn't sway the rest of a cousin's segme
 // The first sibling is painted with one grandparent up to 10 Mb, and with the other from there on.
 fn clashes_beside(right: Cousin) -> List<Bool> {
   var chromosome = Chromosome(20)
-  chromosome.add_cousin(first_cousin(:paternal, 0, 10, [:matches, :differs, :not_compared]))
-  chromosome.add_cousin(right)
+  left = make_cousin("Kay", :side(:paternal), 0, 10, [:matches, :differs, :not_compared])
+  for cousin in [left, right] { chromosome.add_cousin(cousin) }
   for i, stretch in copy chromosome.stretches {
     color = if stretch.from < 10 { Grandparent.fathers_father } else { :fathers_mother }
     chromosome.set_paint(i, :first_paternal, color)
@@ -114,14 +98,14 @@ fn clashes_beside(right: Cousin) -> List<Bool> {
 }
 
 test "two segments are tied if they meet, and share a name, a side and a sibling who matches" {
-  right = first_cousin(:paternal, 10, 20, [:matches, :matches, :not_compared])
+  right = make_cousin("Kay", :side(:paternal), 10, 20, [:matches, :matches, :not_compared])
   expect clashes_beside(right) == [true, true]
   for untied in [
     Cousin { ..right, from: 11 },
     Cousin { ..right, name: "Lee" },
     Cousin { ..right, line: :side(:maternal) },
     Cousin { ..right, line: :grandparent(:fathers_mother) },
-    Cousin { ..right, comparisons: [:not_compared, :matches, :not_compared] },
+    Cousin { ..right, comparisons: just(:second) },
   ] {
     expect not clashes_beside(untied).has(true)
   }

@@ -1,7 +1,6 @@
 import json
 import test_tabs { css, open_blank_tab, open_tab, role }
-import ./cousin { Cousin }
-import ./helpers { cell, lane, pick_tool, spans }
+import ./helpers { cell, lane, make_cousin, pick_tool, spans }
 import ./study { Study }
 import ./study_file { read_study }
 
@@ -40,7 +39,7 @@ test "a chromosome that's split at every megabase can still be painted" {
   set_time_limit(120s)
   var finest = Study.blank()
   for position in 1..249 { finest.chromosomes[0].split(position) }
-  ruth = Cousin { name: "Ruth", line: :side(:paternal), from: 0, to: 9, comparisons: [:matches; 3] }
+  ruth = make_cousin("Ruth", :side(:paternal), 0, 9, [:matches; 3])
   finest.chromosomes[0].add_cousin(ruth)
 
   tab = open_tab("/")
@@ -54,7 +53,7 @@ test "a cousin can tie every megabase of a chromosome to the next" {
   set_time_limit(120s)
   var finest = Study.blank()
   for position in 1..249 { finest.chromosomes[0].split(position) }
-  kay = Cousin { name: "Kay", line: :side(:paternal), from: 0, to: 249, comparisons: [:matches; 3] }
+  kay = make_cousin("Kay", :side(:paternal), 0, 249, [:matches; 3])
   finest.chromosomes[0].add_cousin(kay)
 
   tab = open_tab("/")

@@ -1,9 +1,11 @@
 import json
 import random
 import test_tabs { BoundingBox, css, open_blank_tab, open_tab }
-import ./cousin { Comparison, Cousin, Line }
+import ./cousin { Comparison, Line }
 import ./family { Grandparent, Sibling }
-import ./helpers { blank_family, cell, lane, open_with_cousins, pick_tool, saved, spans }
+import ./helpers {
+  blank_family, cell, lane, make_cousin, open_with_cousins, pick_tool, saved, spans,
+}
 import ./study { Study }
 
 with test_tabs
@@ -186,7 +188,7 @@ fn scribbled(seed: Int) -> Study {
 
   line = if rng.chance(0.5) { Line.side(:paternal) } else { :grandparent(:fathers_father) }
   comparisons = [Comparison.matches, Comparison.all[rng.below(3)], :not_compared]
-  chromosome.add_cousin(Cousin { name: "Kay", line, from: 0, to: 30, comparisons })
+  chromosome.add_cousin(make_cousin("Kay", line, 0, 30, comparisons))
   study
 }
 

@@ -1,8 +1,6 @@
-fn starts(chromosome: Chromosome) -> List<Int> { chromosome.stretches.map(it => it.from) }
+import ./helpers { make_cousin }
 
-fn cousin_over(from: Int, to: Int) -> Cousin {
-  Cousin { name: "Ruth", line: :side(:paternal), from, to, comparisons: [:matches; 3] }
-}
+fn starts(chromosome: Chromosome) -> List<Int> { chromosome.stretches.map(it => it.from) }
 
 test "a copy takes no paint from the other side" {
   var chromosome = Chromosome(100)
@@ -53,7 +51,7 @@ test "joining two stretches keeps only what they agree on" {
 test "a cousin's segment holds its boundaries in place, and takes idle ones with it" {
   var chromosome = Chromosome(100)
   chromosome.enter_match(:first_second, :one, 0, 20)
-  chromosome.add_cousin(cousin_over(20, 70))
+  chromosome.add_cousin(make_cousin("Ruth", :side(:paternal), 20, 70, [:matches; 3]))
   chromosome.move_boundary(2, 50)
   chromosome.remove_boundary(1)
   expect starts(chromosome) == [0, 20, 70]
@@ -63,8 +61,8 @@ test "a cousin's segment holds its boundaries in place, and takes idle ones with
 
 test "a boundary that two cousins share stays when one is removed" {
   var chromosome = Chromosome(100)
-  chromosome.add_cousin(cousin_over(0, 70))
-  chromosome.add_cousin(cousin_over(70, 100))
+  chromosome.add_cousin(make_cousin("Ruth", :side(:paternal), 0, 70, [:matches; 3]))
+  chromosome.add_cousin(make_cousin("Ruth", :side(:paternal), 70, 100, [:matches; 3]))
   chromosome.remove_cousin(0)
   expect starts(chromosome) == [0, 70]
 }

@@ -1,7 +1,6 @@
 import test_tabs { css, open_tab, role }
 import ./chromosome { Chromosome }
-import ./cousin { Comparison }
-import ./helpers { cell, enter_matches, lane, open_at, spans }
+import ./helpers { cell, enter_matches, just, lane, make_cousin, open_at, spans }
 
 with test_tabs
 
@@ -18,15 +17,7 @@ test "each cousin is listed, and drawn over the segment" {
 
 test "a cousin who's only in a clash is still said to tell two grandparents apart" {
   var chromosome = Chromosome(249)
-  comparisons = [Comparison.matches, :not_compared, :not_compared]
-  chromosome.add_cousin(Cousin {
-    name: "Kay",
-    line: :grandparent(:fathers_father),
-    from: 100,
-    to: 110,
-    comparisons,
-  })
-
+  chromosome.add_cousin(make_cousin("Kay", :grandparent(:fathers_father), 100, 110, just(:first)))
   enter_matches(edit chromosome, 100, 110, [:one, :one, :one])
   tab = open_at(1, chromosome)
   expect lane(tab, "checks") == ["fits", "clashes", "fits"]

@@ -1,5 +1,5 @@
 import ./analysis { analyze }
-import ./helpers { changing_at, table_on }
+import ./helpers { changing_at, make_cousin, table_on }
 
 // The matches change at 14, 26 and 38 Mb.
 fn measured() -> Chromosome {
@@ -66,7 +66,7 @@ test "an end doesn't move to a boundary that only paint or a cousin makes" {
   var chromosome = Chromosome(48)
   chromosome.split(10)
   chromosome.set_paint(0, :first_paternal, :fathers_father)
-  lee = Cousin { name: "Lee", line: :side(:paternal), from: 30, to: 40, comparisons: [:matches; 3] }
+  lee = make_cousin("Lee", :side(:paternal), 30, 40, [:matches; 3])
   chromosome.add_cousin(lee)
   expect listed(kay([[(11, 29)], [], []]).applied(chromosome, 20, 3))[1]
     == "Kay 11–29 matches differs differs"
@@ -76,7 +76,7 @@ test "only that name's segments are replaced, whatever their relation, and keep 
   var chromosome = measured()
   for name in ["Ruth", "Kay", "kay", "Kay"] {
     line = Line.grandparent(:mothers_mother)
-    chromosome.add_cousin(Cousin { name, line, from: 1, to: 9, comparisons: [:matches; 3] })
+    chromosome.add_cousin(make_cousin(name, line, 1, 9, [:matches; 3]))
   }
 
   after = kay([[(15, 37)], none, none]).applied(chromosome, 20, 3)

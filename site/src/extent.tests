@@ -2,8 +2,7 @@ import json
 import random
 import test_tabs { BrowserTab, css, open_blank_tab, open_tab }
 import ./chromosome { Chromosome }
-import ./cousin { Cousin }
-import ./helpers { blank_family, cell, lane, open_at, pick_tool, saved, spans }
+import ./helpers { blank_family, cell, lane, make_cousin, open_at, pick_tool, saved, spans }
 
 with test_tabs
 
@@ -161,14 +160,7 @@ test "however handles crowd, the nearest boundary is the one that's named, and t
     for i in 0..4 { places.push(places[i] + 1 + rng.below(4)) }
     for place in places { study.chromosomes[0].split(place) }
     pinned = places[rng.below(5)]
-    study.chromosomes[0].add_cousin(Cousin {
-      name: "Kay",
-      line: :side(:paternal),
-      from: 0,
-      to: pinned,
-      comparisons: [:matches; 3],
-    })
-
+    study.chromosomes[0].add_cousin(make_cousin("Kay", :side(:paternal), 0, pinned, [:matches; 3]))
     tab.store(:local, "study", json.encode(study))
     tab.reload()
     tab.resize([320, 390, 800, 1280][seed % 4], 900)

@@ -1,4 +1,4 @@
-import ./cousin { Comparison, Line }
+import ./helpers { make_cousin }
 
 fn matches(first_second: Match, first_third: Match, second_third: Match) -> List<Fact> {
   [
@@ -6,10 +6,6 @@ fn matches(first_second: Match, first_third: Match, second_third: Match) -> List
     :pair(:first_third, first_third),
     :pair(:second_third, second_third),
   ]
-}
-
-fn cousin_fact(line: Line, comparisons: [Comparison; 3]) -> Fact {
-  :cousin(Cousin { name: "Ruth", line, from: 0, to: 10, comparisons })
 }
 
 fn forced(facts: [Fact]) -> List<Grandparent?> {
@@ -35,8 +31,9 @@ test "paint spreads through a full match, and flips through none" {
 }
 
 test "a second cousin names a grandparent, except for a sibling who wasn't compared" {
-  facts = [cousin_fact(:grandparent(:mothers_mother), [:matches, :differs, :not_compared])]
-  expect forced(facts) == [none, :mothers_mother, none, :mothers_father, none, none]
+  ruth =
+    make_cousin("Ruth", :grandparent(:mothers_mother), 0, 10, [:matches, :differs, :not_compared])
+  expect forced([:cousin(ruth)]) == [none, :mothers_mother, none, :mothers_father, none, none]
 }
 
 test "a first cousin settles which side a half match is on" {
@@ -47,8 +44,8 @@ test "a first cousin settles which side a half match is on" {
   ]
   expect forced(facts)[2..4] == [none, none]
 
-  on_mothers_side = cousin_fact(:side(:maternal), [:matches, :matches, :not_compared])
-  expect forced(facts + [on_mothers_side])[2..4] == [:fathers_mother, :mothers_father]
+  ruth = make_cousin("Ruth", :side(:maternal), 0, 10, [:matches, :matches, :not_compared])
+  expect forced(facts + [:cousin(ruth)])[2..4] == [:fathers_mother, :mothers_father]
 }
 
 test "a reason leaves out the facts that play no part" {

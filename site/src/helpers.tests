@@ -1,13 +1,36 @@
-// Helpers with which page tests set up the board, read it and point at it.
+// Helpers that the tests share, to make chromosomes, open the page, read it and point at it.
 import json
 import test_tabs { BrowserTab, css, open_blank_tab, role }
+import ./analysis { analyze }
 import ./chromosome { Chromosome }
-import ./cousin { Comparison, Cousin }
-import ./family { Grandparent, Pair }
+import ./cousin { Comparison, Cousin, Line }
+import ./family { Grandparent, Pair, Sibling }
 import ./invented
 import ./segment_table { Row, Table }
 import ./stretch { Matches }
 import ./study { Study }
+
+pub fn make_cousin(
+  name: Str,
+  line: Line,
+  from: Int,
+  to: Int,
+  comparisons: [Comparison; 3],
+) -> Cousin {
+  Cousin { name, line, from, to, comparisons }
+}
+
+// This sibling matches a cousin, and the others weren't compared.
+pub fn just(sibling: Sibling) -> [Comparison; 3] {
+  var comparisons = [Comparison.not_compared; 3]
+  comparisons[Int(sibling)] = :matches
+  comparisons
+}
+
+// Whether each stretch clashes.
+pub fn clashes(chromosome: Chromosome) -> List<Bool> {
+  analyze(chromosome).findings.map(finding => finding.is_clash())
+}
 
 // A cousin's name, the grandparent whom she's through, and where she matches Ada.
 pub type Relative = (Text, Grandparent, Int, Int)
@@ -17,9 +40,8 @@ pub fn with_cousins(relatives: [Relative]) -> Chromosome {
   var chromosome = Chromosome(249)
   chromosome.set_paint(0, :first_paternal, :fathers_father)
   chromosome.set_paint(0, :first_maternal, :mothers_father)
-  comparisons = [Comparison.matches, :not_compared, :not_compared]
   for (name, source, from, to) in relatives {
-    chromosome.add_cousin(Cousin { name, line: :grandparent(source), from, to, comparisons })
+    chromosome.add_cousin(make_cousin(name, :grandparent(source), from, to, just(:first)))
   }
 
   chromosome

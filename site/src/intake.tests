@@ -3,7 +3,7 @@
 import random
 import ./cousin { Comparison, Cousin }
 import ./family { Grandparent, Match, Pair, Strand }
-import ./helpers { stretch_texts, table_on }
+import ./helpers { make_cousin, stretch_texts, table_on }
 import ./segment_table { Row }
 
 // The rows are on chromosome 21 or 22, and the model is asked about the first.
@@ -150,13 +150,7 @@ fn made_up(seed: u32) -> (Study, SiblingTables, CousinTables) {
     )
     name = if rng.chance(0.5) { "Kay" } else { "Ruth" }
     if rng.chance(0.6) {
-      chromosome.add_cousin(Cousin {
-        name,
-        line: :side(:maternal),
-        from,
-        to,
-        comparisons: [:matches; 3],
-      })
+      chromosome.add_cousin(make_cousin(name, :side(:maternal), from, to, [:matches; 3]))
     }
   }
 
@@ -241,7 +235,7 @@ test "a cousin's segments are the model's, in any order, and just once" (seed: u
   expect Intake { source: :cousin(backward), slack }.applied(before) == after
 
   // Another cousin who has been added since doesn't give the same tables anything to change.
-  lee = Cousin { name: "Lee", line: kay.line, from: 5, to: 9, comparisons: [:matches; 3] }
+  lee = make_cousin("Lee", kay.line, 5, 9, [:matches; 3])
   after.chromosomes[index].add_cousin(lee)
   expect intake.applied(after) == after
 }

@@ -1,7 +1,6 @@
 import test_tabs { css, open_tab, role }
 import ./chromosome { Chromosome }
-import ./cousin { Comparison, Cousin }
-import ./helpers { cell, open_at, pick_tool }
+import ./helpers { cell, just, make_cousin, open_at, pick_tool }
 
 with test_tabs
 
@@ -32,15 +31,7 @@ test "a sibling's shares add up what's shown on every chromosome" {
 
 test "at Likely, one short segment traces all of its copy" {
   var chromosome = Chromosome(249)
-  comparisons = [Comparison.matches, :not_compared, :not_compared]
-  chromosome.add_cousin(Cousin {
-    name: "Kay",
-    line: :grandparent(:fathers_father),
-    from: 100,
-    to: 110,
-    comparisons,
-  })
-
+  chromosome.add_cousin(make_cousin("Kay", :grandparent(:fathers_father), 100, 110, just(:first)))
   tab = open_at(1, chromosome)
   expect tab.texts(css("#shares-first small")) == ["4.3% traced"]
   tab.click(role(:button, "Forced"))

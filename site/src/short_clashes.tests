@@ -1,6 +1,5 @@
-import ./cousin { Comparison, Cousin }
 import ./family { Grandparent }
-import ./helpers { enter_matches }
+import ./helpers { clashes, enter_matches, just, make_cousin }
 
 // The first sibling's paternal copy has these colors, in stretches of 5 Mb.
 fn painted_with(colors: [Grandparent?]) -> Chromosome {
@@ -16,10 +15,6 @@ fn make_clash(edit chromosome: Chromosome, from: Int, to: Int) {
 
 fn paternal_paint(chromosome: Chromosome) -> List<Grandparent?> {
   chromosome.stretches.map(stretch => stretch.paint_on(:first_paternal))
-}
-
-fn clashes(chromosome: Chromosome) -> List<Bool> {
-  analyze(chromosome).findings.map(finding => finding.is_clash())
 }
 
 const walter: Grandparent? = :fathers_father
@@ -54,15 +49,7 @@ test "a clash that's made by paint doesn't spread along a cousin's segment" {
   chromosome.set_paint(1, :second_paternal, :fathers_father)
   chromosome.set_paint(2, :second_paternal, :fathers_mother)
   chromosome.set_match(1, :first_second, :both)
-  comparisons = [Comparison.not_compared, :matches, :not_compared]
-  chromosome.add_cousin(Cousin {
-    name: "Kay",
-    line: :side(:paternal),
-    from: 0,
-    to: 15,
-    comparisons,
-  })
-
+  chromosome.add_cousin(make_cousin("Kay", :side(:paternal), 0, 15, just(:second)))
   expect clashes(chromosome) == [false, true, false]
   expect clashes(painted_across(chromosome, each(Basis.all))) == [false, true, false]
 }
@@ -71,15 +58,7 @@ test "stretches that clash only through a cousin's tie are a short clash too" {
   var chromosome = painted_with([walter, none, none, walter])
   chromosome.set_paint(1, :second_paternal, :fathers_father)
   chromosome.set_paint(2, :second_paternal, :fathers_mother)
-  comparisons = [Comparison.not_compared, :matches, :not_compared]
-  chromosome.add_cousin(Cousin {
-    name: "Kay",
-    line: :side(:paternal),
-    from: 5,
-    to: 15,
-    comparisons,
-  })
-
+  chromosome.add_cousin(make_cousin("Kay", :side(:paternal), 5, 15, just(:second)))
   expect clashes(chromosome) == [false, true, true, false]
   expect paternal_paint(painted_across(chromosome, :painted)) == [walter, walter, walter, walter]
 }

@@ -1,6 +1,4 @@
-import ./analysis { analyze }
-import ./cousin { Cousin }
-import ./helpers { stretch_texts, table_on }
+import ./helpers { clashes, make_cousin, stretch_texts, table_on }
 
 // The tables of the ticket's first case, for chromosome 21.
 fn usual() -> SiblingTables {
@@ -30,7 +28,7 @@ test "a run that's longer than the slack stays, and clashes" {
   chromosome = usual().applied(Chromosome(48), 20, 2)
   expect stretch_texts(chromosome)[1..4]
     == ["14–24 both one one", "24–27 one one one", "27–38 one one neither"]
-  expect analyze(chromosome).findings.map(it => it.is_clash()) == [false, false, true, false, false]
+  expect clashes(chromosome) == [false, false, true, false, false]
 }
 
 test "a run takes a blank neighbor, and at an end of the chromosome its only one" {
@@ -57,14 +55,7 @@ test "the old matches and idle boundaries go, and those of paint and cousins sta
   chromosome.enter_match(:first_second, :both, 3, 44)
   for position in [20, 30] { chromosome.split(position) }
   chromosome.set_paint(2, :first_paternal, :fathers_father)
-  ruth = Cousin {
-    name: "Ruth",
-    line: :side(:maternal),
-    from: 5,
-    to: 40,
-    comparisons: [:matches; 3],
-  }
-
+  ruth = make_cousin("Ruth", :side(:maternal), 5, 40, [:matches; 3])
   chromosome.add_cousin(ruth)
 
   after = usual().applied(chromosome, 20, 3)

@@ -1,7 +1,5 @@
-import ./analysis { analyze }
-import ./cousin { Comparison, Cousin, Line }
-import ./family { Sibling }
-import ./helpers { with_cousins }
+import ./cousin { Line }
+import ./helpers { clashes, just, make_cousin, with_cousins }
 
 // The first two siblings share their paternal copy over both halves, and only the first is painted.
 fn painted() -> Chromosome {
@@ -14,10 +12,9 @@ fn painted() -> Chromosome {
   chromosome
 }
 
-fn with_cousin(line: Line, from: Int, to: Int) -> Chromosome {
+fn painted_with_ruth(line: Line, from: Int, to: Int) -> Chromosome {
   var chromosome = painted()
-  comparisons = [Comparison.matches, :matches, :not_compared]
-  chromosome.add_cousin(Cousin { name: "Ruth", line, from, to, comparisons })
+  chromosome.add_cousin(make_cousin("Ruth", line, from, to, [:matches, :matches, :not_compared]))
   chromosome
 }
 
@@ -30,24 +27,23 @@ test "a swap moves the paint, and leaves blank cells blank" {
 
 test "no swap is offered without a cousin, or when the cousin agrees" {
   expect best_swap(painted()) is none
-  expect best_swap(with_cousin(:grandparent(:fathers_father), 0, 50)) is none
+  expect best_swap(painted_with_ruth(:grandparent(:fathers_father), 0, 50)) is none
 }
 
 test "a cousin on the mother's side shows that the shared color is maternal" {
-  expect best_swap(with_cousin(:side(:maternal), 0, 50))
+  expect best_swap(painted_with_ruth(:side(:maternal), 0, 50))
     == Improvement { swap: Swap { sides: true }, mended: 50, broken: 0, switches: 0 }
 }
 
 test "a cousin beyond the paint shows a swap by the switches that it saves" {
-  expect best_swap(with_cousin(:grandparent(:fathers_mother), 50, 100))
+  expect best_swap(painted_with_ruth(:grandparent(:fathers_mother), 50, 100))
     == Improvement { swap: Swap { paternal: true }, mended: 0, broken: 0, switches: 2 }
 }
 
 test "whichever way a painting was swapped, the cousins bring it back" (mistake: Swap) {
-  var right = with_cousin(:grandparent(:fathers_father), 0, 50)
-  comparisons = [Comparison.matches, :differs, :not_compared]
+  var right = painted_with_ruth(:grandparent(:fathers_father), 0, 50)
   line = Line.grandparent(:mothers_mother)
-  right.add_cousin(Cousin { name: "Nico", line, from: 0, to: 50, comparisons })
+  right.add_cousin(make_cousin("Nico", line, 0, 50, [:matches, :differs, :not_compared]))
   wrong = mistake.applied(right)
   expect (best_swap(wrong)?.swap else Swap {}).applied(wrong) == right
 }
@@ -56,41 +52,31 @@ test "each of the seven swaps is tried, once" (swap: Swap) {
   expect swaps.count(other => other == swap) == if swap == Swap {} { 0 } else { 1 }
 }
 
-fn cousin_of(sibling: Sibling, line: Line, from: Int, to: Int) -> Cousin {
-  var comparisons = [Comparison.not_compared; 3]
-  comparisons[Int(sibling)] = :matches
-  Cousin { name: "Kay", line, from, to, comparisons }
-}
-
-fn clashes_in(chromosome: Chromosome) -> List<Bool> {
-  analyze(chromosome).findings.map(finding => finding.is_clash())
-}
-
 // Two cousins tie 0–30 Mb together, and the matches there rule them out, whatever is painted.
 fn with_long_clash(length: Int) -> Chromosome {
   var chromosome = Chromosome(length)
   chromosome.enter_match(:first_second, :both, 0, 10)
   chromosome.enter_match(:first_second, :neither, 20, 30)
   chromosome.set_paint(1, :third_paternal, :fathers_father)
-  chromosome.add_cousin(cousin_of(:first, :side(:paternal), 0, 30))
-  chromosome.add_cousin(cousin_of(:second, :side(:paternal), 0, 30))
-  chromosome.add_cousin(cousin_of(:third, :grandparent(:fathers_father), 10, 20))
+  chromosome.add_cousin(make_cousin("Kay", :side(:paternal), 0, 30, just(:first)))
+  chromosome.add_cousin(make_cousin("Kay", :side(:paternal), 0, 30, just(:second)))
+  chromosome.add_cousin(make_cousin("Kay", :grandparent(:fathers_father), 10, 20, just(:third)))
   chromosome
 }
 
 test "no swap is offered that only hides a long clash behind a new, short one" {
   chromosome = with_long_clash(30)
-  expect clashes_in(chromosome) == [true, true, true]
-  expect clashes_in(Swap.within(:paternal).applied(chromosome)) == [false, true, false]
+  expect clashes(chromosome) == [true, true, true]
+  expect clashes(Swap.within(:paternal).applied(chromosome)) == [false, true, false]
   expect best_swap(chromosome) is none
 }
 
 test "nor is such a swap offered when it mends another clash too" {
   var chromosome = with_long_clash(40)
-  chromosome.add_cousin(cousin_of(:third, :grandparent(:fathers_father), 30, 40))
+  chromosome.add_cousin(make_cousin("Kay", :grandparent(:fathers_father), 30, 40, just(:third)))
   chromosome.set_paint(3, :third_paternal, :fathers_mother)
-  expect clashes_in(chromosome) == [true, true, true, true]
-  expect clashes_in(Swap.within(:paternal).applied(chromosome)) == [false, true, false, false]
+  expect clashes(chromosome) == [true, true, true, true]
+  expect clashes(Swap.within(:paternal).applied(chromosome)) == [false, true, false, false]
   expect best_swap(chromosome)
     == Improvement { swap: Swap { sides: true }, mended: 10, broken: 0, switches: 0 }
 }
@@ -99,12 +85,12 @@ test "no swap is offered that only saves a switch by moving a clash on top of it
   var chromosome = Chromosome(30)
   chromosome.set_paint(0, :first_paternal, :fathers_father)
   chromosome.set_paint(0, :first_maternal, :mothers_father)
-  chromosome.add_cousin(cousin_of(:first, :grandparent(:fathers_father), 0, 10))
-  chromosome.add_cousin(cousin_of(:first, :grandparent(:fathers_mother), 20, 30))
+  chromosome.add_cousin(make_cousin("Kay", :grandparent(:fathers_father), 0, 10, just(:first)))
+  chromosome.add_cousin(make_cousin("Kay", :grandparent(:fathers_mother), 20, 30, just(:first)))
   chromosome.set_paint(0, :second_maternal, :mothers_father)
   chromosome.set_paint(1, :second_maternal, :mothers_mother)
-  expect clashes_in(chromosome) == [false, false, true]
-  expect clashes_in(Swap.within(:paternal).applied(chromosome)) == [true, false, false]
+  expect clashes(chromosome) == [false, false, true]
+  expect clashes(Swap.within(:paternal).applied(chromosome)) == [true, false, false]
   expect best_swap(chromosome) is none
 }
 
@@ -113,7 +99,7 @@ test "splitting a short clash doesn't bring on a swap that makes a longer one" {
     with_cousins([("Kay", :fathers_father, 0, 40), ("Ruth", :fathers_mother, 50, 60)])
   expect best_swap(chromosome) is none
   chromosome.split(55)
-  expect clashes_in(chromosome) == [false, false, true, true, false]
+  expect clashes(chromosome) == [false, false, true, true, false]
   expect best_swap(chromosome) is none
 }
 
@@ -128,7 +114,7 @@ test "a swap is offered that mends more than it breaks, however that's split" {
   }
 
   swapped = Swap.within(:paternal).applied(chromosome)
-  expect clashes_in(swapped) == [false, false, true, true, true, true, false]
+  expect clashes(swapped) == [false, false, true, true, true, true, false]
   expect best_swap(swapped) is none
 }
 
