@@ -108,7 +108,7 @@ test "an offer that a drag has made untrue isn't carried out" {
 }
 
 // Whether each megabase of chromosome 1 is shown to clash.
-fn clashing(tab: BrowserTab) -> List<Bool> {
+fn clashing_megabases(tab: BrowserTab) -> List<Bool> {
   var megabases = List<Bool>()
   ends = spans(tab).map(span => span.cut_text("–").1?.strip_suffix(" Mb")?.to_int())
   for i, check in lane(tab, "checks") {
@@ -130,11 +130,12 @@ test "whatever tool is held down, Swap them does just what it says, or leaves th
       pick_tool(tab, tool)
       tab.hover(cell("first_paternal", stretch))
       tab.pointer_down()
-      (paint, before, said) = (lane(tab, "first_paternal"), clashing(tab), hints(tab).join(" "))
+      (paint, before, said) =
+        (lane(tab, "first_paternal"), clashing_megabases(tab), hints(tab).join(" "))
       tab.press_in("Swap them", "enter")
       tab.pointer_up()
       if lane(tab, "first_paternal") != paint {
-        after = clashing(tab)
+        after = clashing_megabases(tab)
         changes = List.filled_by(249, at => (before[at], after[at]))
         mended = changes.count(change => change == (true, false))
         broken = changes.count(change => change == (false, true))

@@ -1,16 +1,15 @@
 import json
-import test_tabs { css, open_blank_tab, open_tab, role }
-import ./helpers { cell, lane, make_cousin, pick_tool, spans }
+import test_tabs { css, open_tab, role }
+import ./helpers {
+  cell, click_outside_dialog, lane, make_cousin, open_touch_screen, pick_tool, spans,
+}
 import ./study { Study }
 import ./study_file { read_study }
 
 with test_tabs
 
 test "the page fits a phone, where a narrow cell has initials and a tap paints it" {
-  tab = open_blank_tab()
-  tab.add_touch_screen()
-  tab.resize(360, 800)
-  tab.visit("/")
+  tab = open_touch_screen(size: (360, 800))
   expect not tab.overflows_horizontally(css("html"))
   expect tab.texts(cell("first_second", 2)) == ["2"]
   pick_tool(tab, "Edith")
@@ -102,9 +101,7 @@ test "a click beside a form doesn't throw away what's been typed in it, and Esca
   for (buttons, field) in forms {
     for button in buttons { tab.click(button) }
     tab.type(field, "Owen")
-    tab.point_at(css("dialog"), -50.0, 20.0)
-    tab.pointer_down()
-    tab.pointer_up()
+    click_outside_dialog(tab)
     expect tab.count(css("dialog")) == 1 and tab.value(field) == "Owen"
     tab.press("escape")
     expect tab.count(css("dialog")) == 0

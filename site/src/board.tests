@@ -1,10 +1,11 @@
 import json
 import random
-import test_tabs { BoundingBox, css, open_blank_tab, open_tab }
+import test_tabs { BoundingBox, css, open_tab }
 import ./cousin { Comparison, Line }
 import ./family { Grandparent, Sibling }
 import ./helpers {
-  blank_family, cell, lane, make_cousin, open_with_cousins, pick_tool, saved, spans,
+  blank_family, cell, lane, make_cousin, open_touch_screen, open_with_cousins, pick_tool, saved,
+  spans,
 }
 import ./study { Study }
 
@@ -77,9 +78,7 @@ fn lines_up(one: BoundingBox, other: BoundingBox) -> Bool {
 
 test "on a phone, a tap paints the cell that's under it, even after ten thin ones" {
   set_time_limit(120s)
-  tab = open_blank_tab()
-  tab.add_touch_screen()
-  tab.visit("/")
+  tab = open_touch_screen()
   for width in [390, 320] {
     tab.store(:local, "study", json.encode(with_thin_stretches()))
     tab.resize(width, 800)

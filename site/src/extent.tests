@@ -1,8 +1,10 @@
 import json
 import random
-import test_tabs { BrowserTab, css, open_blank_tab, open_tab }
+import test_tabs { BrowserTab, css, open_tab }
 import ./chromosome { Chromosome }
-import ./helpers { blank_family, cell, lane, make_cousin, open_at, pick_tool, saved, spans }
+import ./helpers {
+  blank_family, cell, lane, make_cousin, open_at, open_touch_screen, pick_tool, saved, spans,
+}
 
 with test_tabs
 
@@ -116,7 +118,7 @@ fn point_at_ruler(tab: BrowserTab, megabases: F64) {
   tab.point_at(ruler, tab.bounding_box(ruler).width * megabases / 249.0, 28.0)
 }
 
-fn labels(tab: BrowserTab) -> List<Text> { tab.texts(css(".readout")) }
+fn readouts(tab: BrowserTab) -> List<Text> { tab.texts(css(".readout")) }
 
 test "each of two handles that overlap is dragged from its own middle" {
   set_time_limit(120s)
@@ -126,7 +128,7 @@ test "each of two handles that overlap is dragged from its own middle" {
     tab = open_at(1, chromosome)
     for (held, distance, grown) in [(100, -14.2, "86–{end} Mb"), (end, 14.2, "100–{end + 14} Mb")] {
       point_at_ruler(tab, F64(held))
-      expect labels(tab) == ["{held} Mb"]
+      expect readouts(tab) == ["{held} Mb"]
       tab.pointer_down()
       point_at_ruler(tab, F64(held) + distance)
       tab.pointer_up()
@@ -139,9 +141,9 @@ test "each of two handles that overlap is dragged from its own middle" {
 test "away from the handles, no boundary is named or moved" {
   tab = open_tab("/")
   point_at_ruler(tab, 83.0)
-  expect labels(tab) == ["83 Mb"]
+  expect readouts(tab) == ["83 Mb"]
   point_at_ruler(tab, 90.0)
-  expect labels(tab).is_empty()
+  expect readouts(tab).is_empty()
   tab.pointer_down()
   point_at_ruler(tab, 100.0)
   tab.pointer_up()
@@ -150,9 +152,7 @@ test "away from the handles, no boundary is named or moved" {
 
 test "however handles crowd, the nearest boundary is the one that's named, and the one that moves" {
   set_time_limit(300s)
-  tab = open_blank_tab()
-  tab.add_touch_screen()
-  tab.visit("/")
+  tab = open_touch_screen()
   ruler = css(".ruler .track")
   for seed in 0..24 {
     // Five boundaries are 1 to 4 Mb apart, and Kay's segment ends at one of them.
@@ -171,10 +171,10 @@ test "however handles crowd, the nearest boundary is the one that's named, and t
     target = aim + if rng.chance(0.5) { 8.5 } else { -8.5 }
     if rng.chance(0.5) {
       point_at_ruler(tab, aim)
-      expect labels(tab) == ["{nearest} Mb"]
+      expect readouts(tab) == ["{nearest} Mb"]
       tab.pointer_down()
       point_at_ruler(tab, target)
-      if nearest != pinned { expect labels(tab) == tab.texts(css(".is-held .readout")) }
+      if nearest != pinned { expect readouts(tab) == tab.texts(css(".is-held .readout")) }
       tab.pointer_up()
     } else {
       scale = tab.bounding_box(ruler).width / 249.0

@@ -55,9 +55,21 @@ pub fn open_with_cousins(relatives: [Relative]) -> BrowserTab {
 
 pub fn blank_family() -> Study { Study.blank().renamed(invented.study().names) }
 
-pub fn open_with(study: Study) -> BrowserTab {
+pub fn open_with(study: Study) -> BrowserTab { open_saved_text(json.encode(study)) }
+
+// The text is in the browser's storage in place of a study, whether or not it can be read.
+pub fn open_saved_text(text: Str) -> BrowserTab {
   tab = open_blank_tab()
-  tab.store(:local, "study", json.encode(study))
+  tab.store(:local, "study", text)
+  tab.visit("/")
+  tab
+}
+
+// If there's a size, the window has it before the page loads.
+pub fn open_touch_screen(size: (Int, Int)? = none) -> BrowserTab {
+  tab = open_blank_tab()
+  tab.add_touch_screen()
+  if size is some((width, height)) { tab.resize(width, height) }
   tab.visit("/")
   tab
 }
@@ -101,15 +113,15 @@ pub fn stretch_texts(chromosome: Chromosome) -> List<Text> {
 
 // What each cell of a lane tells a screen reader, without its positions.
 pub fn lane(tab: BrowserTab, name: Str) -> List<Text> {
-  labels(tab, name).map(label => Text(label.cut_text(": ").1 else ""))
+  cell_labels(tab, name).map(label => Text(label.cut_text(": ").1 else ""))
 }
 
 // The positions of the stretches, such as "0–28 Mb".
 pub fn spans(tab: BrowserTab) -> List<Text> {
-  labels(tab, "checks").map(label => Text(label.cut(':').0))
+  cell_labels(tab, "checks").map(label => Text(label.cut(':').0))
 }
 
-fn labels(tab: BrowserTab, name: Str) -> List<Text> {
+fn cell_labels(tab: BrowserTab, name: Str) -> List<Text> {
   List.filled_by(tab.count(css("#lane-{name} .cell")), i => {
     tab.name_of(css("#lane-{name} .cell:nth-child({i + 1})"))
   })
@@ -125,4 +137,10 @@ pub fn cell(lane_name: Str, stretch: Int) -> Text {
 pub fn choose_for_chromosome(tab: BrowserTab, item: Str) {
   tab.click("Whole chromosome")
   tab.click(item)
+}
+
+pub fn click_outside_dialog(tab: BrowserTab) {
+  tab.point_at(css("dialog"), -50.0, 20.0)
+  tab.pointer_down()
+  tab.pointer_up()
 }

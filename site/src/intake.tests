@@ -1,4 +1,4 @@
-// Compares bringing in tables with a slow, plain model, which follows the ticket's words and shares
+// Compares bringing in tables with a slow, plain model, which follows README.md's words and shares
 // no code with the page.
 import random
 import ./cousin { Comparison, Cousin }

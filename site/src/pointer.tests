@@ -1,5 +1,5 @@
-import test_tabs { BrowserTab, css, open_blank_tab, open_tab }
-import ./helpers { cell, lane, pick_tool }
+import test_tabs { BrowserTab, css, open_tab }
+import ./helpers { cell, lane, open_touch_screen, pick_tool }
 
 with test_tabs
 
@@ -61,9 +61,7 @@ test "a stroke shows as it's made, and dragging back takes some off" {
 }
 
 test "a touch that's interrupted paints nothing" {
-  tab = open_blank_tab()
-  tab.add_touch_screen()
-  tab.visit("/")
+  tab = open_touch_screen()
   pick_tool(tab, "Inés")
   tab.finger_down(cell("first_maternal", 4), 10.0, 10.0)
   expect painted(tab) == 8
@@ -101,9 +99,7 @@ test "Undo turns back to the chromosome that it changes" {
 }
 
 test "a finger drags across open cells, and a second finger is ignored" {
-  tab = open_blank_tab()
-  tab.add_touch_screen()
-  tab.visit("/")
+  tab = open_touch_screen()
   tab.click("Nothing")
   pick_tool(tab, "Inés")
   tab.finger_down(cell("first_maternal", 4), 10.0, 10.0)

@@ -1,6 +1,6 @@
 import ./helpers { clashes, make_cousin, stretch_texts, table_on }
 
-// The tables of the ticket's first case, for chromosome 21.
+// On chromosome 21, these tables' ends disagree, so 24–27 and 37–39 Mb can't be true as they stand.
 fn usual() -> SiblingTables {
   SiblingTables {
     half: [table_on(21, [(14, 48)]), table_on(21, [(14, 39)]), table_on(21, [(14, 27), (37, 48)])],

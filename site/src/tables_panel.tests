@@ -1,8 +1,9 @@
 import json
-import test_tabs { BrowserTab, css, open_blank_tab, open_tab, role, wait }
+import test_tabs { BrowserTab, css, open_tab, role, wait }
 import ./draft { Draft }
 import ./helpers {
-  blank_family, cell, changing_at, lane, open_at, open_with, pick_tool, saved, spans, stretch_texts,
+  blank_family, cell, changing_at, click_outside_dialog, lane, open_at, open_with, pick_tool, saved,
+  spans, stretch_texts,
 }
 import ./study { Study }
 
@@ -24,7 +25,8 @@ fn rows(number: Int, segments: [(Int, Int)]) -> Text {
   "{headings}{written.join("")}"
 }
 
-// The tables of the ticket's first case, in the order of `titles`.
+// The siblings' tables for chromosome 21, in several companies' formats and the order of `titles`.
+// Their ends disagree, so 24–27 and 37–39 Mb can't be true as they stand.
 fn first_tables() -> List<Text> {
   half = """
     Chr|B37 Start Pos'n|B37 End Pos'n|Centimorgans (cM)|SNPs
@@ -69,7 +71,7 @@ fn bring_siblings(tab: BrowserTab, texts: [Text], slack: Int? = none) {
 // The counts of rows, and then each chromosome and its clashes.
 fn previewed(tab: BrowserTab) -> List<Text> { tab.texts(css(".preview :is(h3, td)")) }
 
-fn clashing(tab: BrowserTab) -> List<Text> {
+fn clashing_spans(tab: BrowserTab) -> List<Text> {
   var found = List<Text>()
   places = spans(tab)
   for i, check in lane(tab, "checks") {
@@ -88,7 +90,8 @@ test "the siblings' tables are previewed, and change nothing until they're accep
   expect saved(tab) == blank_family()
   tab.click("Accept")
   expect tab.count(css("dialog")) == 0 and tab.is_focused("The siblings' tables")
-  expect spans(tab) == ["0–14 Mb", "14–26 Mb", "26–38 Mb", "38–48 Mb"] and clashing(tab).is_empty()
+  expect spans(tab) == ["0–14 Mb", "14–26 Mb", "26–38 Mb", "38–48 Mb"]
+    and clashing_spans(tab).is_empty()
   expect stretch_texts(saved(tab).chromosomes[20]) == first_stretches
   expect saved(tab).changed_chromosomes(blank_family()) == [20]
 }
@@ -101,7 +104,7 @@ test "with a slack of 2, one run is too long, and clashes as the preview said" {
   tab.click("Accept")
   expect saved(tab).chromosomes[20].stretches.map(it => it.from) == [0, 14, 24, 27, 38]
   expect stretch_texts(saved(tab).chromosomes[20])[2] == "24–27 one one one"
-  expect clashing(tab) == ["24–27 Mb"]
+  expect clashing_spans(tab) == ["24–27 Mb"]
 }
 
 test "bringing tables in again with more slack mends the clashes, and keeps the paint" {
@@ -112,17 +115,17 @@ test "bringing tables in again with more slack mends the clashes, and keeps the 
   tab = open_with(painted)
 
   bring_siblings(tab, first_tables(), slack: 0)
-  expect clashing(tab) == ["24–27 Mb", "37–39 Mb"]
+  expect clashing_spans(tab) == ["24–27 Mb", "37–39 Mb"]
   bring_siblings(tab, first_tables(), slack: 3)
   stretches = saved(tab).chromosomes[20].stretches
-  expect stretches.map(it => it.from) == [0, 14, 20, 26, 30, 38] and clashing(tab).is_empty()
+  expect stretches.map(it => it.from) == [0, 14, 20, 26, 30, 38] and clashing_spans(tab).is_empty()
   expect stretches.map(it => it.paint.filter_map(color => color))
     == [[], [], [:fathers_father], [:fathers_father], [], []]
 
   // The same tables once more leave nothing more to undo.
   bring_siblings(tab, first_tables())
   tab.click("Undo")
-  expect clashing(tab) == ["24–27 Mb", "37–39 Mb"]
+  expect clashing_spans(tab) == ["24–27 Mb", "37–39 Mb"]
 }
 
 test "only the chromosomes that have a row change" {
@@ -189,9 +192,7 @@ test "a click outside leaves the text and the refusal, and Escape forgets them a
   preview_siblings(tab, ["Chr,Start"], slack: 5)
   refusal = "{titles[0]}, line 1: no heading has the word \"end\"."
   expect tab.texts(role(:alert)) == [refusal]
-  tab.point_at(css("dialog"), -50.0, 20.0)
-  tab.pointer_down()
-  tab.pointer_up()
+  click_outside_dialog(tab)
   expect tab.value(titles[0]) == "Chr,Start" and tab.texts(role(:alert)) == [refusal]
   tab.press("escape")
   expect tab.count(css("dialog")) == 0
@@ -257,7 +258,7 @@ test "the preview follows what another tab saves, and accepting keeps that" {
 
   expect previewed(tab)[1..] == ["21", "1"]
   tab.click("Accept")
-  expect clashing(tab) == ["14–26 Mb"] and lane(other, "first_paternal").size == 4
+  expect clashing_spans(tab) == ["14–26 Mb"] and lane(other, "first_paternal").size == 4
 }
 
 test "tables that there's no room to save stay in their form" {
@@ -311,13 +312,13 @@ test "a cousin's segment is cut where who matches changes, and its pieces stay t
     == ["Walter, forced", "Edith, forced", "Walter, forced"]
   pick_tool(tab, "Edith")
   tab.click(cell("first_paternal", 3))
-  expect clashing(tab) == ["14–26 Mb", "26–38 Mb"]
+  expect clashing_spans(tab) == ["14–26 Mb", "26–38 Mb"]
 
   // The pieces are edited like any other segment, and another name unties them.
   tab.click("Edit Kay, 26–38 Mb")
   tab.type("Cousin's name", "Lee")
   tab.click("Save")
-  expect clashing(tab).is_empty()
+  expect clashing_spans(tab).is_empty()
 }
 
 test "bringing a cousin in again, with no slack, replaces her segment with all its pieces" {

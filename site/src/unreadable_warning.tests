@@ -1,17 +1,10 @@
 import json
 import random
-import test_tabs { BrowserTab, css, open_blank_tab, open_tab, role, wait }
-import ./helpers { spans }
+import test_tabs { BrowserTab, css, open_tab, role, wait }
+import ./helpers { open_saved_text, spans }
 import ./study { Study }
 
 with test_tabs
-
-fn open_with(saved: Str) -> BrowserTab {
-  tab = open_blank_tab()
-  tab.store(:local, "study", saved)
-  tab.visit("/")
-  tab
-}
 
 // This ends the first stretch at `to`, if it was longer.
 fn enter_match(tab: BrowserTab, to: Int) {
@@ -35,7 +28,7 @@ fn dismiss(tab: BrowserTab, answer: Str = "Dismiss", index: Int = 0) {
 }
 
 test "the warning and its download outlast edits and reloads, until she dismisses it" {
-  tab = open_with("[1, 2")
+  tab = open_saved_text("[1, 2")
   expect offered(tab) == ["[1, 2"]
   enter_match(tab, 10)
   expect offered(tab) == ["[1, 2"]
@@ -57,7 +50,7 @@ test "the download is exactly what was saved" {
     "\u{feff}[",
     json.encode(Study.blank()).replace("249", "250"),
   ] {
-    tab = open_with(saved)
+    tab = open_saved_text(saved)
     expect offered(tab) == [saved]
     enter_match(tab, 10)
     expect offered(tab) == [saved]
@@ -67,7 +60,7 @@ test "the download is exactly what was saved" {
 }
 
 test "a warning that's dismissed before any edit doesn't come back" {
-  tab = open_with("[1, 2")
+  tab = open_saved_text("[1, 2")
   dismiss(tab)
   expect tab.is_disabled("Undo")
   tab.reload()
@@ -77,7 +70,7 @@ test "a warning that's dismissed before any edit doesn't come back" {
 }
 
 test "work that an earlier version of the page set aside is offered too" {
-  tab = open_with(json.encode(Study.blank()))
+  tab = open_saved_text(json.encode(Study.blank()))
   expect offered(tab).is_empty()
   tab.store(:local, "study.unread", "[1, 2")
   tab.reload()
@@ -96,7 +89,7 @@ test "dismissing keeps the open family and its Undo, though it's the only copy" 
 }
 
 test "when the browser can't save, the work is still offered, and dismissing keeps her edits" {
-  tab = open_with("[1, 2")
+  tab = open_saved_text("[1, 2")
   tab.set_storage_full(true)
   enter_match(tab, 10)
   expect offered(tab) == ["[1, 2"]
@@ -107,7 +100,7 @@ test "when the browser can't save, the work is still offered, and dismissing kee
 test "work that's too large to be set aside is offered, and dismissing it makes room" {
   set_time_limit(120s)
   huge = "[".repeat(3_000_000)
-  tab = open_with(huge)
+  tab = open_saved_text(huge)
   enter_match(tab, 10)
   expect offered(tab) == [huge]
   dismiss(tab)
@@ -116,7 +109,7 @@ test "work that's too large to be set aside is offered, and dismissing it makes 
 }
 
 test "two tabs share the warning, and its dismissal" {
-  (one, other) = (open_with("[1, 2"), open_tab("/"))
+  (one, other) = (open_saved_text("[1, 2"), open_tab("/"))
   enter_match(one, 10)
   expect offered(other) == ["[1, 2"]
   dismiss(other)
@@ -124,7 +117,7 @@ test "two tabs share the warning, and its dismissal" {
 }
 
 test "more work that can't be read doesn't take the place of the first" {
-  tab = open_with("[1, 2")
+  tab = open_saved_text("[1, 2")
   enter_match(tab, 20)
   tab.store(:local, "study", "[3")
   enter_match(tab, 10)
@@ -136,7 +129,7 @@ test "more work that can't be read doesn't take the place of the first" {
 }
 
 test "an edit is refused if there's no room to keep both, until one is dismissed" {
-  tab = open_with("[1, 2")
+  tab = open_saved_text("[1, 2")
   enter_match(tab, 20)
   tab.store(:local, "study", "[3")
   tab.set_storage_full(true)
@@ -149,7 +142,7 @@ test "an edit is refused if there's no room to keep both, until one is dismissed
 }
 
 test "a yes dismisses only the work that she was asked about" {
-  (one, other) = (open_with("[1, 2"), open_tab("/"))
+  (one, other) = (open_saved_text("[1, 2"), open_tab("/"))
   one.click("Dismiss this warning")
   enter_match(other, 10)
   other.store(:local, "study", "[3")
