@@ -1,9 +1,7 @@
 import test_tabs { BrowserTab, css, open_tab }
-import ./helpers { cell, choose_for_chromosome, lane, open_with_cousins, pick_tool, spans }
+import ./helpers { cell, choose_for_chromosome, hints, lane, open_with_cousins, pick_tool, spans }
 
 with test_tabs
-
-fn hints(tab: BrowserTab) -> List<Text> { tab.texts(css(".hint p")) }
 
 test "the advice counts the open cells, until one stroke settles them" {
   tab = open_tab("/")
@@ -69,31 +67,6 @@ test "a swap is offered that only saves switches" {
 
   // Swapping the sides back would do as well, but the cousins can't tell the two swaps apart.
   expect hints(tab)[0].ends_with("Swapping Walter with Edith would save 1 switch.")
-}
-
-test "only the colors that are shown are kept as paint" {
-  tab = open_tab("/")
-  tab.click("Forced")
-  choose_for_chromosome(tab, "Keep the filled-in colors as paint")
-  expect tab.count(css(".copies .painted")) == 7 + 14
-  expect lane(tab, "second_paternal")[2..6] == ["Walter, painted", "open", "open", "Edith, painted"]
-}
-
-test "clearing the paint keeps the matches, and clearing everything asks for some" {
-  tab = open_tab("/")
-  choose_for_chromosome(tab, "Clear the paint")
-  expect tab.count(css(".copies .painted")) == 0 and lane(tab, "first_second")[1] == "both copies"
-  choose_for_chromosome(tab, "Clear paint, matches and cousins")
-  expect tab.texts(css("#summary")) == ["1 stretch · no switch needed"]
-  expect hints(tab)[0].starts_with("Some matches aren't entered yet.")
-  expect tab.count(css(".copies .open")) == 6
-}
-
-test "the page says which side's grandparents no cousin tells apart" {
-  expect open_tab("/").texts(css(".anchors li")) == [
-    "Ruth Hale tells Walter from Edith.",
-    "No cousin here tells Tomás from Inés, so their colors could trade places.",
-  ]
 }
 
 test "an offer that a drag has made untrue isn't carried out" {

@@ -15,6 +15,13 @@ test "each cousin is listed, and drawn over the segment" {
   expect tab.count(css("#lane-cousins .cell:nth-child(6) .dot.fathers_father")) == 1
 }
 
+test "the page says which side's grandparents no cousin tells apart" {
+  expect open_tab("/").texts(css(".anchors li")) == [
+    "Ruth Hale tells Walter from Edith.",
+    "No cousin here tells Tomás from Inés, so their colors could trade places.",
+  ]
+}
+
 test "a cousin who's only in a clash is still said to tell two grandparents apart" {
   var chromosome = Chromosome(249)
   chromosome.add_cousin(make_cousin("Kay", :grandparent(:fathers_father), 100, 110, just(:first)))

@@ -127,11 +127,19 @@ fn cell_labels(tab: BrowserTab, name: Str) -> List<Text> {
   })
 }
 
+pub fn hints(tab: BrowserTab) -> List<Text> { tab.texts(css(".hint p")) }
+
 pub fn pick_tool(tab: BrowserTab, name: Str) { tab.click(css(".tool", text: name)) }
 
 // Stretches are counted from 1 here, as they are on the page.
 pub fn cell(lane_name: Str, stretch: Int) -> Text {
   css("#lane-{lane_name} .cell:nth-child({stretch})")
+}
+
+// Points at the first lane of chromosome 1.
+pub fn point_at_position(tab: BrowserTab, megabases: F64) {
+  track = css("#lane-first_second")
+  tab.point_at(track, tab.bounding_box(track).width * megabases / 249.0, 5.0)
 }
 
 pub fn choose_for_chromosome(tab: BrowserTab, item: Str) {

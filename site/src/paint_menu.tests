@@ -1,12 +1,31 @@
 import test_tabs { BrowserTab, css, open_tab, role }
 import ./family { Grandparent, Strand }
 import ./helpers {
-  blank_family, cell, choose_for_chromosome, enter_matches, lane, open_at, open_with, pick_tool,
-  saved, spans,
+  blank_family, cell, choose_for_chromosome, enter_matches, hints, lane, open_at, open_with,
+  pick_tool, saved, spans,
 }
 
 with test_tabs
 
+test "only the colors that are shown are kept as paint" {
+  tab = open_tab("/")
+  tab.click("Forced")
+  choose_for_chromosome(tab, "Keep the filled-in colors as paint")
+  expect tab.count(css(".copies .painted")) == 7 + 14
+  expect lane(tab, "second_paternal")[2..6] == ["Walter, painted", "open", "open", "Edith, painted"]
+}
+
+test "clearing the paint keeps the matches, and clearing everything asks for some" {
+  tab = open_tab("/")
+  choose_for_chromosome(tab, "Clear the paint")
+  expect tab.count(css(".copies .painted")) == 0 and lane(tab, "first_second")[1] == "both copies"
+  choose_for_chromosome(tab, "Clear paint, matches and cousins")
+  expect tab.texts(css("#summary")) == ["1 stretch · no switch needed"]
+  expect hints(tab)[0].starts_with("Some matches aren't entered yet.")
+  expect tab.count(css(".copies .open")) == 6
+}
+
+// The rest are about this item.
 const item = "Paint across short clashes"
 
 fn paint_ada(edit chromosome: Chromosome, position: Int) {

@@ -1,5 +1,5 @@
 import test_tabs { BrowserTab, css, open_tab }
-import ./helpers { cell, lane, open_touch_screen, pick_tool }
+import ./helpers { cell, lane, open_touch_screen, pick_tool, point_at_position, spans }
 
 with test_tabs
 
@@ -110,6 +110,18 @@ test "a finger drags across open cells, and a second finger is ignored" {
   expect lane(tab, "first_maternal")[3..7]
     == ["Inés, painted", "Inés, painted", "Inés, painted", "open"]
   expect painted(tab) == 7 + 3
+}
+
+test "the scissors split a stretch where they're let go, and both halves keep its paint" {
+  tab = open_tab("/")
+  pick_tool(tab, "Split")
+  point_at_position(tab, 60.5)
+  tab.pointer_down()
+  point_at_position(tab, 70.5)
+  expect tab.texts(css(".is-held .readout")) == ["70 Mb"]
+  tab.pointer_up()
+  expect spans(tab)[2..5] == ["54–70 Mb", "70–83 Mb", "83–112 Mb"]
+  expect lane(tab, "third_paternal")[2..4] == ["Walter, painted", "Walter, painted"]
 }
 
 test "a button that's pressed in the middle of a cut paints the stretch that it's shown for" {

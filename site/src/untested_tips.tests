@@ -1,5 +1,5 @@
-import test_tabs { css }
-import ./helpers { enter_matches, open_at }
+import test_tabs
+import ./helpers { enter_matches, hints, open_at }
 
 const start_painting = "Pick a grandparent and paint a cell."
 const not_entered = "Some matches aren't entered yet"
@@ -15,19 +15,19 @@ fn blank_at(blanks: [(Int, Int)]) -> Chromosome {
 test "the hint overlooks a blank of up to 25 Mb at either end" with test_tabs {
   set_time_limit(120s)
   blanks: List<(Int, Int)> = each([(0, 17)], [(0, 25)], [(0, 17), (49, 51)])
-  expect open_at(22, blank_at(blanks)).texts(css(".hint p"))[0].starts_with(start_painting)
+  expect hints(open_at(22, blank_at(blanks)))[0].starts_with(start_painting)
 }
 
 test "the hint stays for a longer blank, split or not, and for one in the middle" with test_tabs {
   set_time_limit(120s)
   blanks: List<(Int, Int)> = each([(0, 26)], [(0, 13), (13, 26)], [(0, 17), (30, 31)])
-  expect open_at(22, blank_at(blanks)).texts(css(".hint p"))[0].starts_with(not_entered)
+  expect hints(open_at(22, blank_at(blanks)))[0].starts_with(not_entered)
 }
 
 test "the hint stays for a tip where just one pair's match is entered" with test_tabs {
   var chromosome = blank_at([(0, 17)])
   chromosome.enter_match(:first_second, :one, 0, 17)
-  expect open_at(22, chromosome).texts(css(".hint p"))[0].starts_with(not_entered)
+  expect hints(open_at(22, chromosome))[0].starts_with(not_entered)
 }
 
 test "each tip is measured by itself, however it's split" {
