@@ -19,9 +19,14 @@ pub type Basis = painted | forced | likely | guessed
 
 pub data Mark { color: Grandparent, basis: Basis }
 
-// What's found for one stretch: how many assignments it allows, and a mark for each copy.
-// `clashes_alone` says that it would clash even if no cousin tied it to others.
-pub data Finding { ways: Int, marks: List<Mark?>, clashes_alone: Bool } where marks.size == 6
+// How a stretch stands. One that clashes alone would clash even if no cousin tied it to others.
+pub type Fit = fits | clashes_with_neighbors | clashes_alone
+
+// What's found for one stretch: how it stands, how many assignments it allows, and a mark for each
+// copy.
+pub type Finding { pub readonly fit: Fit, pub readonly ways: Int, pub readonly marks: List<Mark?> }
+  claim @marks.size == 6
+  claim (@fit == :fits) == (@ways > 0)
 
 pub data Analysis { findings: List<Finding>, switches: Int }
 
@@ -29,7 +34,7 @@ pub fn Basis.is_at_least(self, weakest: Basis) -> Bool { Int(self) <= Int(weakes
 
 pub fn Finding.mark(self, strand: Strand) -> Mark? { @marks[Int(strand)] }
 
-pub fn Finding.is_clash(self) -> Bool { @ways == 0 }
+pub fn Finding.is_clash(self) -> Bool { @fit != :fits }
 
 pub fn Analysis.clash_count(self) -> Int { @findings.count(finding => finding.is_clash()) }
 
@@ -41,7 +46,8 @@ pub fn analyze(chromosome: Chromosome) -> Analysis {
   claim result.findings.size == chromosome.stretches.size
   claim every i, finding in result.findings { is_sound(finding, chromosome, i) }
   claim every i, finding in result.findings {
-    finding.clashes_alone == (not is_possible_alone(chromosome.stretches[i], chromosome.cousins))
+    (finding.fit == :clashes_alone)
+      == (not is_possible_alone(chromosome.stretches[i], chromosome.cousins))
   }
 
   // Together, the colors make an explanation that has just the number of switches that's reported.
@@ -79,7 +85,7 @@ pub fn analyze(chromosome: Chromosome) -> Analysis {
   best = simplest(options, held)
 
   findings = List.filled_by(ways.size, i => {
-    finding_for(chromosome, i, ways[i], best.contenders[i], best.example[i], alone[i].is_empty())
+    finding_for(chromosome, i, alone[i], ways[i], best.contenders[i], best.example[i])
   })
 
   Analysis { findings, switches: best.switches }
@@ -175,10 +181,10 @@ fn options_from(ways: [Assignment]) -> Options {
 fn finding_for(
   chromosome: Chromosome,
   i: Int,
+  alone: [Assignment],
   ways: [Assignment],
   contenders: [Assignment],
   example: Assignment,
-  clashes_alone: Bool,
 ) -> Finding {
   proved require are_ways(ways, chromosome, i)
   claim is_sound(result, chromosome, i) and result.is_clash() == ways.is_empty()
@@ -192,7 +198,13 @@ fn finding_for(
 
   stretch = chromosome.stretches[i]
   marks = Strand.all.map(strand => mark_for(strand, stretch, ways, contenders, example))
-  Finding { ways: ways.size, marks, clashes_alone }
+  Finding { fit: fit_of(alone, ways), ways: ways.size, marks }
+}
+
+// `alone` is what a stretch allows by itself, and `ways` is what's left of that once it's tied.
+fn fit_of(alone: [Assignment], ways: [Assignment]) -> Fit {
+  if not ways.is_empty() { return :fits }
+  if alone.is_empty() { :clashes_alone } else { :clashes_with_neighbors }
 }
 
 fn mark_for(

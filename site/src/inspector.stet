@@ -1,17 +1,16 @@
 // The selected stretch: whether it fits, why each cell has its color, and buttons to change it.
 import icons { Icon }
-import ./analysis { Finding, facts_of }
+import ./analysis { facts_of }
 import ./assignment { assignment_count }
 import ./clues { clues_to_clash }
 import ./extent { Extent }
-import ./facts { Fact, allowed, clashing }
+import ./facts { clashing }
 import ./family { Grandparent, Match, Pair, Strand }
 import ./wording { clue_text, fact_text, mark_text, span }
 import ./work
 
 live stretch = work.chromosome.stretches[work.selected]
 live finding = work.analysis.findings[work.selected]
-live known = facts_of(@stretch, work.chromosome.cousins)
 
 pub view Inspector() {
   <section class="panel inspector" aria-label="Selected stretch">
@@ -56,28 +55,36 @@ view Heading() {
 
 view Verdict() {
   <div id="verdict" class="verdict" class.is-clash={@finding.is_clash()} role="status">
-    if allowed(@known).is_empty() {
-      <p><b>"This stretch clashes."</b>" These can't all be true:"</p>
-      <ul>
-        for i, fact in clashing(@known) key i { <li>"{fact_text(fact, work.names)}."</li> }
-      </ul>
-    } else if @finding.is_clash() {
-      <p>
-        <b>"This stretch clashes with its neighbors."</b>
-        " A cousin's segment comes through just one grandparent, so these can't all be true:"
-      </p>
-      <ul>
-        for i, clue in clues_to_clash(work.chromosome, work.selected) key i {
-          <li>"{clue_text(clue, work.names)}."</li>
-        }
-      </ul>
-    } else {
-      <p>
+    match @finding.fit {
+      :fits => <p>
         <b>"This stretch fits."</b>
         " It allows {@finding.ways} of the {assignment_count} ways to color it."
       </p>
+      :clashes_alone => <LoneClash/>
+      :clashes_with_neighbors => <TiedClash/>
     }
   </div>
+}
+
+view LoneClash() {
+  live known = facts_of(@stretch, work.chromosome.cousins)
+
+  <p><b>"This stretch clashes."</b>" These can't all be true:"</p>
+  <ul>
+    for i, fact in clashing(@known) key i { <li>"{fact_text(fact, work.names)}."</li> }
+  </ul>
+}
+
+view TiedClash() {
+  <p>
+    <b>"This stretch clashes with its neighbors."</b>
+    " A cousin's segment comes through just one grandparent, so these can't all be true:"
+  </p>
+  <ul>
+    for i, clue in clues_to_clash(work.chromosome, work.selected) key i {
+      <li>"{clue_text(clue, work.names)}."</li>
+    }
+  </ul>
 }
 
 view MatchChoice(pair: Pair) {

@@ -1,6 +1,6 @@
 // How a chromosome stands, a megabase at a time. It has no stretches in it, so nothing that's
 // worked out from it can depend on how the chromosome is split.
-import ./analysis { Finding, analyze }
+import ./analysis { Fit, analyze }
 import ./assignment { Assignment, switches_between }
 import ./chromosome { Chromosome, is_split, stretches_are_in_order }
 import ./definitions {
@@ -12,8 +12,6 @@ import ./simplest { switches_in }
 
 part proofs/standing
 
-pub type Fit = fits | clashes_with_neighbors | clashes_alone
-
 pub data Standing { megabases: List<Fit>, switches: Int }
 
 pub fn standing_of(chromosome: Chromosome) -> Standing {
@@ -21,7 +19,7 @@ pub fn standing_of(chromosome: Chromosome) -> Standing {
 
   analysis = analyze(chromosome)
   megabases = List.filled_by(chromosome.length(), position => {
-    fit_of(analysis.findings[chromosome.index_at(position)])
+    analysis.findings[chromosome.index_at(position)].fit
   })
 
   Standing { megabases, switches: analysis.switches }
@@ -46,11 +44,6 @@ pub spec fn fit_at(chromosome: Chromosome, position: Int) -> Fit {
   i = chromosome.index_at(position)
   if not is_possible_alone(chromosome.stretches[i], chromosome.cousins) { return :clashes_alone }
   if is_possible(chromosome, i) { :fits } else { :clashes_with_neighbors }
-}
-
-fn fit_of(finding: Finding) -> Fit {
-  if finding.clashes_alone { return :clashes_alone }
-  if finding.is_clash() { :clashes_with_neighbors } else { :fits }
 }
 
 pub fn Standing.length_that(self, wanted: Fit) -> Int { @megabases.count(fit => fit == wanted) }
