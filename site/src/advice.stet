@@ -49,13 +49,13 @@ fn take_offer(shown: Improvement) {
 
 fn next_step() -> Text {
   chromosome = work.chromosome
-  ties = work.analysis.cell_count(:guessed)
+  guessed_cells = work.analysis.cell_count(:guessed)
   if lacks_matches(chromosome) {
     "Some matches aren't entered yet. Type them in below, or split and brush them on."
   } else if not chromosome.has_paint() and chromosome.cousins.is_empty() {
     "Pick a grandparent and paint a cell. Until a cousin is known, any start will do."
-  } else if ties > 0 {
-    "Everything fits, and {ties.with_noun("cell", "cells")} could still go either way. "
+  } else if guessed_cells > 0 {
+    "Everything fits, and {guessed_cells.with_noun("cell", "cells")} could still go either way. "
       + "Pick a grandparent and paint one to see what follows."
   } else {
     "Everything fits, and just one explanation has the fewest switches."

@@ -3,7 +3,7 @@ import ./definitions {
   can_meet, explains, fits_alone, is_allowed, is_forced, is_possible, is_possible_alone, is_tied,
   ties_lead_on,
 }
-import ./assignment { Assignment, Held, carried, keeps }
+import ./assignment { Assignment, Held, all_assignments, carried, keeps }
 import ./chromosome { Chromosome }
 import ./cousin { Cousin }
 import ./facts { Fact, agreed, allowed, fits }
@@ -175,7 +175,7 @@ fn options_from(ways: [Assignment]) -> Options {
     result.has(assignment) == (ways.is_empty() or ways.has(assignment))
   }
 
-  if ways.is_empty() { allowed([]) } else { ways }
+  if ways.is_empty() { all_assignments() } else { ways }
 }
 
 fn finding_for(

@@ -7,6 +7,12 @@ pub type Assignment = Int where 0 <= it < assignment_count
 
 pub const assignment_count = 64
 
+pub fn all_assignments() -> List<Assignment> {
+  claim every assignment: Assignment { result.has(assignment) }
+
+  List.filled_by(assignment_count, assignment => assignment)
+}
+
 pub fn carried(assignment: Assignment, strand: Strand) -> Grandparent {
   // A maternal copy carries only the mother's parents, and a paternal copy only the father's.
   claim result.side == strand.side

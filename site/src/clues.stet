@@ -1,7 +1,7 @@
 // Why a stretch clashes or forces a color, when that takes the facts of stretches that it's tied
 // to.
 import ./analysis { facts_of, ways_alone }
-import ./assignment { Assignment, Held, carried }
+import ./assignment { Assignment, Held, all_assignments, carried }
 import ./chromosome { Chromosome }
 import ./cousin { Cousin }
 import ./facts { Fact, allowed, needed_to_rule_out }
@@ -12,7 +12,7 @@ import ./ties { held_copies, suiting, suiting_ahead }
 pub data Clue { fact: Fact, from: Int, to: Int }
 
 pub fn clues_to_clash(chromosome: Chromosome, index: Int) -> List<Clue> {
-  clues_against(chromosome, index, allowed([]))
+  clues_against(chromosome, index, all_assignments())
 }
 
 pub fn clues_to_color(
@@ -21,7 +21,8 @@ pub fn clues_to_color(
   strand: Strand,
   forced: Grandparent,
 ) -> List<Clue> {
-  clues_against(chromosome, index, allowed([]).filter(other => carried(other, strand) != forced))
+  unwanted = all_assignments().filter(other => carried(other, strand) != forced)
+  clues_against(chromosome, index, unwanted)
 }
 
 // Enough facts to rule out these assignments of one stretch, after the cousins who tie them to it.
@@ -65,7 +66,7 @@ fn needed_facts(chromosome: Chromosome, index: Int, unwanted: [Assignment]) -> L
   (first, last) = tied_around(index, held)
   var needed = List.filled(alone.size, List<Fact>()), behind = List<Assignment>()
   for i in first..=last {
-    reached = suiting(if i == index { unwanted } else { allowed([]) }, held[i], behind)
+    reached = suiting(if i == index { unwanted } else { all_assignments() }, held[i], behind)
     joining = if i == last { copy reached } else { suiting(reached, held[i + 1], ahead[i + 1]) }
     needed[i] = needed_to_rule_out(facts_of(chromosome.stretches[i], chromosome.cousins), joining)
     behind = allowed(needed[i]).filter(way => reached.has(way))

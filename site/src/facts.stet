@@ -1,5 +1,5 @@
 // What's known about one stretch, which assignments that allows, and what follows from it.
-import ./assignment { Assignment, assignment_count, carried, match_of }
+import ./assignment { Assignment, all_assignments, assignment_count, carried, match_of }
 import ./cousin { Cousin }
 import ./family { Grandparent, Match, Pair, Strand }
 
@@ -47,7 +47,7 @@ pub fn clashing(facts: [Fact]) -> List<Fact> {
     every assignment: Assignment { not fits(result, assignment) }
   }
 
-  needed_to_rule_out(facts, allowed([]))
+  needed_to_rule_out(facts, all_assignments())
 }
 
 // Some of the facts, which by themselves force on a copy the grandparent that all of them force.
@@ -55,7 +55,7 @@ pub fn reasons(facts: [Fact], strand: Strand, forced: Grandparent) -> List<Fact>
   claim every fact in result { facts.has(fact) }
   claim if forces(facts, strand, forced) { forces(result, strand, forced) }
 
-  needed_to_rule_out(facts, allowed([]).filter(other => carried(other, strand) != forced))
+  needed_to_rule_out(facts, all_assignments().filter(other => carried(other, strand) != forced))
 }
 
 pub spec fn forces(facts: [Fact], strand: Strand, forced: Grandparent) -> Bool {
