@@ -5,9 +5,10 @@ import ./cousin_tables { CousinTables }
 import ./family { Pair, Sibling }
 import ./intake { Intake, Source }
 import ./positions { Slack, most_slack }
-import ./segment_table { Table, is_given, read_table }
+import ./segment_table { Table }
 import ./sibling_tables { SiblingTables }
 import ./study { Names }
+import ./table_reader { is_given, read_table }
 
 pub type Draft =
   | siblings(half: [Text; 3], full: [Text; 3])
