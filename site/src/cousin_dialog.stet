@@ -1,8 +1,8 @@
 // The form that adds a cousin's segment, or changes one.
 import unicode
-import widgets/dialog
 import ./cousin { Comparison, Cousin, Line, longest_name, name_problem }
 import ./family { Sibling }
+import ./form_dialog { FormDialog }
 import ./positions { read_range }
 import ./wording { line_text }
 import ./work
@@ -19,7 +19,7 @@ pub view CousinDialog(original: Cousin?, on.close) {
   var from = "{original?.from else work.chromosome.stretches[work.selected].from}"
   var to = "{original?.to else work.chromosome.stretches[work.selected].to}"
   var comparisons = original?.comparisons else [Comparison.not_compared; 3]
-  var problem = ""
+  var problem: Text? = none
 
   live title = if original is none { "Add a cousin's segment" } else { "Edit a cousin's segment" }
 
@@ -43,29 +43,20 @@ pub view CousinDialog(original: Cousin?, on.close) {
     on.close()
   }
 
-  // A plain Dialog would close at a click outside, and lose what's been typed.
-  <dialog.AlertDialog role="dialog" class="roomy" aria-label={@title} on.close={on.close()}>
-    <form on.submit={save()}>
-      <h2>{@title}</h2>
-      <CousinFields name={edit @name} line_index={edit @line_index}/>
-      <div class="side-by-side">
-        <label>"Starts at (Mb)" <input inputmode="decimal" value={edit @from}/></label>
-        <label>"Ends at (Mb)" <input inputmode="decimal" value={edit @to}/></label>
-      </div>
-      <div class="side-by-side">
-        for sibling in Sibling.all {
-          // allow(old-index): each sibling's comparison always has the same place.
-          <ComparisonField sibling={sibling} comparison={edit @comparisons[Int(sibling)]}/>
-        }
-      </div>
-      <small class="muted">"Each answer has to hold for the whole segment."</small>
-      if not @problem.is_empty() { <p class="danger" role="alert">{@problem}</p> }
-      <footer>
-        <button type="button" on.click={on.close()}>"Cancel"</button>
-        <button class="primary">"Save"</button>
-      </footer>
-    </form>
-  </dialog.AlertDialog>
+  <FormDialog title={@title} problem={@problem} on.submit={save()} on.close={on.close()}>
+    <CousinFields name={edit @name} line_index={edit @line_index}/>
+    <div class="side-by-side">
+      <label>"Starts at (Mb)" <input inputmode="decimal" value={edit @from}/></label>
+      <label>"Ends at (Mb)" <input inputmode="decimal" value={edit @to}/></label>
+    </div>
+    <div class="side-by-side">
+      for sibling in Sibling.all {
+        // allow(old-index): each sibling's comparison always has the same place.
+        <ComparisonField sibling={sibling} comparison={edit @comparisons[Int(sibling)]}/>
+      }
+    </div>
+    <small class="muted">"Each answer has to hold for the whole segment."</small>
+  </FormDialog>
 }
 
 // `line_index` says which of `lines` is chosen.

@@ -8,7 +8,7 @@ pub view MatchForm() {
   var level = Match.one
   var from = ""
   var to = ""
-  var problem = ""
+  var problem: Text? = none
 
   live has_blanks = work.chromosome.stretches.any(stretch => stretch.match_for(@pair) is none)
 
@@ -20,7 +20,7 @@ pub view MatchForm() {
 
     work.change_chromosome(it => it.enter_match(@pair, @level, range.from, range.to))
     work.select(work.chromosome.index_at(range.from))
-    (@from, @to, @problem) = ("", "", "")
+    (@from, @to, @problem) = ("", "", none)
     Window.focus("match-from")
   }
 
@@ -50,7 +50,7 @@ pub view MatchForm() {
       <label class="position">"To" <input inputmode="decimal" value={edit @to}/></label>
       <button>"Enter match"</button>
     </form>
-    if not @problem.is_empty() { <p class="danger" role="alert">{@problem}</p> }
+    if @problem is some(problem) { <p class="danger" role="alert">{problem}</p> }
     if @has_blanks {
       <button
         class="link blanks"

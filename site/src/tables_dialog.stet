@@ -2,8 +2,8 @@
 import icons { Icon }
 import uploads
 import extra/data_table
-import widgets/dialog
 import ./draft { Draft }
+import ./form_dialog { FormDialog }
 import ./intake { Intake, Outcome, Preview }
 import ./positions { most_slack }
 import ./work
@@ -17,7 +17,7 @@ data Reading { draft: Draft, slack: Text, intake: Intake }
 pub view TablesDialog(title: Str, draft: Draft, slack_hint: Str, children: view(), on.close) {
   var slack = "{first_slack}"
   var reading: Reading? = none
-  var problem = ""
+  var problem: Text? = none
 
   // Any edit takes the preview away, so that what's accepted is always what's in the form.
   live previewed = if @reading is some(last) and last.draft == draft and last.slack == @slack {
@@ -27,7 +27,7 @@ pub view TablesDialog(title: Str, draft: Draft, slack_hint: Str, children: view(
   }
 
   fn preview() {
-    (@reading, @problem) = (none, "")
+    (@reading, @problem) = (none, none)
     intake = draft.read(@slack, work.names) catch error {
       @problem = error.message
       return Window.scroll_into_view("refusal")
@@ -45,26 +45,27 @@ pub view TablesDialog(title: Str, draft: Draft, slack_hint: Str, children: view(
     if work.study == next { on.close() }
   }
 
-  // A plain Dialog would close at a click outside, and lose what's been typed.
-  <dialog.AlertDialog role="dialog" class="roomy tables" aria-label={title} on.close={on.close()}>
-    <form on.submit={preview()}>
-      <h2>{title}</h2>
-      children()
-      <label class="slack">
-        "Slack (0 to {most_slack} Mb)"
-        <input inputmode="numeric" aria-describedby="slack-hint" value={edit @slack}/>
-      </label>
-      <small id="slack-hint" class="muted">{slack_hint}</small>
-      if not @problem.is_empty() { <p id="refusal" class="danger" role="alert">{@problem}</p> }
-      <footer>
-        <button type="button" on.click={on.close()}>"Cancel"</button>
-        <button class.primary={@previewed is none}>"Preview"</button>
-      </footer>
-    </form>
-    if @previewed is some(intake) {
-      <PreviewSection preview={intake.preview(work.study_as_shown())} on.accept={accept(intake)}/>
+  <FormDialog
+    class="tables"
+    title={title}
+    problem={@problem}
+    submit_label="Preview"
+    is_submit_primary={@previewed is none}
+    on.submit={preview()}
+    on.close={on.close()}
+  >
+    children()
+    <label class="slack">
+      "Slack (0 to {most_slack} Mb)"
+      <input inputmode="numeric" aria-describedby="slack-hint" value={edit @slack}/>
+    </label>
+    <small id="slack-hint" class="muted">{slack_hint}</small>
+    view below() {
+      if @previewed is some(intake) {
+        <PreviewSection preview={intake.preview(work.study_as_shown())} on.accept={accept(intake)}/>
+      }
     }
-  </dialog.AlertDialog>
+  </FormDialog>
 }
 
 pub view TableField(title: Str, edit text: Text, autofocus: Bool = false) {
