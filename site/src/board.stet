@@ -2,7 +2,6 @@
 import icons { Icon }
 import ./analysis { Mark }
 import ./coloring { shown_marks, switches_at }
-import ./cousin { Line }
 import ./family { Pair, Side, Sibling, Strand }
 import ./gesture { Lane }
 import ./pointer
@@ -129,20 +128,13 @@ view CousinLane() {
           <Cell stretch={stretch} label="no cousin">""</Cell>
         } else {
           <Cell stretch={stretch} label={names} class="cousin">
-            for k, cousin in cousins key k { <span class="dot {line_class(cousin.line)}"></span> }
+            for k, cousin in cousins key k { <span class="dot {cousin.line.name()}"></span> }
             <span class="word">{names}</span>
           </Cell>
         }
       }
     </Track>
   </div>
-}
-
-fn line_class(line: Line) -> Literal {
-  match line {
-    :side(side) => side.name
-    :grandparent(grandparent) => grandparent.name
-  }
 }
 
 view CheckLane() {

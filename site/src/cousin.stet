@@ -6,6 +6,22 @@ import ./family { Grandparent, Sibling, Side, Strand }
 // side is known. A second cousin descends from the parents of just one grandparent.
 pub type Line = side(Side) | grandparent(Grandparent)
 
+// Every way to be related, in the order that the forms offer them.
+pub const all_lines: List<Line> = [
+  :side(:paternal), :grandparent(:fathers_father), :grandparent(:fathers_mother),
+  :side(:maternal), :grandparent(:mothers_father), :grandparent(:mothers_mother),
+]
+
+// No two lines have the same name, and it's also the class that gives a line its color.
+pub fn Line.name(self) -> Literal {
+  match self {
+    :side(side) => side.name
+    :grandparent(grandparent) => grandparent.name
+  }
+}
+
+pub fn Line.from_name(name: Str) -> Line? { all_lines.first_where(line => line.name() == name) }
+
 // A sibling who wasn't compared with the cousin tells us nothing, unlike one who doesn't match.
 pub table Comparison | label: Str {
   matches            | "Matches"

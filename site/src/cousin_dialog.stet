@@ -1,21 +1,16 @@
 // The form that adds a cousin's segment, or changes one.
 import unicode
-import ./cousin { Comparison, Cousin, Line, longest_name, name_problem }
+import ./cousin { Comparison, Cousin, name_problem }
+import ./cousin_fields { CousinFields, first_line }
 import ./family { Sibling }
 import ./form_dialog { FormDialog }
 import ./positions { read_range }
-import ./wording { line_text }
 import ./work
-
-pub const lines: List<Line> = [
-  :side(:paternal), :grandparent(:fathers_father), :grandparent(:fathers_mother),
-  :side(:maternal), :grandparent(:mothers_father), :grandparent(:mothers_mother),
-]
 
 // A new segment starts out as the selected stretch.
 pub view CousinDialog(original: Cousin?, on.close) {
   var name = original?.name else ""
-  var line_index = lines.find(original?.line else lines[0]) else 0
+  var line = original?.line else first_line
   var from = "{original?.from else work.chromosome.stretches[work.selected].from}"
   var to = "{original?.to else work.chromosome.stretches[work.selected].to}"
   var comparisons = original?.comparisons else [Comparison.not_compared; 3]
@@ -33,8 +28,14 @@ pub view CousinDialog(original: Cousin?, on.close) {
     }
 
     if not @comparisons.has(:matches) { return refuse("Say which sibling the cousin matches.") }
-    line = lines[@line_index]
-    cousin = Cousin { name: @name, line, from: range.from, to: range.to, comparisons: @comparisons }
+    cousin = Cousin {
+      name: @name,
+      line: @line,
+      from: range.from,
+      to: range.to,
+      comparisons: @comparisons,
+    }
+
     if original != cousin {
       work.change_chromosome(it => it.replace_cousin(original, cousin))
     }
@@ -44,7 +45,7 @@ pub view CousinDialog(original: Cousin?, on.close) {
   }
 
   <FormDialog title={@title} problem={@problem} on.submit={save()} on.close={on.close()}>
-    <CousinFields name={edit @name} line_index={edit @line_index}/>
+    <CousinFields name={edit @name} line={edit @line}/>
     <div class="side-by-side">
       <label>"Starts at (Mb)" <input inputmode="decimal" value={edit @from}/></label>
       <label>"Ends at (Mb)" <input inputmode="decimal" value={edit @to}/></label>
@@ -57,18 +58,6 @@ pub view CousinDialog(original: Cousin?, on.close) {
     </div>
     <small class="muted">"Each answer has to hold for the whole segment."</small>
   </FormDialog>
-}
-
-// `line_index` says which of `lines` is chosen.
-pub view CousinFields(edit name: Text, edit line_index: Int) {
-  <label>"Cousin's name" <input autofocus maxlength={longest_name} value={edit @name}/></label>
-  <label>
-    "Related"
-    <select value={edit @line_index}>
-      for i, line in lines key i { <option value="{i}">{line_text(line, work.names)}</option> }
-    </select>
-    <small>"A first cousin gives only a side. A second cousin gives a grandparent."</small>
-  </label>
 }
 
 view ComparisonField(sibling: Sibling, edit comparison: Comparison) {

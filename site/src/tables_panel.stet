@@ -1,5 +1,5 @@
 // The card from which a testing company's tables are brought in.
-import ./cousin_dialog { CousinFields, lines }
+import ./cousin_fields { CousinFields, first_line }
 import ./draft { cousin_title, full_title, half_title }
 import ./family { Pair, Sibling }
 import ./tables_dialog { TableField, TablesDialog }
@@ -57,16 +57,16 @@ view SiblingsForm(on.close) {
 
 view CousinForm(on.close) {
   var name = ""
-  var line_index = 0
+  var line = first_line
   var texts: [Text; 3] = ["", "", ""]
 
   <TablesDialog
     title="Bring in a cousin's tables"
-    draft={:cousin(@name, lines[@line_index], @texts)}
+    draft={:cousin(@name, @line, @texts)}
     slack_hint="An end moves up to this far, to where the siblings' matches change. A piece is dropped unless the tables bear out more of it than this."
     on.close={on.close()}
   >
-    <CousinFields name={edit @name} line_index={edit @line_index}/>
+    <CousinFields name={edit @name} line={edit @line}/>
     <p>
       "Paste or open the table that compares each sibling with the cousin. Leave it empty if they "
       "weren't compared, and give just the headings if they share nothing. On each chromosome that "
