@@ -251,7 +251,7 @@ It's all in site/src, with the styles in site/styles.
 
 | Part | Files |
 |-|-|
-| What the user enters | family, stretch, cousin, chromosome, study, study_file, gesture, positions, invented |
+| What the user enters | family, stretch, cousin, chromosome, study, study_file, gesture, aim, positions, invented |
 | Bringing in tables | draft, table_reader, segment_table, sibling_tables, cousin_tables, intake |
 | What follows from it | assignment, facts, ties, simplest, analysis, clues, coloring, standing, swap, short_clashes, untested_tips, shares, wording |
 | Only for proofs | definitions, inheritance, proofs/ |

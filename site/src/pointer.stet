@@ -1,5 +1,6 @@
 // The tool that's in hand, and the gestures that the pointer makes on the board.
 import widgets/toasts
+import ./aim { distance_of, position_at }
 import ./family { Grandparent, Strand }
 import ./gesture { Gesture, Lane, Tool }
 import ./work
@@ -65,17 +66,14 @@ pub fn release(event: PointerEvent) {
 
 pub fn cancel() { work.show_gesture(none) }
 
-// The event has to come from an element that's as wide as the chromosome.
-fn position_of(event: PointerEvent) -> Int {
-  length = work.chromosome.length()
-  (event.x / event.width * F64(length)).floor().to_int_clamped(0, length)
-}
+// How far along its track the pointer is. The event has to come from an element that's as wide as
+// the chromosome.
+pub fn share_of(event: PointerEvent) -> F64 { event.x / event.width }
 
-// It's rounded toward zero, so a hand that shakes moves nothing.
+fn position_of(event: PointerEvent) -> Int { position_at(share_of(event), work.chromosome) }
+
 fn distance_moved(event: PointerEvent) -> Int {
-  length = work.chromosome.length()
-  megabases = (event.client_x - @pressed_x) / event.width * F64(length)
-  megabases.trunc().to_int_clamped(-length, length)
+  distance_of((event.client_x - @pressed_x) / event.width, work.chromosome)
 }
 
 fn explain_wrong_side(color: Grandparent, strand: Strand) {

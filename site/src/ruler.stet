@@ -1,4 +1,5 @@
 // The scale along the top of the board, with a handle for each boundary between stretches.
+import ./aim { nearest_boundary }
 import ./pointer
 import ./work
 
@@ -24,10 +25,10 @@ pub view Ruler() {
 // Where handles overlap, the one that's meant is the nearest to the pointer, whichever is on top.
 view Handles() {
   // How far along the ruler the pointer was last seen, from 0 to 1.
-  var aim = 0.0
-  live nearest = nearest_boundary(@aim)
+  var share = 0.0
+  live nearest = nearest_boundary(@share, work.chromosome)
 
-  fn follow(event: PointerEvent) { @aim = event.x / event.width }
+  fn follow(event: PointerEvent) { @share = pointer.share_of(event) }
 
   <div
     class="handles"
@@ -47,12 +48,6 @@ view Handles() {
       <Handle boundary={boundary} is_aimed_at={work.gesture is none and @nearest == boundary}/>
     }
   </div>
-}
-
-fn nearest_boundary(aim: F64) -> Int? {
-  position = aim * F64(work.chromosome.length())
-  nearest = try work.chromosome.stretches[1..].min_by(it => (F64(it.from) - position).abs())
-  work.chromosome.index_at(nearest.from)
 }
 
 view Handle(boundary: Int, is_aimed_at: Bool) {
