@@ -150,9 +150,6 @@ proof fn never_switches(
   claim carried(picks[last], strand) == carried(picks[first], strand)
 
   if first < last {
-    stretches_are_in_order(chromosome, first, last)
-    prove is_possible_alone(chromosome.stretches[last - 1], chromosome.cousins)
-
     // Neither stretch clashes alone, and the segment runs across their boundary.
     prove is_held(chromosome, last, strand)
     never_switches(chromosome, picks, cousin, strand, first, last - 1)

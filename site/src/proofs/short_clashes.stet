@@ -75,7 +75,5 @@ proof fn patching_only_narrows(before: Chromosome, after: Chromosome, picks: [As
 
   prove every i, stretch in after.stretches {
     if is_possible(before, i) { fits_alone(stretch, after.cousins, picks[i]) }
-  } by {
-    prove fits_alone(before.stretches[i], before.cousins, picks[i])
   }
 }
